@@ -1,0 +1,180 @@
+// Works out the outlines that an edit would leave, or why it can't be made. An outline lists an
+// area's corners, each once, counterclockwise. The outside's runs clockwise.
+//
+// Areas that share their borders can't overlap as long as each outline stays a simple loop and
+// keeps its direction. So an edit only has to be checked against the outlines that it changes.
+import ./geometry { Point, Segment }
+import ./sweep { Crossing }
+
+pub type Flaw =
+  | too_few_corners
+  | point_taken(Point)
+  | crossing(Crossing)
+  | inside_out
+  | leaves_area
+  | enclave
+
+pub Flaw is Shown {
+  fn text(self) -> Text {
+    match self {
+      :too_few_corners => "an area needs at least three corners"
+      :point_taken(point) => "two markers would be at {point}"
+      :crossing(pair) => "the border from {pair.first} would meet the one from {pair.second}"
+      :inside_out => "an area would be turned inside out"
+      :leaves_area => "the line doesn't run inside the area"
+      :enclave => "the joined area would surround another"
+    }
+  }
+}
+
+// With more new sides than this, a sweep is quicker than comparing each with every other side.
+const max_compared_sides = 100
+
+// Twice the signed size of the triangle that a and b make with the origin.
+spec fn wedge(a: Point, b: Point) -> Int { a.x * b.y - a.y * b.x }
+
+spec fn swept(path: [Point]) -> Int {
+  if path.size < 2 { return 0 }
+  swept(path[..path.size - 1]) + wedge(path[path.size - 2], path[path.size - 1])
+}
+
+// The surveyor's formula for twice the size of a loop, which is negative if it runs clockwise.
+pub spec fn shoelace(outline: [Point]) -> Int {
+  if outline.size == 0 {
+    0
+  } else {
+    swept(outline) + wedge(outline[outline.size - 1], outline[0])
+  }
+}
+
+// Sizes are doubled because a size may end in a half, and twice it is always whole.
+pub fn doubled_size(outline: [Point]) -> i128 {
+  claim result == shoelace(outline)
+
+  var previous = outline.last() else return 0, total = i128(0)
+  for done, corner in outline {
+    invariant previous == outline[if done == 0 { outline.size - 1 } else { done - 1 }]
+    invariant total
+      == if done == 0 {
+        0
+      } else {
+        swept(outline[..done]) + wedge(outline[outline.size - 1], outline[0])
+      }
+
+    total += i128(Int(previous.x) * corner.y) - Int(previous.y) * corner.x
+    previous = corner
+  }
+
+  total
+}
+
+// The side that leaves the corner with this index.
+pub fn side(outline: [Point], index: Int) -> Segment {
+  require 0 <= index < outline.size
+
+  Segment {
+    from: outline[index],
+    to: outline[if index + 1 == outline.size { 0 } else { index + 1 }],
+  }
+}
+
+// No corner from index `first` on is where an earlier one is.
+spec fn corners_differ(outline: [Point], first: Int) -> Bool {
+  every j in max(first, 0)..outline.size {
+    every i in 0..j { outline[i] != outline[j] }
+  }
+}
+
+// No side from index `first` on crosses an earlier one.
+spec fn sides_are_clear(outline: [Point], first: Int) -> Bool {
+  every j in max(first, 0)..outline.size {
+    every i in 0..j { not side(outline, i).crosses(side(outline, j)) }
+  }
+}
+
+fn repeated_corner(outline: [Point], first: Size) -> Point? {
+  require first <= outline.size
+  claim (result is none) == corners_differ(outline, first)
+
+  var added = Set<Point>()
+  for j in first..outline.size {
+    invariant every point: Point { added.has(point) == outline[first..j].has(point) }
+    invariant every b in first..j { added.has(outline[b]) }
+    invariant every b in first..j {
+      every a in first..b { outline[a] != outline[b] }
+    }
+
+    if added.has(outline[j]) { return outline[j] }
+    added.add(outline[j])
+  }
+
+  for i in 0..first {
+    invariant every a in 0..i { not added.has(outline[a]) }
+
+    if added.has(outline[i]) { return outline[i] }
+  }
+
+  none
+}
+
+fn compare_sides(outline: [Point], first: Size) -> Crossing? {
+  claim (result is none) == sides_are_clear(outline, first)
+
+  for j in first..outline.size {
+    added = side(outline, j)
+    for i in 0..j {
+      if side(outline, i).crosses(added) {
+        return Crossing { first: added, second: side(outline, i) }
+      }
+    }
+  }
+
+  none
+}
+
+// Closes a path that's already on the map, with a new line from its end through `bends` to its
+// start. Fails if that line would touch the path or itself.
+fn close(kept: [Point], bends: [Point]) -> List<Point> {
+  require kept.size > 0, kept.size + bends.size >= 2
+  claim if succeeds { result == kept + bends and corners_differ(result, kept.size) }
+  claim if succeeds and bends.size < 100 { sides_are_clear(result, kept.size - 1) }
+  claim if fails and bends.size < 100 {
+    not corners_differ(kept + bends, kept.size) or not sides_are_clear(kept + bends, kept.size - 1)
+  }
+
+  var outline = copy kept
+  outline.extend(bends)
+  if repeated_corner(outline, kept.size) is some(point) { fail Flaw.point_taken(point) }
+
+  found = if bends.size < max_compared_sides {
+    compare_sides(outline, kept.size - 1)
+  } else {
+    sweep.find_crossing(List.filled_by(outline.size, index => side(outline, index)))
+  }
+
+  if found is some(crossing) { fail Flaw.crossing(crossing) }
+  outline
+}
+
+// Checks a new map's border, which may run either way.
+pub fn enclose(corners: [Point]) -> List<Point> {
+  claim if succeeds { result == corners and corners_differ(result, 0) }
+  claim if succeeds and corners.size <= 100 { sides_are_clear(result, 0) }
+
+  if corners.size < 3 { fail Flaw.too_few_corners }
+  close(corners[..1], corners[1..])
+}
+
+// Plans an area's outline after an insert or a move. `kept` is the part that stays as it is.
+pub fn redraw(kept: [Point], bends: [Point], is_outside: Bool) -> List<Point> {
+  require kept.size >= 2
+  claim if succeeds { result == kept + bends and corners_differ(result, kept.size) }
+  claim if succeeds and bends.size < 100 { sides_are_clear(result, kept.size - 1) }
+  claim if succeeds {
+    if is_outside { shoelace(result) < 0 } else { shoelace(result) > 0 }
+  }
+
+  outline = close(kept, bends)
+  if doubled_size(outline).sign() != if is_outside { -1 } else { 1 } { fail Flaw.inside_out }
+  outline
+}
