@@ -1,0 +1,38 @@
+// The formats of a page and of the journal, each of which ends in a checksum.
+import bytes { Bytes }
+import crc
+
+pub const page_size = 4096
+pub const payload_size = page_size - 4
+
+pub type PageNumber = u32
+pub type Payload = List<u8> where it.size == payload_size
+
+// The files hold something that this program never writes.
+pub data Damaged { detail: Text }
+
+pub Damaged is Shown {
+  fn text(self) -> Text { "the map is damaged: {@detail}" }
+}
+
+// Adds a checksum. It starts from `seed`, so a page that's written in the wrong place is caught.
+pub fn seal(contents: [u8], seed: u32) -> List<u8> {
+  var sealed = copy contents
+  sealed.put_le32(crc.crc32c(seed, contents))
+  sealed
+}
+
+pub fn unseal(sealed: [u8], seed: u32) -> [u8]? {
+  checksum = try sealed.le32(sealed.size - 4)
+  contents = sealed[..sealed.size - 4]
+  if crc.crc32c(seed, contents) == checksum { contents } else { none }
+}
+
+// The new contents of every page that an edit changes.
+pub data Journal { pages: Map<PageNumber, Payload> }
+
+Journal is Bytes { is_saved = true }
+
+pub fn Journal.encode(self) -> List<u8> { seal(bytes.encode(self), 0) }
+
+pub fn Journal.decode(saved: [u8]) -> Journal? { bytes.try_decode<Journal>(try unseal(saved, 0)) }
