@@ -1,0 +1,87 @@
+// Where each record is in the file. Page 0 holds the header. The rest belong to three tables, each
+// of which grows by extents of 1, 2, 4 … pages, so the header alone locates any record.
+import bytes { Bytes }
+import ./pages { Damaged, PageNumber, payload_size }
+import ./records { EdgeId }
+
+pub table Table | record_size: Int {
+  markers       | records.marker_size
+  edges         | records.edge_size
+  areas         | records.area_size
+}
+
+data Extents { slot_count: u32 = 0, first_pages: List<PageNumber> = [] }
+
+pub type Header {
+  page_count: u32 = 1,
+  markers: Extents = Extents {},
+  edges: Extents = Extents {},
+  areas: Extents = Extents {},
+  pub first_free_edge: EdgeId = records.no_edge,
+}
+
+Header is Bytes { is_saved = true }
+
+pub data Place { page: PageNumber, offset: Size }
+
+// A table has used all the numbers that fit in a link.
+pub data Full { table: Table }
+
+const signature = "Shared Boundary Records\n"
+
+pub fn Header.new() -> Header { Header {} }
+
+pub fn Header.encode(self) -> List<u8> { concat([signature, bytes.encode(self)]) }
+
+pub fn Header.decode(page: [u8]) -> Header? {
+  var at = 0
+  bytes.try_decode_at<Header>(try page.strip_prefix(signature), edit at)
+}
+
+fn Header.extents(self, table: Table) -> edit Extents {
+  match table {
+    :markers => @markers
+    :edges => @edges
+    :areas => @areas
+  }
+}
+
+pub fn Header.slot_count(self, table: Table) -> u32 { @extents(table).slot_count }
+
+data Position { extent: Size, page: Size, offset: Size }
+
+// Where a slot is within its table. `page` counts from the start of the extent.
+fn position(table: Table, slot: u32) -> Position {
+  claim result.offset + table.record_size <= payload_size
+
+  per_page = payload_size / table.record_size
+  ordinal = Int(slot) / per_page + 1
+  extent = ordinal.bit_width() - 1
+  Position {
+    extent,
+    page: ordinal - (1 << extent),
+    offset: Int(slot) % per_page * table.record_size,
+  }
+}
+
+pub fn Header.place(self, table: Table, slot: u32) -> Place {
+  found = position(table, slot)
+  first_page = @extents(table).first_pages.get(found.extent)
+    else fail Damaged { detail: "the header has lost some pages of {table.name}" }
+  Place { page: u32(first_page + found.page), offset: found.offset }
+}
+
+// Adds a slot at the end of the table, and returns its number.
+pub fn Header.add_slot(edit self, table: Table) -> u32 {
+  slot = @slot_count(table)
+  @extents(table).slot_count = slot.checked_add(1) else fail Full { table }
+
+  extent = position(table, slot).extent
+  if extent == @extents(table).first_pages.size {
+    first_page = @page_count
+    @extents(table).first_pages.push(first_page)
+    @page_count += u32(1 << extent)
+  }
+
+  slot
+}

@@ -1,0 +1,22 @@
+test "tables that grow in turns never share a byte" (turns: List<(Table, u8)>) {
+  var header = Header.new(), owners = Map<PageNumber, Table>(), places = Set<Place>()
+  for (table, count) in turns.first_items(12) {
+    for _ in 0..count {
+      slot = header.add_slot(table)
+      place = header.place(table, slot)
+      expect 0 < place.page < header.page_count and place.offset % table.record_size == 0
+      expect owners.get_or_insert(place.page, table) == table and not places.has(place)
+      places.add(place)
+    }
+  }
+}
+
+test "a full table is refused, and its header still fits in a page" {
+  full = Extents { slot_count: u32.max_value(), first_pages: List.filled(25, u32.max_value()) }
+  var header = Header { markers: full, edges: full, areas: full }
+  table = each(Table.all)
+  expect position(table, u32.max_value()).extent < 25
+  expect header.add_slot(table) fails Full { table }
+  expect header.encode().size <= payload_size
+  expect Header.decode(header.encode() + [0, 0]) == header
+}
