@@ -1,0 +1,133 @@
+// Reads and writes records by their numbers. Changes stay in memory until `commit`, so dropping a
+// Store undoes them.
+import io
+import ./layout { Header, Table }
+import ./pager { Access, Pager, Saved }
+import ./pages { Damaged }
+import ./records { Area, AreaId, Edge, EdgeId, Marker, MarkerId, no_edge }
+
+pub type Store { pager: Pager, header: Header }
+
+pub type OpenError = no_map | map_exists
+
+const header_page = 0
+
+pub fn Store.open(folder: Path, access: Access) -> Store {
+  if not io.exists(folder) { fail OpenError.no_map }
+  var pager = Pager.open(folder, access)
+  if pager.is_empty() { fail OpenError.no_map }
+
+  header = pager.read(header_page, page => Header.decode(page))
+    else fail Damaged { detail: "the header can't be read" }
+  Store { pager, header }
+}
+
+// Starts a store in which the first new marker and the first new area will be number 1.
+pub fn Store.create(folder: Path) -> Store {
+  io.make_folders(folder)
+  var pager = Pager.open(folder, :read_write)
+  if not pager.is_empty() { fail OpenError.map_exists }
+
+  pager.add_page(header_page)
+  var store = Store { pager, header: Header.new() }
+  _ = store.new_marker()   // no_marker
+  _ = store.new_stretch()  // no_edge and its twin
+  _ = store.new_area()     // outside
+  store
+}
+
+pub fn Store.commit(take self) -> Saved {
+  @pager.write(header_page, 0, @header.encode())
+  (take @pager).commit()
+}
+
+// One more than the highest number that the table has given out.
+pub fn Store.slot_count(self, table: Table) -> u32 { @header.slot_count(table) }
+
+fn Store.read<T: Owned>(edit self, table: Table, slot: u32, decode: fn([u8]) -> T?) -> T? {
+  if slot >= @slot_count(table) { return none }
+  place = @header.place(table, slot)
+  @pager.read(place.page, page => decode(page[place.offset..place.offset + table.record_size]))
+}
+
+fn Store.write(edit self, table: Table, slot: u32, record: [u8]) {
+  require slot < @slot_count(table), record.size == table.record_size
+
+  place = @header.place(table, slot)
+  @pager.write(place.page, place.offset, record)
+}
+
+fn Store.add_slot(edit self, table: Table) -> u32 {
+  slot = @header.add_slot(table)
+  place = @header.place(table, slot)
+  if place.offset == 0 { @pager.add_page(place.page) }
+  slot
+}
+
+// The `find_` methods are for a number that may be unused, such as one that a user typed.
+pub fn Store.find_marker(edit self, id: MarkerId) -> Marker? {
+  @read(:markers, u32(id), slot => Marker.decode(slot))
+}
+
+pub fn Store.find_edge(edit self, id: EdgeId) -> Edge? {
+  @read(:edges, u32(id), slot => some(Edge.decode(slot)))
+}
+
+pub fn Store.find_area(edit self, id: AreaId) -> Area? {
+  @read(:areas, u32(id), slot => Area.decode(slot))
+}
+
+// These two follow a link, which only damage can leave dangling.
+pub fn Store.marker(edit self, id: MarkerId) -> Marker {
+  @find_marker(id) else fail Damaged { detail: "a link leads to marker {id}, which is missing" }
+}
+
+pub fn Store.edge(edit self, id: EdgeId) -> Edge {
+  if @find_edge(id) is some(edge) and not edge.is_free() { return edge }
+  fail Damaged { detail: "a link leads to edge {id}, which is missing" }
+}
+
+pub fn Store.put_marker(edit self, id: MarkerId, marker: Marker) {
+  @write(:markers, u32(id), marker.encode())
+}
+
+pub fn Store.put_edge(edit self, id: EdgeId, edge: Edge) { @write(:edges, u32(id), edge.encode()) }
+
+pub fn Store.put_area(edit self, id: AreaId, area: Area) { @write(:areas, u32(id), area.encode()) }
+
+// People quote the numbers of markers and areas, so those are never given out twice.
+pub fn Store.new_marker(edit self) -> MarkerId { MarkerId(@add_slot(:markers)) }
+
+pub fn Store.new_area(edit self) -> AreaId { AreaId(@add_slot(:areas)) }
+
+pub fn Store.remove_marker(edit self, id: MarkerId) {
+  @write(:markers, u32(id), [u8(0); records.marker_size])
+}
+
+pub fn Store.remove_area(edit self, id: AreaId) {
+  @write(:areas, u32(id), [u8(0); records.area_size])
+}
+
+// Finds room for an edge and its twin, and prefers the slots of a stretch that was removed.
+pub fn Store.new_stretch(edit self) -> EdgeId {
+  reused = @header.first_free_edge
+  if reused != no_edge {
+    @header.first_free_edge = @next_free_edge(reused)
+    return reused
+  }
+
+  added = EdgeId(@add_slot(:edges))
+  _ = @add_slot(:edges)
+  added
+}
+
+pub fn Store.remove_stretch(edit self, id: EdgeId) {
+  @put_edge(id, Edge.free(next: @header.first_free_edge))
+  @put_edge(id.twin(), Edge.free(next: no_edge))
+  @header.first_free_edge = id
+}
+
+fn Store.next_free_edge(edit self, id: EdgeId) -> EdgeId {
+  if @find_edge(id) is some(edge) and edge.is_free() { return edge.next }
+  fail Damaged { detail: "edge {id} is listed as free, but isn't" }
+}
