@@ -156,13 +156,15 @@ fn close(kept: [Point], bends: [Point]) -> List<Point> {
   outline
 }
 
-// Checks a new map's border, which may run either way.
-pub fn enclose(corners: [Point]) -> List<Point> {
-  claim if succeeds { result == corners and corners_differ(result, 0) }
-  claim if succeeds and corners.size <= 100 { sides_are_clear(result, 0) }
+// A new map's border, which has been checked. It may run either way.
+pub type Border { pub readonly corners: List<Point> }
+
+pub fn enclose(corners: [Point]) -> Border {
+  claim if succeeds { result.corners == corners and corners_differ(corners, 0) }
+  claim if succeeds and corners.size <= 100 { sides_are_clear(corners, 0) }
 
   if corners.size < 3 { fail Flaw.too_few_corners }
-  close(corners[..1], corners[1..])
+  Border { corners: close(corners[..1], corners[1..]) }
 }
 
 // Plans an area's outline after an insert or a move. `kept` is the part that stays as it is.

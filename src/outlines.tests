@@ -9,7 +9,7 @@ test "sizes are exact, to the half and across the whole plane" {
 }
 
 test "a border has to be a simple loop" {
-  expect enclose(points("0,0 2,0 4,0 0,4")).size == 4
+  expect enclose(points("0,0 2,0 4,0 0,4")).corners.size == 4
   expect enclose(points(each("", "0,0", "0,0 1,1"))) fails :too_few_corners
   expect enclose(points("0,0 4,0 0,4 0,0")) fails :point_taken(at("0,0"))
   expect enclose(

@@ -74,7 +74,9 @@ pub fn Edge.decode(slot: [u8]) -> Edge {
   }
 }
 
-pub fn Edge.free(next: EdgeId) -> Edge { Edge { origin: no_marker, area: outside, next, previous: no_edge } }
+pub fn Edge.free(next: EdgeId) -> Edge {
+  Edge { origin: no_marker, area: outside, next, previous: no_edge }
+}
 
 pub fn Edge.is_free(self) -> Bool { @origin == no_marker }
 

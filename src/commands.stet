@@ -1,0 +1,37 @@
+// The commands, and what each does to an open map.
+import cli
+import ./edits
+import ./geometry { Point }
+import ./outlines
+import ./pager { Access }
+import ./records { AreaId }
+import ./reports
+import ./store { Store }
+
+pub type Command =
+  // start a map with one area, from these corners or standard input's
+  | create(corners: List<Point>)
+  | outline(area: AreaId)  // list an area's markers, counterclockwise
+  | areas                  // list every area and its size
+
+pub Command is cli.Cli
+
+pub table access(command: Command) -> Access {
+  :create(_)            => :read_write
+  :outline(_) or :areas => :read_only
+}
+
+// Returns the lines to print, as `run` does.
+pub fn create(edit store: Store, border: outlines.Border) -> Text {
+  created = edits.create(edit store, border)
+  "created area {created.area} with {reports.markers_text(created.markers)}\n"
+}
+
+// Returns the lines to print.
+pub fn run(edit store: Store, command: Command) -> Text {
+  match command {
+    :create(_) => panic("main runs this command itself")
+    :outline(area) => reports.outline(edit store, area)
+    :areas => reports.areas(edit store)
+  }
+}

@@ -1,0 +1,68 @@
+// Walks the loop of edges around an area.
+import ./geometry { Point }
+import ./pages { Damaged }
+import ./records { AreaId, EdgeId, MarkerId }
+import ./store { Store }
+
+// A number that the user gave doesn't name anything.
+pub type Unknown = area(AreaId) | marker(MarkerId)
+
+pub Unknown is Shown {
+  fn text(self) -> Text {
+    match self {
+      :area(id) => "there's no area {id}"
+      :marker(id) => "there's no marker {id}"
+    }
+  }
+}
+
+// An edge of a ring, with the marker that it leaves and the area on its other side.
+pub data Step { edge: EdgeId, marker: MarkerId, neighbor: AreaId }
+
+// An area's edges in order, and where each begins.
+pub data Ring { area: AreaId, steps: List<Step>, outline: List<Point> }
+
+// Each edge has to link back to the one before it. So no edge is reached from two others, and even
+// a walk through damaged records comes back to `start` or fails.
+pub fn walk(edit store: Store, start: EdgeId) -> Ring {
+  var id = start, edge = store.edge(start)
+  var ring = Ring { area: edge.area, steps: [], outline: [] }
+  loop {
+    twin = store.edge(id.twin())
+    next = store.edge(edge.next)
+    if next.previous != id or next.area != ring.area or next.origin != twin.origin {
+      fail Damaged { detail: "the border of area {ring.area} is broken after marker {edge.origin}" }
+    }
+
+    ring.steps.push(Step { edge: id, marker: edge.origin, neighbor: twin.area })
+    ring.outline.push(store.marker(edge.origin).point)
+    if edge.next == start { return ring }
+    (id, edge) = (edge.next, next)
+  }
+}
+
+pub fn of_area(edit store: Store, id: AreaId) -> Ring {
+  area = store.find_area(id) else fail Unknown.area(id)
+  ring = walk(edit store, area.edge)
+  if ring.area != id {
+    fail Damaged { detail: "area {id} links to another area's border" }
+  }
+
+  ring
+}
+
+// The areas on the map in order, without the outside.
+pub fn area_ids(edit store: Store) -> List<AreaId> {
+  var ids = List<AreaId>()
+  for slot in 1..store.slot_count(:areas) {
+    if store.find_area(AreaId(slot)) is not none { ids.push(AreaId(slot)) }
+  }
+
+  ids
+}
+
+// Makes the step with this index the first.
+pub fn Ring.start_at(edit self, index: Int) {
+  @steps = @steps[index..] + @steps[..index]
+  @outline = @outline[index..] + @outline[..index]
+}
