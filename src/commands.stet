@@ -4,21 +4,25 @@ import ./edits
 import ./geometry { Point }
 import ./outlines
 import ./pager { Access }
-import ./records { AreaId }
+import ./records { AreaId, MarkerId }
 import ./reports
 import ./store { Store }
 
 pub type Command =
   // start a map with one area, from these corners or standard input's
   | create(corners: List<Point>)
+  | insert(from: MarkerId, to: MarkerId, points: Points)  // add markers between two adjacent ones
+  | move(marker: MarkerId, point: Point)  // move a marker
   | outline(area: AreaId)  // list an area's markers, counterclockwise
-  | areas                  // list every area and its size
+  | areas  // list every area and its size
+
+type Points = List<Point> where it.size > 0
 
 pub Command is cli.Cli
 
 pub table access(command: Command) -> Access {
-  :create(_)            => :read_write
-  :outline(_) or :areas => :read_only
+  :create(_) or :insert(_, _, _) or :move(_, _) => :read_write
+  :outline(_) or :areas                         => :read_only
 }
 
 // Returns the lines to print, as `run` does.
@@ -31,6 +35,12 @@ pub fn create(edit store: Store, border: outlines.Border) -> Text {
 pub fn run(edit store: Store, command: Command) -> Text {
   match command {
     :create(_) => panic("main runs this command itself")
+    :insert(from, to, points) => {
+      "inserted {reports.markers_text(edits.insert(edit store, from, to, points))}\n"
+    }
+    :move(marker, point) => {
+      "moved marker {marker} from {edits.move(edit store, marker, point)} to {point}\n"
+    }
     :outline(area) => reports.outline(edit store, area)
     :areas => reports.areas(edit store)
   }

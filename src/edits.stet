@@ -2,10 +2,22 @@
 // shapes, rewires the records, and then walks the rings again to confirm that they match the plan.
 import ./geometry { Point }
 import ./outlines
-import ./records { AreaId, EdgeId, MarkerId, outside }
+import ./records { AreaId, EdgeId, Marker, MarkerId, outside }
 import ./rings
 import ./store { Store }
 import ./wiring
+
+// An edit that names the wrong markers or areas. For a bad shape, see `outlines.Flaw`.
+pub type Refusal = | no_stretch(MarkerId, MarkerId)
+
+pub Refusal is Shown {
+  fn text(self) -> Text {
+    match self {
+      :no_stretch(from, to) =>
+        "no stretch of border runs straight from marker {from} to marker {to}"
+    }
+  }
+}
 
 // Only a bug can make this panic, and it does so before anything is saved.
 fn confirm(edit store: Store, start: EdgeId, area: AreaId, planned: [Point]) {
@@ -30,4 +42,39 @@ pub fn create(edit store: Store, border: outlines.Border) -> Created {
   confirm(edit store, line.first, left, border.corners)
   confirm(edit store, line.last.twin(), right, border.corners[..1] + border.corners[1..].reversed())
   Created { area, markers: line.markers }
+}
+
+// Reroutes the stretch between two markers through new ones, which needn't lie on it.
+pub fn insert(edit store: Store, from: MarkerId, to: MarkerId, bends: [Point]) -> List<MarkerId> {
+  leaving = rings.edges_from(edit store, from)
+  arriving = Set.of(rings.edges_from(edit store, to).map(edge => edge.twin()))
+  stretch = leaving.first_where(edge => arriving.has(edge)) else fail Refusal.no_stretch(from, to)
+
+  left = wiring.gap_at(edit store, stretch)
+  right = wiring.gap_at(edit store, stretch.twin())
+  left_plan =
+    outlines.redraw(rings.walk(edit store, left.after).outline, bends, left.area == outside)
+  right_plan = outlines.redraw(
+    rings.walk(edit store, right.after).outline,
+    bends.reversed(),
+    right.area == outside,
+  )
+
+  store.remove_stretch(stretch)
+  line = wiring.add_line(edit store, bends, left, right)
+  confirm(edit store, left.after, left.area, left_plan)
+  confirm(edit store, right.after, right.area, right_plan)
+  line.markers
+}
+
+// Returns where the marker was. No link changes, so there's nothing to confirm.
+pub fn move(edit store: Store, id: MarkerId, point: Point) -> Point {
+  for edge in rings.edges_from(edit store, id) {
+    ring = rings.walk(edit store, edge)
+    _ = outlines.redraw(ring.outline[1..], [point], ring.area == outside)
+  }
+
+  marker = store.marker(id)
+  store.put_marker(id, Marker { ..marker, point })
+  marker.point
 }

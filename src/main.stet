@@ -5,6 +5,7 @@ import cli
 import io
 import system
 import ./commands { Command }
+import ./edits
 import ./geometry { Point }
 import ./layout
 import ./outlines
@@ -63,6 +64,7 @@ fn main() -> u8 {
   output = run(options.map.path(), options.command) catch e {
     return match e {
       outlines.Flaw(flaw) => report(:refused, "refused: {flaw}")
+      edits.Refusal(refusal) => report(:refused, "refused: {refusal}")
       rings.Unknown(unknown) => report(:refused, "{unknown}")
       layout.Full(full) =>
         report(:refused, "refused: the map has no room for more {full.table.name}")

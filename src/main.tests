@@ -71,3 +71,59 @@ test "a damaged page is reported" with scenarios {
 test "whatever fails, there's a whole new map or none" with scenarios {
   with_tool(() => check_all_or_nothing("map create 0,0 4,0 0,4", reads: ["map areas"]))
 }
+
+test "markers go on a stretch of border, or bend it" with scenarios {
+  with_square(() => {
+    expect output("insert 1 2 5,0") == "inserted marker 5\n"
+    expect output("areas") == "area 1 size 100\ntotal size 100\n"
+    expect output("insert 1 4 -2,3 -2,7") == "inserted markers 6 to 7\n"
+    expect output("areas") == "area 1 size 114\ntotal size 114\n"
+    expect output("outline 1") == """
+      marker 1 at 0,0
+      marker 5 at 5,0
+      marker 2 at 10,0
+      marker 3 at 10,10
+      marker 4 at 0,10
+      marker 7 at -2,7
+      marker 6 at -2,3
+
+      """
+  })
+}
+
+test "an insert needs a stretch, and a clear path" with scenarios {
+  with_square(() => {
+    expect_refusal("insert 1 3 5,5", "no stretch of border runs straight from marker 1 to marker 3")
+    expect_refusal("insert 1 1 5,5", "no stretch of border runs straight from marker 1 to marker 1")
+    expect_failure("insert 1 9 5,5", 1, "there's no marker 9")
+    expect_refusal("insert 1 2 10,0", "two markers would be at 10,0")
+    expect_refusal(
+      "insert 1 2 5,10",
+      "the border from 0,0 to 5,10 would meet the one from 10,10 to 0,10",
+    )
+    expect_refusal("insert 1 2 -5,15 15,15", "an area would be turned inside out")
+    expect run_command("map insert 1 2").exit_code == 2
+  })
+}
+
+test "a marker moves unless its borders would cross" with scenarios {
+  with_square(() => {
+    expect output("move 3 5,6") == "moved marker 3 from 10,10 to 5,6\n"
+    expect output("move 3 5,6") == "moved marker 3 from 5,6 to 5,6\n"
+    expect output("areas") == "area 1 size 55\ntotal size 55\n"
+    expect_refusal(
+      "move 3 5,-1",
+      "the border from 5,-1 to 0,10 would meet the one from 0,0 to 10,0",
+    )
+    expect_refusal("move 3 0,0", "two markers would be at 0,0")
+    expect_refusal("move 3 -1,-1", "an area would be turned inside out")
+    expect_failure("move 0 1,1", 1, "there's no marker 0")
+  })
+}
+
+test "whatever fails, an insert or a move is whole or absent" with scenarios {
+  command = each("insert 1 2 3,-1 6,-1", "move 3 12,12")
+  with_square(() => check_all_or_nothing("map {command}", reads: [
+    "map outline 1", "map outline 0",
+  ]))
+}

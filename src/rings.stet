@@ -66,3 +66,20 @@ pub fn Ring.start_at(edit self, index: Int) {
   @steps = @steps[index..] + @steps[..index]
   @outline = @outline[index..] + @outline[..index]
 }
+
+// The edges that leave a marker, one for each area that meets there. It ends as `walk` does.
+pub fn edges_from(edit store: Store, id: MarkerId) -> List<EdgeId> {
+  marker = store.find_marker(id) else fail Unknown.marker(id)
+  var edges = List<EdgeId>(), current = marker.edge
+  loop {
+    edges.push(current)
+    next_id = store.edge(current.twin()).next
+    next = store.edge(next_id)
+    if next.previous != current.twin() or next.origin != id {
+      fail Damaged { detail: "the edges around marker {id} don't link up" }
+    }
+
+    if next_id == marker.edge { return edges }
+    current = next_id
+  }
+}

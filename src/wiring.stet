@@ -61,3 +61,26 @@ pub fn add_loop(edit store: Store, corners: [Point], left: AreaId, right: AreaId
   anchor(edit store, line.last.twin())
   Line { ..line, markers: [start] + line.markers }
 }
+
+// The place in an area's loop where a line will go.
+pub data Gap { area: AreaId, before: EdgeId, after: EdgeId }
+
+// Adds a line, and links its left side into one gap and its right side into the other.
+pub fn add_line(edit store: Store, bends: [Point], left: Gap, right: Gap) -> Line {
+  from = store.edge(right.after).origin
+  to = store.edge(left.after).origin
+  line = lay_line(edit store, from, bends, to, left.area, right.area)
+  link(edit store, left.before, line.first)
+  link(edit store, line.last, left.after)
+  link(edit store, right.before, line.last.twin())
+  link(edit store, line.first.twin(), right.after)
+  anchor(edit store, line.first)
+  anchor(edit store, line.last.twin())
+  line
+}
+
+// The gap that an edge would leave.
+pub fn gap_at(edit store: Store, id: EdgeId) -> Gap {
+  edge = store.edge(id)
+  Gap { area: edge.area, before: edge.previous, after: edge.next }
+}
