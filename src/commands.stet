@@ -12,17 +12,19 @@ pub type Command =
   // start a map with one area, from these corners or standard input's
   | create(corners: List<Point>)
   | insert(from: MarkerId, to: MarkerId, points: Points)  // add markers between two adjacent ones
-  | move(marker: MarkerId, point: Point)  // move a marker
+  | move(marker: MarkerId, point: Point)                  // move a marker
+  // divide an area along a line between two of its markers
+  | divide(area: AreaId, from: MarkerId, to: MarkerId, bends: List<Point>)
   | outline(area: AreaId)  // list an area's markers, counterclockwise
-  | areas  // list every area and its size
+  | areas                  // list every area and its size
 
 type Points = List<Point> where it.size > 0
 
 pub Command is cli.Cli
 
 pub table access(command: Command) -> Access {
-  :create(_) or :insert(_, _, _) or :move(_, _) => :read_write
-  :outline(_) or :areas                         => :read_only
+  :create(_) or :insert(_, _, _) or :move(_, _) or :divide(_, _, _, _) => :read_write
+  :outline(_) or :areas => :read_only
 }
 
 // Returns the lines to print, as `run` does.
@@ -41,6 +43,8 @@ pub fn run(edit store: Store, command: Command) -> Text {
     :move(marker, point) => {
       "moved marker {marker} from {edits.move(edit store, marker, point)} to {point}\n"
     }
+    :divide(area, from, to, bends) =>
+      reports.division(edits.divide(edit store, area, from, to, bends))
     :outline(area) => reports.outline(edit store, area)
     :areas => reports.areas(edit store)
   }

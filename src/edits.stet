@@ -3,18 +3,25 @@
 import ./geometry { Point }
 import ./outlines
 import ./records { AreaId, EdgeId, Marker, MarkerId, outside }
-import ./rings
+import ./rings { Ring }
 import ./store { Store }
 import ./wiring
 
 // An edit that names the wrong markers or areas. For a bad shape, see `outlines.Flaw`.
-pub type Refusal = | no_stretch(MarkerId, MarkerId)
+pub type Refusal =
+  | no_stretch(MarkerId, MarkerId)
+  | not_on_border(MarkerId, AreaId)
+  | same_marker
+  | is_outside
 
 pub Refusal is Shown {
   fn text(self) -> Text {
     match self {
       :no_stretch(from, to) =>
         "no stretch of border runs straight from marker {from} to marker {to}"
+      :not_on_border(marker, area) => "marker {marker} isn't on the border of area {area}"
+      :same_marker => "a line needs two different markers for its ends"
+      :is_outside => "area 0 is the outside, which can't be divided or joined"
     }
   }
 }
@@ -77,4 +84,66 @@ pub fn move(edit store: Store, id: MarkerId, point: Point) -> Point {
   marker = store.marker(id)
   store.put_marker(id, Marker { ..marker, point })
   marker.point
+}
+
+// Reads the ring of an area that may be divided or joined.
+fn land(edit store: Store, area: AreaId) -> Ring {
+  if area == outside { fail Refusal.is_outside }
+  rings.of_area(edit store, area)
+}
+
+fn corner_index(ring: Ring, marker: MarkerId) -> Int {
+  ring.steps.find_where(step => step.marker == marker)
+    else fail Refusal.not_on_border(marker, ring.area)
+}
+
+pub data Measured { area: AreaId, doubled_size: i128 }
+
+fn measure(area: AreaId, outline: [Point]) -> Measured {
+  Measured { area, doubled_size: outlines.doubled_size(outline) }
+}
+
+pub data Divided { whole: Measured, left: Measured, right: Measured, markers: List<MarkerId> }
+
+// Draws a line between two of an area's markers. The part on its left keeps the area's number.
+pub fn divide(
+  edit store: Store,
+  area: AreaId,
+  from: MarkerId,
+  to: MarkerId,
+  bends: [Point],
+) -> Divided {
+  claim if succeeds {
+    result.left.doubled_size + result.right.doubled_size == result.whole.doubled_size
+  }
+
+  claim if succeeds {
+    result.left.doubled_size > 0 and result.right.doubled_size > 0
+  }
+
+  var ring = land(edit store, area)
+  ring.start_at(corner_index(ring, from))
+  end = corner_index(ring, to)
+  if end == 0 { fail Refusal.same_marker }
+  plan = outlines.divide(ring.outline, bends, end)
+
+  added = store.new_area()
+  left = wiring.Gap {
+    area,
+    before: ring.steps[ring.steps.size - 1].edge,
+    after: ring.steps[end].edge,
+  }
+
+  right = wiring.Gap { area: added, before: ring.steps[end - 1].edge, after: ring.steps[0].edge }
+  wiring.reassign(edit store, ring.steps[..end], added)
+  line = wiring.add_line(edit store, bends, left, right)
+  confirm(edit store, left.after, area, plan.left)
+  confirm(edit store, right.after, added, plan.right)
+
+  Divided {
+    whole: measure(area, ring.outline),
+    left: measure(area, plan.left),
+    right: measure(added, plan.right),
+    markers: line.markers,
+  }
 }

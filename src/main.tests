@@ -127,3 +127,50 @@ test "whatever fails, an insert or a move is whole or absent" with scenarios {
     "map outline 1", "map outline 0",
   ]))
 }
+
+test "a divided area's parts add up to it" with scenarios {
+  with_square(() => {
+    expect output("divide 1 1 3 3,6 4,6")
+      == "divided area 1 (size 100) into area 1 (size 37) and area 2 (size 63), adding markers 5 to 6\n"
+    expect output("outline 1")
+      == "marker 1 at 0,0\nmarker 5 at 3,6\nmarker 6 at 4,6\nmarker 3 at 10,10\nmarker 4 at 0,10\n"
+    expect output("divide 1 5 4")
+      == "divided area 1 (size 37) into area 1 (size 15) and area 3 (size 22)\n"
+
+    // Both sides of a border see the same change.
+    _ = output("move 5 3,5")
+    _ = output("insert 5 6 4,5")
+    _ = output("move 6 5,6")
+    expect output("areas") == "area 1 size 15\narea 2 size 58\narea 3 size 27\ntotal size 100\n"
+  })
+}
+
+test "a dividing line has to run inside the area and touch nothing" with scenarios {
+  with_square(() => {
+    _ = output("insert 3 4 5,5")
+    expect_refusal("divide 1 3 4", "the line doesn't run inside the area")
+    expect_refusal("divide 1 1 2 5,-5", "the line doesn't run inside the area")
+    expect_refusal(
+      "divide 1 1 3",
+      "the border from 0,0 to 10,10 would meet the one from 10,10 to 5,5",
+    )
+    expect_refusal(
+      "divide 1 1 2",
+      "the border from 10,0 to 0,0 would meet the one from 0,0 to 10,0",
+    )
+    expect_refusal(
+      "divide 1 1 2 7,3 3,3",
+      "the border from 3,3 to 10,0 would meet the one from 0,0 to 7,3",
+    )
+    expect_refusal("divide 1 1 2 5,5", "two markers would be at 5,5")
+    expect_refusal("divide 1 1 1 3,1 1,3", "a line needs two different markers for its ends")
+    expect_refusal("divide 1 1 9", "marker 9 isn't on the border of area 1")
+    expect_refusal("divide 0 3 4", "area 0 is the outside, which can't be divided or joined")
+  })
+}
+
+test "whatever fails, an area is divided or left whole" with scenarios {
+  with_square(() => check_all_or_nothing("map divide 1 1 3 3,6", reads: [
+    "map areas", "map outline 1",
+  ]))
+}

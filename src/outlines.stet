@@ -3,6 +3,8 @@
 //
 // Areas that share their borders can't overlap as long as each outline stays a simple loop and
 // keeps its direction. So an edit only has to be checked against the outlines that it changes.
+part proofs/outlines
+
 import ./geometry { Point, Segment }
 import ./sweep { Crossing }
 
@@ -179,4 +181,30 @@ pub fn redraw(kept: [Point], bends: [Point], is_outside: Bool) -> List<Point> {
   outline = close(kept, bends)
   if doubled_size(outline).sign() != if is_outside { -1 } else { 1 } { fail Flaw.inside_out }
   outline
+}
+
+// The parts on each side of a dividing line. `left` starts at the line's end, and `right` at its
+// start.
+pub data Parts { left: List<Point>, right: List<Point> }
+
+// Divides an outline along a line from its first corner, through `bends`, to the corner at `end`.
+pub fn divide(outline: [Point], bends: [Point], end: Int) -> Parts {
+  require 0 < end < outline.size
+  claim if succeeds {
+    shoelace(result.left) + shoelace(result.right) == shoelace(outline)
+  }
+
+  // Neither part is empty, so neither is as large as the whole.
+  claim if succeeds { shoelace(result.left) > 0 and shoelace(result.right) > 0 }
+
+  left_path = outline[end..] + outline[..1]
+  right_path = outline[..end + 1]
+  left = close(left_path, bends)
+  right = close(right_path, bends.reversed())
+
+  // A line that touches nothing is either all inside or all outside. If it's outside, it encloses
+  // land that isn't the area's, and that loop runs clockwise.
+  if doubled_size(left) <= 0 or doubled_size(right) <= 0 { fail Flaw.leaves_area }
+  proof parts_add_up(outline, bends, end)
+  Parts { left, right }
 }

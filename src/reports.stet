@@ -1,4 +1,5 @@
 // What the commands print about a map.
+import ./edits { Divided, Measured }
 import ./outlines
 import ./records { AreaId, MarkerId }
 import ./rings
@@ -12,11 +13,20 @@ pub fn size_text(doubled_size: i128) -> Text {
 
 // Names the markers that one edit added, whose numbers are consecutive.
 pub fn markers_text(markers: [MarkerId]) -> Text {
-  match markers.size {
-    0 => "no new markers"
-    1 => "marker {markers[0]}"
-    else => "markers {markers[0]} to {markers[markers.size - 1]}"
-  }
+  require markers.size > 0
+
+  if markers.size == 1 { return "marker {markers[0]}" }
+  "markers {markers[0]} to {markers[markers.size - 1]}"
+}
+
+fn measured_text(measured: Measured) -> Text {
+  "area {measured.area} (size {size_text(measured.doubled_size)})"
+}
+
+pub fn division(divided: Divided) -> Text {
+  parts = "{measured_text(divided.left)} and {measured_text(divided.right)}"
+  added = if divided.markers.is_empty() { "" } else { ", adding {markers_text(divided.markers)}" }
+  "divided {measured_text(divided.whole)} into {parts}{added}\n"
 }
 
 // Starts at the lowest marker, so that the text doesn't depend on which edge the area links to.

@@ -1,6 +1,7 @@
 // Changes the links between records. Nothing here looks at geometry: the edits have settled that.
 import ./geometry { Point }
 import ./records { Area, AreaId, Edge, EdgeId, Marker, MarkerId, no_edge }
+import ./rings { Step }
 import ./store { Store }
 
 // Makes `after` follow `before` around their area.
@@ -83,4 +84,11 @@ pub fn add_line(edit store: Store, bends: [Point], left: Gap, right: Gap) -> Lin
 pub fn gap_at(edit store: Store, id: EdgeId) -> Gap {
   edge = store.edge(id)
   Gap { area: edge.area, before: edge.previous, after: edge.next }
+}
+
+// Hands some edges to another area.
+pub fn reassign(edit store: Store, steps: [Step], area: AreaId) {
+  for step in steps {
+    store.put_edge(step.edge, Edge { ..store.edge(step.edge), area })
+  }
 }
