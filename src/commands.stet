@@ -15,16 +15,18 @@ pub type Command =
   | move(marker: MarkerId, point: Point)                  // move a marker
   // divide an area along a line between two of its markers
   | divide(area: AreaId, from: MarkerId, to: MarkerId, bends: List<Point>)
-  | outline(area: AreaId)  // list an area's markers, counterclockwise
-  | areas                  // list every area and its size
+  | join(kept: AreaId, absorbed: AreaId)  // remove the line between two areas
+  | outline(area: AreaId)                 // list an area's markers, counterclockwise
+  | neighbors(area: AreaId)               // list who shares each part of an area's border
+  | areas                                 // list every area and its size
 
 type Points = List<Point> where it.size > 0
 
 pub Command is cli.Cli
 
 pub table access(command: Command) -> Access {
-  :create(_) or :insert(_, _, _) or :move(_, _) or :divide(_, _, _, _) => :read_write
-  :outline(_) or :areas => :read_only
+  :create(_) or :insert(_, _, _) or :move(_, _) or :divide(_, _, _, _) or :join(_, _) => :read_write
+  :outline(_) or :neighbors(_) or :areas => :read_only
 }
 
 // Returns the lines to print, as `run` does.
@@ -45,6 +47,8 @@ pub fn run(edit store: Store, command: Command) -> Text {
     }
     :divide(area, from, to, bends) =>
       reports.division(edits.divide(edit store, area, from, to, bends))
+    :join(kept, absorbed) => reports.union(edits.join(edit store, kept, absorbed))
+    :neighbors(area) => reports.neighbors(edit store, area)
     :outline(area) => reports.outline(edit store, area)
     :areas => reports.areas(edit store)
   }

@@ -13,6 +13,7 @@ pub type Refusal =
   | not_on_border(MarkerId, AreaId)
   | same_marker
   | is_outside
+  | not_neighbors(AreaId, AreaId)
 
 pub Refusal is Shown {
   fn text(self) -> Text {
@@ -21,6 +22,7 @@ pub Refusal is Shown {
         "no stretch of border runs straight from marker {from} to marker {to}"
       :not_on_border(marker, area) => "marker {marker} isn't on the border of area {area}"
       :same_marker => "a line needs two different markers for its ends"
+      :not_neighbors(first, second) => "areas {first} and {second} have no line between them"
       :is_outside => "area 0 is the outside, which can't be divided or joined"
     }
   }
@@ -145,5 +147,30 @@ pub fn divide(
     left: measure(area, plan.left),
     right: measure(added, plan.right),
     markers: line.markers,
+  }
+}
+
+pub data Joined { kept: Measured, absorbed: Measured, whole: Measured }
+
+// Removes the line between two areas. The joined area has the number `kept`.
+pub fn join(edit store: Store, kept: AreaId, absorbed: AreaId) -> Joined {
+  claim if succeeds {
+    result.whole.doubled_size == result.kept.doubled_size + result.absorbed.doubled_size
+  }
+
+  var first = land(edit store, kept), second = land(edit store, absorbed)
+  shared = first.start_along(absorbed) else fail Refusal.not_neighbors(kept, absorbed)
+  second.start_at(corner_index(second, first.steps[shared].marker))
+  plan = outlines.join(first.outline, second.outline, shared)
+
+  wiring.reassign(edit store, second.steps[shared..], kept)
+  wiring.remove_line(edit store, first.steps[..shared])
+  store.remove_area(absorbed)
+  confirm(edit store, first.steps[shared].edge, kept, plan)
+
+  Joined {
+    kept: measure(kept, first.outline),
+    absorbed: measure(absorbed, second.outline),
+    whole: measure(kept, plan),
   }
 }

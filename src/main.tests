@@ -174,3 +174,59 @@ test "whatever fails, an area is divided or left whole" with scenarios {
     "map areas", "map outline 1",
   ]))
 }
+
+test "joining undoes dividing, and retires the numbers" with scenarios {
+  with_square(() => {
+    square = output("outline 1")
+    _ = output("divide 1 1 3 3,6 4,6")
+    expect output("join 2 1")
+      == "joined area 2 (size 63) and area 1 (size 37) into area 2 (size 100)\n"
+    expect output("outline 2") == square
+    expect_failure("outline 1", 1, "there's no area 1")
+    expect_failure("move 5 1,1", 1, "there's no marker 5")
+    expect output("divide 2 2 4 5,5").ends_with("and area 3 (size 50), adding marker 7\n")
+  })
+}
+
+// Area 2 is a lens in the middle of the square, between area 3 to its south and area 1.
+fn with_lens(scene: fn()) {
+  with_square(() => {
+    _ = output("divide 1 1 3 3,3 5,7 7,7")
+    _ = output("divide 2 5 7 7,3")
+    scene()
+  })
+}
+
+test "neighbors are listed with each line that they share" with scenarios {
+  with_square(() => expect output("neighbors 1") == "outside along markers 1 2 3 4 1\n")
+  with_lens(() => {
+    expect output("neighbors 2") == "area 1 along markers 7 6 5\narea 3 along markers 5 8 7\n"
+    expect output("neighbors 1") == """
+      outside along markers 3 4 1
+      area 2 along markers 5 6 7
+      area 3 along markers 1 5
+      area 3 along markers 7 3
+
+      """
+  })
+}
+
+test "only neighbors join, and never around another area" with scenarios {
+  with_lens(() => {
+    expect_refusal("join 1 3", "the joined area would surround another")
+    expect_refusal("join 1 1", "areas 1 and 1 have no line between them")
+    expect_refusal("join 1 0", "area 0 is the outside, which can't be divided or joined")
+    expect_failure("join 1 4", 1, "there's no area 4")
+
+    // Area 1 now only touches the lens at marker 5.
+    _ = output("divide 1 5 4")
+    expect_refusal("join 1 2", "areas 1 and 2 have no line between them")
+
+    // Areas 3 and 4 have one line between them, but would close around the lens at marker 5.
+    expect_refusal("join 3 4", "the joined area would surround another")
+  })
+}
+
+test "whatever fails, two areas are joined or left apart" with scenarios {
+  with_lens(() => check_all_or_nothing("map join 1 2", reads: ["map areas", "map neighbors 3"]))
+}

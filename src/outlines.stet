@@ -208,3 +208,17 @@ pub fn divide(outline: [Point], bends: [Point], end: Int) -> Parts {
   proof parts_add_up(outline, bends, end)
   Parts { left, right }
 }
+
+// Joins two outlines that both start with the line between them, which has `shared` sides.
+pub fn join(first: [Point], second: [Point], shared: Int) -> List<Point> {
+  require 0 < shared < first.size, shared < second.size
+  require second[..shared + 1] == first[..shared + 1].reversed()
+  claim if succeeds { shoelace(result) == shoelace(first) + shoelace(second) }
+  claim fails == not corners_differ(first[shared..] + second[shared..], 0)
+
+  // If the two also touch somewhere else, then there's other land between there and the line.
+  joined = first[shared..] + second[shared..]
+  if repeated_corner(joined, 0) is not none { fail Flaw.enclave }
+  proof join_adds_up(first, second, shared)
+  joined
+}

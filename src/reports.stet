@@ -1,5 +1,5 @@
 // What the commands print about a map.
-import ./edits { Divided, Measured }
+import ./edits { Divided, Joined, Measured }
 import ./outlines
 import ./records { AreaId, MarkerId }
 import ./rings
@@ -29,10 +29,14 @@ pub fn division(divided: Divided) -> Text {
   "divided {measured_text(divided.whole)} into {parts}{added}\n"
 }
 
-// Starts at the lowest marker, so that the text doesn't depend on which edge the area links to.
+pub fn union(joined: Joined) -> Text {
+  parts = "{measured_text(joined.kept)} and {measured_text(joined.absorbed)}"
+  "joined {parts} into {measured_text(joined.whole)}\n"
+}
+
 pub fn outline(edit store: Store, area: AreaId) -> Text {
   var ring = rings.of_area(edit store, area), text = ""
-  ring.start_at(ring.steps.find_min_by(step => step.marker) else panic("a ring has an edge"))
+  ring.start_at_lowest_marker()
   for index, step in ring.steps { text.add("marker {step.marker} at {ring.outline[index]}\n") }
   text
 }
@@ -46,4 +50,27 @@ pub fn areas(edit store: Store) -> Text {
   }
 
   text + "total size {size_text(total)}\n"
+}
+
+// One line for each unbroken line of border, in order of the neighbors' numbers.
+pub fn neighbors(edit store: Store, area: AreaId) -> Text {
+  var ring = rings.of_area(edit store, area)
+  ring.start_at_lowest_marker()
+  _ = ring.start_along(ring.steps[0].neighbor)  // So that no line wraps around the end.
+
+  var lines = List<(AreaId, List<MarkerId>)>(), done = 0
+  for line in ring.steps.chunks_by(step => step.neighbor) {
+    done += line.size
+    end = ring.steps[done % ring.steps.size].marker
+    lines.push((line[0].neighbor, line.map(step => step.marker) + [end]))
+  }
+
+  lines.sort()
+  var text = ""
+  for (neighbor, markers) in lines {
+    name = if neighbor == records.outside { "outside" } else { "area {neighbor}" }
+    text.add("{name} along markers {markers.map(marker => "{marker}").join(" ")}\n")
+  }
+
+  text
 }

@@ -67,6 +67,11 @@ pub fn Ring.start_at(edit self, index: Int) {
   @outline = @outline[index..] + @outline[..index]
 }
 
+// What's printed starts here, so that it doesn't depend on which edge the area links to.
+pub fn Ring.start_at_lowest_marker(edit self) {
+  @start_at(@steps.find_min_by(step => step.marker) else panic("a ring has an edge"))
+}
+
 // The edges that leave a marker, one for each area that meets there. It ends as `walk` does.
 pub fn edges_from(edit store: Store, id: MarkerId) -> List<EdgeId> {
   marker = store.find_marker(id) else fail Unknown.marker(id)
@@ -82,4 +87,12 @@ pub fn edges_from(edit store: Store, id: MarkerId) -> List<EdgeId> {
     if next_id == marker.edge { return edges }
     current = next_id
   }
+}
+
+// Starts the ring where a line along `neighbor` begins, and returns how many edges that line has.
+// Returns none if there's no such line, or if it goes all the way around.
+pub fn Ring.start_along(edit self, neighbor: AreaId) -> Int? {
+  @start_at(try @steps.find_where(step => step.neighbor != neighbor))
+  @start_at(try @steps.find_where(step => step.neighbor == neighbor))
+  @steps.find_where(step => step.neighbor != neighbor)
 }

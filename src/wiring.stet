@@ -92,3 +92,17 @@ pub fn reassign(edit store: Store, steps: [Step], area: AreaId) {
     store.put_edge(step.edge, Edge { ..store.edge(step.edge), area })
   }
 }
+
+// Removes a line and the markers along it, and closes up the loops at both of its ends.
+pub fn remove_line(edit store: Store, line: [Step]) {
+  first = line[0].edge
+  last = line[line.size - 1].edge
+  for (arriving, leaving) in [(first.twin(), first), (last, last.twin())] {
+    after = store.edge(arriving).next
+    link(edit store, store.edge(leaving).previous, after)
+    anchor(edit store, after)
+  }
+
+  for step in line { store.remove_stretch(step.edge) }
+  for step in line[1..] { store.remove_marker(step.marker) }
+}
