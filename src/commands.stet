@@ -1,5 +1,6 @@
 // The commands, and what each does to an open map.
 import cli
+import ./audit
 import ./edits
 import ./geometry { Point }
 import ./outlines
@@ -19,6 +20,7 @@ pub type Command =
   | outline(area: AreaId)                 // list an area's markers, counterclockwise
   | neighbors(area: AreaId)               // list who shares each part of an area's border
   | areas                                 // list every area and its size
+  | check                                 // check every record and link, and that no borders cross
 
 type Points = List<Point> where it.size > 0
 
@@ -26,7 +28,7 @@ pub Command is cli.Cli
 
 pub table access(command: Command) -> Access {
   :create(_) or :insert(_, _, _) or :move(_, _) or :divide(_, _, _, _) or :join(_, _) => :read_write
-  :outline(_) or :neighbors(_) or :areas => :read_only
+  :outline(_) or :neighbors(_) or :areas or :check                                    => :read_only
 }
 
 // Returns the lines to print, as `run` does.
@@ -51,5 +53,6 @@ pub fn run(edit store: Store, command: Command) -> Text {
     :neighbors(area) => reports.neighbors(edit store, area)
     :outline(area) => reports.outline(edit store, area)
     :areas => reports.areas(edit store)
+    :check => reports.counts(audit.check(edit store))
   }
 }

@@ -230,3 +230,7 @@ test "only neighbors join, and never around another area" with scenarios {
 test "whatever fails, two areas are joined or left apart" with scenarios {
   with_lens(() => check_all_or_nothing("map join 1 2", reads: ["map areas", "map neighbors 3"]))
 }
+
+test "check counts a sound map" with scenarios {
+  with_lens(() => expect output("check") == "sound: 8 markers, 10 stretches, 3 areas\n")
+}

@@ -94,7 +94,7 @@ spec fn sides_are_clear(outline: [Point], first: Int) -> Bool {
   }
 }
 
-fn repeated_corner(outline: [Point], first: Size) -> Point? {
+pub fn repeated_corner(outline: [Point], first: Size) -> Point? {
   require first <= outline.size
   claim (result is none) == corners_differ(outline, first)
 

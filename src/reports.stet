@@ -1,6 +1,6 @@
 // What the commands print about a map.
+import ./audit
 import ./edits { Divided, Joined, Measured }
-import ./outlines
 import ./records { AreaId, MarkerId }
 import ./rings
 import ./store { Store }
@@ -34,6 +34,10 @@ pub fn union(joined: Joined) -> Text {
   "joined {parts} into {measured_text(joined.whole)}\n"
 }
 
+pub fn counts(found: audit.Counts) -> Text {
+  "sound: {found.markers} markers, {found.stretches} stretches, {found.areas.with_noun("area", "areas")}\n"
+}
+
 pub fn outline(edit store: Store, area: AreaId) -> Text {
   var ring = rings.of_area(edit store, area), text = ""
   ring.start_at_lowest_marker()
@@ -44,7 +48,7 @@ pub fn outline(edit store: Store, area: AreaId) -> Text {
 pub fn areas(edit store: Store) -> Text {
   var text = "", total = i128(0)
   for area in rings.area_ids(edit store) {
-    size = outlines.doubled_size(rings.of_area(edit store, area).outline)
+    size = rings.of_area(edit store, area).doubled_size()
     text.add("area {area} size {size_text(size)}\n")
     total += size
   }

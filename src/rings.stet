@@ -1,5 +1,6 @@
 // Walks the loop of edges around an area.
 import ./geometry { Point }
+import ./outlines
 import ./pages { Damaged }
 import ./records { AreaId, EdgeId, MarkerId }
 import ./store { Store }
@@ -59,6 +60,16 @@ pub fn area_ids(edit store: Store) -> List<AreaId> {
   }
 
   ids
+}
+
+// It's negative for the outside.
+pub fn Ring.doubled_size(self) -> i128 {
+  size = outlines.doubled_size(@outline)
+  if size.sign() != if @area == records.outside { -1 } else { 1 } {
+    fail Damaged { detail: "area {@area} is inside out" }
+  }
+
+  size
 }
 
 // Makes the step with this index the first.

@@ -131,3 +131,14 @@ fn Store.next_free_edge(edit self, id: EdgeId) -> EdgeId {
   if @find_edge(id) is some(edge) and edge.is_free() { return edge.next }
   fail Damaged { detail: "edge {id} is listed as free, but isn't" }
 }
+
+pub fn Store.count_free_stretches(edit self) -> Int {
+  var count = 0, id = @header.first_free_edge
+  while id != no_edge {
+    count += 1
+    if count > @slot_count(:edges) { fail Damaged { detail: "the list of free edges never ends" } }
+    id = @next_free_edge(id)
+  }
+
+  count
+}

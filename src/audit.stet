@@ -1,0 +1,68 @@
+// Checks a whole map. An edit only looks at the areas that it changes, and this takes nothing on
+// trust from that: it follows every link, and looks for a crossing among all the stretches at once.
+import ./geometry { Point, Segment }
+import ./outlines
+import ./pages { Damaged }
+import ./records { AreaId, EdgeId, MarkerId, outside }
+import ./rings
+import ./store { Store }
+import ./sweep
+
+pub data Counts { markers: Int, stretches: Int, areas: Int }
+
+pub fn check(edit store: Store) -> Counts {
+  areas = rings.area_ids(edit store)
+  var stretches = List<Segment>(), walked = 0
+  for area in [outside] + areas { walked += check_area(edit store, area, edit stretches) }
+
+  // Slots 0 and 1 are never used.
+  if walked + 2 * store.count_free_stretches() + 2 != store.slot_count(:edges)
+      or walked != 2 * stretches.size {
+    fail Damaged { detail: "some edges belong to no area" }
+  }
+
+  markers = check_markers(edit store, walked)
+  if sweep.find_crossing(stretches) is some(crossing) {
+    fail Damaged { detail: "the border from {crossing.first} meets the one from {crossing.second}" }
+  }
+
+  Counts { markers, stretches: stretches.size, areas: areas.size }
+}
+
+// Returns how many edges the area has. Of a stretch's two edges, the lower adds it to the list.
+fn check_area(edit store: Store, area: AreaId, edit stretches: List<Segment>) -> Int {
+  ring = rings.of_area(edit store, area) catch rings.Unknown(_) {
+    fail Damaged { detail: "area {area} is missing" }
+  }
+
+  _ = ring.doubled_size()
+  if outlines.repeated_corner(ring.outline, 0) is some(point) {
+    fail Damaged { detail: "the border of area {area} passes {point} twice" }
+  }
+
+  for index, step in ring.steps {
+    if step.edge < step.edge.twin() { stretches.push(outlines.side(ring.outline, index)) }
+  }
+
+  ring.steps.size
+}
+
+// Returns how many markers there are.
+fn check_markers(edit store: Store, edge_count: Int) -> Int {
+  var points = List<Point>(), leaving = 0
+  for slot in 1..store.slot_count(:markers) {
+    marker = store.find_marker(MarkerId(slot)) else continue
+    points.push(marker.point)
+    leaving += rings.edges_from(edit store, MarkerId(slot)).size
+  }
+
+  if leaving != edge_count {
+    fail Damaged { detail: "some edges can't be reached from their marker" }
+  }
+
+  if outlines.repeated_corner(points, 0) is some(point) {
+    fail Damaged { detail: "two markers are at {point}" }
+  }
+
+  points.size
+}

@@ -1,0 +1,64 @@
+// These make the damage that a checksum can't see, by writing wrong records through the store.
+import system { FakeDisk }
+import ./edits
+import ./helpers { at, points }
+import ./records { Area, Edge, Marker }
+
+with Fs, Disk, FileInfo, FileControl = FakeDisk.new()
+
+// A square with a line through marker 5, and a free stretch. Its edges are in slots 2 to 15.
+fn sample() -> Store {
+  var store = Store.create("map")
+  _ = edits.create(edit store, outlines.enclose(points("0,0 10,0 10,10 0,10")))
+  _ = edits.divide(edit store, AreaId(1), MarkerId(1), MarkerId(3), points("6,4"))
+  added = edits.divide(edit store, AreaId(1), MarkerId(5), MarkerId(4), []).right.area
+  _ = edits.join(edit store, AreaId(1), added)
+  store
+}
+
+test "a sound map is counted" {
+  var store = sample()
+  expect check(edit store) == Counts { markers: 5, stretches: 6, areas: 2 }
+}
+
+test "any one wrong link in an edge is found" {
+  var store = sample()
+  id = EdgeId(each(2..14))
+  edge = store.edge(id)
+  for value in u32(0)..17 {
+    for wrong in [
+      Edge { ..edge, origin: MarkerId(value) },
+      Edge { ..edge, area: AreaId(value) },
+      Edge { ..edge, next: EdgeId(value) },
+      Edge { ..edge, previous: EdgeId(value) },
+    ] {
+      store.put_edge(id, wrong)
+      if wrong != edge { expect check(edit store) fails Damaged { .. } }
+    }
+  }
+}
+
+test "a marker in the wrong place is found" {
+  var store = sample()
+  marker = store.marker(MarkerId(5))
+  store.put_marker(MarkerId(5), Marker {
+    ..marker,
+    point: at(each("0,0", "10,0", "5,0", "5,-1", "20,-10")),
+  })
+
+  expect check(edit store) fails Damaged { .. }
+}
+
+test "a stray or missing record is found" {
+  var store = sample()
+  match each(0..6) {
+    0 => _ = store.new_stretch()
+    1 => store.put_marker(store.new_marker(), Marker { point: at("1,7"), edge: EdgeId(2) })
+    2 => store.put_area(store.new_area(), Area { edge: EdgeId(2) })
+    3 => store.remove_area(AreaId(each(0, 2)))
+    4 => store.remove_marker(MarkerId(5))
+    else => store.remove_stretch(EdgeId(14))  // It's already free, so the list becomes a loop.
+  }
+
+  expect check(edit store) fails Damaged { .. }
+}
