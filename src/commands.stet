@@ -17,18 +17,19 @@ pub type Command =
   // divide an area along a line between two of its markers
   | divide(area: AreaId, from: MarkerId, to: MarkerId, bends: List<Point>)
   | join(kept: AreaId, absorbed: AreaId)  // remove the line between two areas
-  | outline(area: AreaId)                 // list an area's markers, counterclockwise
-  | neighbors(area: AreaId)               // list who shares each part of an area's border
-  | areas                                 // list every area and its size
-  | check                                 // check every record and link, and that no borders cross
+  | batch  // run standard input's commands, one to a line, as a single step
+  | outline(area: AreaId)  // list an area's markers, counterclockwise
+  | neighbors(area: AreaId)  // list who shares each part of an area's border
+  | areas  // list every area and its size
+  | check  // check every record and link, and that no borders cross
 
 type Points = List<Point> where it.size > 0
 
 pub Command is cli.Cli
 
 pub table access(command: Command) -> Access {
-  :create(_) or :insert(_, _, _) or :move(_, _) or :divide(_, _, _, _) or :join(_, _) => :read_write
-  :outline(_) or :neighbors(_) or :areas or :check                                    => :read_only
+  :create(_) or :insert(_, _, _) or :move(_, _) or :divide(_, _, _, _) or :join(_, _) or :batch => :read_write
+  :outline(_) or :neighbors(_) or :areas or :check => :read_only
 }
 
 // Returns the lines to print, as `run` does.
@@ -40,7 +41,7 @@ pub fn create(edit store: Store, border: outlines.Border) -> Text {
 // Returns the lines to print.
 pub fn run(edit store: Store, command: Command) -> Text {
   match command {
-    :create(_) => panic("main runs this command itself")
+    :create(_) | :batch => panic("main runs this command itself")
     :insert(from, to, points) => {
       "inserted {reports.markers_text(edits.insert(edit store, from, to, points))}\n"
     }

@@ -4,6 +4,7 @@
 import cli
 import io
 import system
+import ./batch
 import ./commands { Command }
 import ./edits
 import ./geometry { Point }
@@ -22,16 +23,14 @@ Options is cli.Cli { map as "MAP", command as "COMMAND" }
 // Its position is the exit code.
 type Status = done | refused | bad_usage | damaged | file_error | output_lost
 
-data BadInput { message: Text }
+data BadPoint { word: Text }
 
 fn report(status: Status, message: Str) -> u8 {
   io.report(u8(Int(status)), "boundary: {system.unquoted_line(message)}")
 }
 
 fn read_corners() -> List<Point> {
-  io.read_stdin().utf8_lossy().words().map(word => {
-    Point.read(word) else fail BadInput { message: "\"{word}\" isn't a point" }
-  })
+  io.read_stdin().utf8_lossy().words().map(word => { Point.read(word) else fail BadPoint { word } })
 }
 
 fn commit(take store: Store) {
@@ -49,34 +48,62 @@ fn create(folder: Path, corners: [Point]) -> Text {
   output
 }
 
-fn run(folder: Path, command: Command) -> Text {
-  if command is :create(corners) { return create(folder, corners) }
+// Reads all of its input before it opens the map, so that a slow writer holds nobody up.
+fn run_batch(folder: Path, edit line_number: Int?) -> Text {
+  entries = batch.parse(io.read_stdin().utf8_lossy())
+  is_edit = entries.any(entry => commands.access(entry.command) is :read_write)
+  transact(folder, if is_edit { :read_write } else { :read_only }, (edit store) => {
+    var output = ""
+    for entry in entries {
+      line_number = entry.line_number
+      output.add(commands.run(edit store, entry.command))
+    }
 
-  access = commands.access(command)
+    line_number = none
+    output
+  })
+}
+
+// If `work` fails, nothing that it changed is saved.
+fn transact<E>(folder: Path, access: pager.Access, work: fn(edit Store) -> Text fails E) -> Text {
   var store = Store.open(folder, access)
-  output = commands.run(edit store, command)
+  output = work(edit store)
   if access is :read_write { commit(take store) }
   output
 }
 
+// If it fails in a batch's line, it leaves that line's number in `line_number`.
+fn run(folder: Path, command: Command, edit line_number: Int?) -> Text {
+  match command {
+    :create(corners) => create(folder, corners)
+    :batch => run_batch(folder, edit line_number)
+    else =>
+      transact(folder, commands.access(command), (edit store) => commands.run(edit store, command))
+  }
+}
+
 fn main() -> u8 {
   options = cli.read<Options>("boundary") catch e { return cli.report(e) }
-  output = run(options.map.path(), options.command) catch e {
-    return match e {
-      outlines.Flaw(flaw) => report(:refused, "refused: {flaw}")
-      edits.Refusal(refusal) => report(:refused, "refused: {refusal}")
-      rings.Unknown(unknown) => report(:refused, "{unknown}")
-      layout.Full(full) =>
-        report(:refused, "refused: the map has no room for more {full.table.name}")
-      store.OpenError(:map_exists) =>
-        report(:refused, "refused: {options.map.text()} already has a map")
-      store.OpenError(:no_map) => report(:bad_usage, "there's no map in {options.map.text()}")
-      BadInput(bad) => report(:bad_usage, bad.message)
-      pages.Damaged(damage) => report(:damaged, "{damage}")
-      pager.NotSaved(failure) =>
-        report(:file_error, "the edit may not have been saved: {failure.cause}")
-      io.Error(cause) => report(:file_error, "{cause}")
+  var line_number: Int? = none
+  output = run(options.map.path(), options.command, edit line_number) catch e {
+    (status, message): (Status, Text) = match e {
+      outlines.Flaw(flaw) => (:refused, "refused: {flaw}")
+      edits.Refusal(refusal) => (:refused, "refused: {refusal}")
+      rings.Unknown(unknown) => (:refused, "{unknown}")
+      layout.Full(full) => (:refused, "refused: the map has no room for more {full.table.name}")
+      store.OpenError(:map_exists) => (:refused, "refused: {options.map.text()} already has a map")
+      store.OpenError(:no_map) => (:bad_usage, "there's no map in {options.map.text()}")
+      BadPoint(bad) => (:bad_usage, "\"{bad.word}\" isn't a point")
+      batch.BadLine(bad) => (:bad_usage, "line {bad.line_number}: {bad.reason}")
+      pages.Damaged(damage) => (:damaged, "{damage}")
+      pager.NotSaved(failure) => (:file_error, "the edit may not have been saved: {failure.cause}")
+      io.Error(cause) => (:file_error, "{cause}")
     }
+
+    return report(
+      status,
+      if line_number is some(number) { "line {number}: {message}" } else { message },
+    )
   }
 
   io.with_stdout(add => add(output)) catch e {

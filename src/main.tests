@@ -1,5 +1,5 @@
 // These tests run the real main on a simulated machine.
-import server/scenarios { CommandResult, check_all_or_nothing, run_command }
+import server/scenarios { CommandResult, check_all_or_nothing, check_concurrent, run_command }
 
 fn with_tool(scene: fn()) { scenarios.run(main, autostart: false, scene) }
 
@@ -233,4 +233,62 @@ test "whatever fails, two areas are joined or left apart" with scenarios {
 
 test "check counts a sound map" with scenarios {
   with_lens(() => expect output("check") == "sound: 8 markers, 10 stretches, 3 areas\n")
+}
+
+const survey = "insert 1 2 5,0\ninsert 3 4 5,10\ndivide 1 5 6\n"
+
+test "a batch's lines build on each other" with scenarios {
+  with_square(() => {
+    expect output("batch", input: survey + "neighbors 2\n") == """
+      inserted marker 5
+      inserted marker 6
+      divided area 1 (size 100) into area 1 (size 50) and area 2 (size 50)
+      outside along markers 5 2 3 6
+      area 1 along markers 6 5
+
+      """
+    expect output("areas") == "area 1 size 50\narea 2 size 50\ntotal size 100\n"
+    expect output("batch", input: "") == ""
+  })
+}
+
+test "one bad line undoes the whole batch" with scenarios {
+  with_square(() => {
+    expect_failure(
+      "batch",
+      1,
+      "line 4: refused: two markers would be at 0,0",
+      input: survey + "move 5 0,0",
+    )
+    expect_failure("batch", 2, "line 4: create can't be part of a batch", input: survey + "create")
+  })
+}
+
+test "whatever fails, a batch is whole or absent" with scenarios {
+  with_square(() => check_all_or_nothing("map batch", input: survey, reads: [
+    "map areas", "map check",
+  ]))
+}
+
+// The diagonals cross, the join needs one of them, and the move is only safe without the second.
+table Concurrent | arguments: Str {
+  rising         | "map divide 1 1 3"
+  falling        | "map divide 1 2 4"
+  move           | "map move 3 4,4"
+  join           | "map join 1 2"
+  list           | "map areas"
+}
+
+test "two commands at once act as if one ran after the other" with scenarios {
+  set_time_limit(120s)
+  (first, second) = (each(Concurrent.all), each(Concurrent.all))
+  with_square(() => check_concurrent(first.arguments, second.arguments, reads: [
+    "map areas", "map check",
+  ]))
+}
+
+test "of two runs that create a map at once, one is refused" with scenarios {
+  with_tool(() => check_concurrent("map create 0,0 4,0 0,4", "map create 0,0 6,0 0,6", reads: [
+    "map areas",
+  ]))
 }
