@@ -1,0 +1,117 @@
+// Random surveys, on a grid so small that most edits touch or cross something.
+import random { Rng }
+import system { FakeDisk }
+import ./helpers { points }
+import ./model { Model, Spot, sides, starting_at }
+import ./rings
+
+with Fs, Disk, FileInfo, FileControl = FakeDisk.new()
+
+const grid = 10
+
+fn any_spot(edit rng: Rng) -> Spot { Spot { x: rng.between(-1, grid), y: rng.between(-1, grid) } }
+
+fn pick(edit rng: Rng, items: [Int]) -> Int { rng.choice(items) else panic("a map isn't empty") }
+
+fn spots_text(spots: [Spot]) -> Text { spots.map(spot => "{spot.x},{spot.y}").join(" ") }
+
+// Returns a command, and what the model makes of it.
+fn any_edit(edit rng: Rng, before: Model) -> (Text, Model?) {
+  area = pick(edit rng, before.areas.keys())
+  markers = before.areas.get(area) else panic("it was just listed")
+  index = rng.below(markers.size)
+  from = markers[index]
+  other = if rng.chance(0.9) { pick(edit rng, markers) } else { rng.below(before.next_marker + 1) }
+  bends = List.filled_by(rng.below(3), _ => any_spot(edit rng))
+  spot = any_spot(edit rng)
+  match rng.below(10) {
+    0 | 1 => {
+      to = if rng.chance(0.7) { markers[(index + 1) % markers.size] } else { other }
+      ("insert {from} {to} {spots_text(bends + [spot])}", before.insert(from, to, bends + [spot]))
+    }
+    2..=4 => ("move {other} {spots_text([spot])}", before.move(other, spot))
+    5..=8 =>
+      ("divide {area} {from} {other} {spots_text(bends)}", before.divide(area, from, other, bends))
+    else => {
+      absorbed = if rng.chance(0.9) {
+        pick(edit rng, before.areas.keys())
+      } else {
+        rng.below(before.next_area + 1)
+      }
+
+      ("join {area} {absorbed}", before.join(area, absorbed))
+    }
+  }
+}
+
+fn run_line(edit store: Store, line: Str) -> Text {
+  run(edit store, cli.parse<Command>("test", line.words().list()))
+}
+
+fn is_accepted(line: Str) -> Bool {
+  var store = Store.open("map", :read_write)
+  _ = run_line(edit store, line) catch e {
+    expect e is outlines.Flaw(_) | edits.Refusal(_) | rings.Unknown(_)
+    return false
+  }
+
+  expect store.commit() is :in_pages
+  true
+}
+
+fn halved(doubled: Int) -> Text { "{F64(doubled) / 2.0}" }
+
+// The sides that a report of neighbors lists, each with the area beyond it.
+fn listed_sides(report: Str) -> List<(Text, Int, Int)> {
+  report.lines().flat_map(line => {
+    (name, some(rest)) = line.cut_text(" along markers ") else panic("a line names its markers")
+    markers = rest.words().map(word => word.to_int() else panic("a marker is a number"))
+    List.filled_by(markers.size - 1, i => ("{name}", markers[i], markers[i + 1]))
+  })
+}
+
+fn name_beyond(expected: Model, from: Int, to: Int) -> Text {
+  for area, markers in expected.areas {
+    if sides(markers).has((to, from)) { return "area {area}" }
+  }
+
+  "outside"
+}
+
+fn expect_same(expected: Model) {
+  var store = Store.open("map", :read_only), sizes = "", total = 0
+  for area, markers in expected.areas {
+    ordered = starting_at(markers, markers.min() else 0) else panic("an area has markers")
+    lines = ordered.map(marker => "marker {marker} at {spots_text([expected.spot(marker)])}\n")
+    expect run_line(edit store, "outline {area}") == lines.join("")
+
+    beyond = sides(markers).map(((from, to)) => (name_beyond(expected, from, to), from, to))
+    expect listed_sides(run_line(edit store, "neighbors {area}")).sorted() == beyond.sorted()
+
+    sizes.add("area {area} size {halved(expected.doubled_size(markers))}\n")
+    total += expected.doubled_size(markers)
+  }
+
+  expect run_line(edit store, "areas") == "{sizes}total size {halved(total)}\n"
+  expect audit.check(edit store).markers == expected.spots.size
+}
+
+test "random edits agree with a plain model, and no land ever has two owners" {
+  set_time_limit(120s)
+  var rng = random.new(each(0..24)), store = Store.create("map"), accepted = Set<Text>()
+  corners = points("0,0 9,0 9,9 0,9")
+  _ = create(edit store, outlines.enclose(corners))
+  _ = store.commit()
+
+  var expected = Model.new(corners.map(corner => Spot { x: corner.x, y: corner.y }))
+  for _ in 0..600 {
+    (line, after) = any_edit(edit rng, expected)
+    expect (line, is_accepted(line)) == (line, after is not none)
+    expected = after else continue
+    accepted.add(line.cut(' ').0)
+    expect_same(expected)
+    for _ in 0..10 { expect expected.owners(any_spot(edit rng)) <= 1 }
+  }
+
+  expect accepted == Set.of(["insert", "move", "divide", "join"])
+}
