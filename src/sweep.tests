@@ -8,7 +8,7 @@ fn any_pair_crosses(segments: [Segment]) -> Bool {
 }
 
 fn expect_same_as_every_pair(segments: [Segment]) {
-  found = find_crossing(segments)
+  found = find_crossing(segments, block_size: each(1, 2, 128))
   expect (found is not none) == any_pair_crosses(segments)
   if found is some(crossing) {
     expect crossing.first.crosses(crossing.second)
@@ -27,12 +27,13 @@ fn draw(edit rng: random.Rng) -> Point { Point { x: i32(rng.below(6)), y: i32(rn
 // Random segments nearly always cross somewhere, so this grows a drawing in which none do.
 test "the sweep finds the one bad segment in a crowded drawing" {
   var rng = random.new(each(0..40)), drawing = List<Segment>()
+  block_size = each(1, 2, 128)
   for _ in 0..120 {
     segment = Segment { from: draw(edit rng), to: draw(edit rng) }
     if segment.from == segment.to { continue }
     is_bad = drawing.any(other => other.crosses(segment))
     drawing.push(segment)
-    expect (find_crossing(drawing) is not none) == is_bad
+    expect (find_crossing(drawing, block_size) is not none) == is_bad
     if is_bad { _ = drawing.pop() }
   }
 }
