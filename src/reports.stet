@@ -35,7 +35,8 @@ pub fn union(joined: Joined) -> Text {
 }
 
 pub fn counts(found: audit.Counts) -> Text {
-  "sound: {found.markers} markers, {found.stretches} stretches, {found.areas.with_noun("area", "areas")}\n"
+  noun = if found.areas == 1 { "area" } else { "areas" }
+  "sound: {found.markers} markers, {found.stretches} stretches, {found.areas} {noun}\n"
 }
 
 pub fn outline(edit store: Store, area: AreaId) -> Text {

@@ -1,0 +1,51 @@
+#!/bin/sh
+# Runs every command on an area with a million corners, and on a map of 90,000 areas.
+set -eu
+
+# Usage: expect_last LINE MAP COMMAND...
+expect_last() {
+  expected=$1
+  shift
+  "$PROGRAM" "$@" > out
+  actual=$(tail -n 1 out)
+  [ "$actual" = "$expected" ] || { echo "$*: expected '$expected', but got '$actual'"; exit 1; }
+}
+
+# One area shaped like a comb, whose teeth all lie across the sweep at once.
+awk 'BEGIN {
+  print "-5,1000000 -5,0"
+  for (i = 0; i < 500000; i++) print (i * 7919) % 1000000 "," 2 * i, 2000000 + i "," 2 * i + 1
+  print "0,1000000"
+}' > corners
+expect_last 'created area 1 with markers 1 to 1000003' comb create < corners
+expect_last 'inserted marker 1000004' comb insert 1 2 -5,500000
+expect_last 'moved marker 1000004 from -5,500000 to -9,500000' comb move 1000004 -9,500000
+"$PROGRAM" comb areas > before
+"$PROGRAM" comb divide 1 1000004 500003 > out
+expect_last 'area 1 along markers 500003 1000004' comb neighbors 2
+"$PROGRAM" comb join 1 2 > out
+"$PROGRAM" comb areas | diff before -
+expect_last 'marker 1000003 at 0,1000000' comb outline 1
+expect_last 'sound: 1000004 markers, 1000004 stretches, 1 area' comb check
+
+# A square of 300 by 300, which one batch cuts into strips and then into cells.
+awk -v n=300 '
+  function add(x, y) { marker[x, y] = ++markers; return " " x "," y }
+  BEGIN {
+    for (i = 0; i < n; i++) print add(i, 0) > "corners"
+    for (i = 0; i < n; i++) print add(n, i) > "corners"
+    for (i = n; i > 0; i--) print add(i, n) > "corners"
+    for (i = n; i > 0; i--) print add(0, i) > "corners"
+    for (x = 1; x < n; x++) {
+      line = "divide 1 " marker[x, n] " " marker[x, 0]
+      for (y = n - 1; y > 0; y--) line = line add(x, y)
+      print line
+    }
+    for (x = 1; x <= n; x++)
+      for (y = 1; y < n; y++) print "divide", (x < n ? x + 1 : 1), marker[x - 1, y], marker[x, y]
+  }' > survey
+expect_last 'created area 1 with markers 1 to 1200' grid create < corners
+expect_last 'divided area 1 (size 2) into area 1 (size 1) and area 90000 (size 1)' grid batch < survey
+expect_last 'total size 90000' grid areas
+[ "$(grep -c ' size 1$' out)" = 90000 ]
+expect_last 'sound: 90601 markers, 180600 stretches, 90000 areas' grid check
