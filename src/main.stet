@@ -15,6 +15,10 @@ import ./pages
 import ./rings
 import ./store { Store }
 
+// Only a commit changes a map's files, so the journal covers every edit, even one that's added
+// later.
+claim never uses files except [files.read, io.lock, io.make_folders, pager.Pager.commit]
+
 // Keeps a map of areas that share their borders, in the folder MAP. A point is written X,Y.
 data Options { map: cli.File, command: Command }
 

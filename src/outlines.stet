@@ -196,6 +196,18 @@ pub fn divide(outline: [Point], bends: [Point], end: Int) -> Parts {
 
   // Neither part is empty, so neither is as large as the whole.
   claim if succeeds { shoelace(result.left) > 0 and shoelace(result.right) > 0 }
+  claim if succeeds {
+    result.left == outline[end..] + outline[..1] + bends
+      and result.right == outline[..end + 1] + bends.reversed()
+  }
+
+  claim if succeeds {
+    corners_differ(result.left, outline.size - end + 1) and corners_differ(result.right, end + 1)
+  }
+
+  claim if succeeds and bends.size < 100 {
+    sides_are_clear(result.left, outline.size - end) and sides_are_clear(result.right, end)
+  }
 
   left_path = outline[end..] + outline[..1]
   right_path = outline[..end + 1]
