@@ -88,8 +88,6 @@ pub proof fn a_common_point_is_a_crossing(
   boxes_meet(first, second, along, across, whole)
   ends_straddle(first, second, along, across, whole)
   ends_straddle(second, first, across, along, whole)
-  prove slant(first, second) == -slant(second, first)
-  ranks_coincide(first, second, along, across, whole)
   ranges_overlap(
     first.from.rank(),
     first.to.rank(),

@@ -101,7 +101,6 @@ pub fn repeated_corner(outline: [Point], first: Size) -> Point? {
   var added = Set<Point>()
   for j in first..outline.size {
     invariant every point: Point { added.has(point) == outline[first..j].has(point) }
-    invariant every b in first..j { added.has(outline[b]) }
     invariant every b in first..j {
       every a in first..b { outline[a] != outline[b] }
     }
@@ -111,8 +110,6 @@ pub fn repeated_corner(outline: [Point], first: Size) -> Point? {
   }
 
   for i in 0..first {
-    invariant every a in 0..i { not added.has(outline[a]) }
-
     if added.has(outline[i]) { return outline[i] }
   }
 

@@ -33,12 +33,6 @@ proof fn turns_in_proportion(first: Segment, second: Segment, along: Int, across
   claim turn(first.from, first.to, second.to) * whole == (whole - across) * slant(first, second)
 }
 
-proof fn ranks_coincide(first: Segment, second: Segment, along: Int, across: Int, whole: Int) {
-  require coincide(first, second, along, across, whole)
-  claim blend(first.from.rank(), first.to.rank(), along, whole)
-    == blend(second.from.rank(), second.to.rank(), across, whole)
-}
-
 // Where the second segment's ends lie, as seen from the first one's line.
 proof fn ends_straddle(first: Segment, second: Segment, along: Int, across: Int, whole: Int) {
   require 0 <= across <= whole, whole > 0
@@ -53,21 +47,6 @@ proof fn ends_straddle(first: Segment, second: Segment, along: Int, across: Int,
   }
 
   turns_in_proportion(first, second, along, across, whole)
-  signs_follow(
-    turn(first.from, first.to, second.from),
-    turn(first.from, first.to, second.to),
-    slant(first, second),
-    across,
-    whole,
-  )
-}
-
-proof fn signs_follow(start: Int, end: Int, slope: Int, part: Int, whole: Int) {
-  require 0 <= part <= whole, whole > 0
-  require start * whole == -part * slope, end * whole == (whole - part) * slope
-  claim if part == 0 or slope == 0 { start == 0 }
-  claim if part == whole or slope == 0 { end == 0 }
-  claim if 0 < part < whole and slope != 0 { start < 0 < end or end < 0 < start }
 }
 
 spec fn is_between(a: Int, middle: Int, b: Int) -> Bool { a < middle < b or b < middle < a }

@@ -6,8 +6,6 @@ proof fn swept_joins(first: [Point], second: [Point]) {
   claim swept(first + second)
     == swept(first) + wedge(first[first.size - 1], second[0]) + swept(second)
 
-  prove (first + second)[..first.size + second.size - 1] == first + second[..second.size - 1]
-
   if second.size > 1 { swept_joins(first, second[..second.size - 1]) }
 }
 
@@ -17,7 +15,6 @@ proof fn swept_backward(path: [Point]) {
   if path.size > 1 {
     rest = path[..path.size - 1]
     swept_backward(rest)
-    prove path.reversed() == [path[path.size - 1]] + rest.reversed()
     swept_joins([path[path.size - 1]], rest.reversed())
   }
 }
@@ -32,8 +29,9 @@ proof fn parts_add_up(outline: [Point], bends: [Point], end: Int) {
 
   swept_joins(outline[..end], outline[end..])
   swept_joins(outline[end..], outline[..1])
-  prove outline[..end + 1][..end] == outline[..end]
   prove swept(outline[..end + 1]) == swept(outline[..end]) + wedge(outline[end - 1], outline[end])
+
+  // Each part is its share of the old outline and the line, which the two walk in opposite ways.
   if bends.size > 0 {
     swept_joins(outline[end..] + outline[..1], bends)
     swept_joins(outline[..end + 1], bends.reversed())
@@ -46,12 +44,7 @@ pub proof fn size_ignores_start(outline: [Point], start: Int) {
   require 0 <= start < outline.size
   claim shoelace(outline[start..] + outline[..start]) == shoelace(outline)
 
-  prove outline == outline[..start] + outline[start..]
-
-  if start > 0 {
-    swept_joins(outline[..start], outline[start..])
-    swept_joins(outline[start..], outline[..start])
-  }
+  if start > 0 { swept_joins(outline[..start], outline[start..]) }
 }
 
 proof fn join_adds_up(first: [Point], second: [Point], shared: Int) {
@@ -60,18 +53,11 @@ proof fn join_adds_up(first: [Point], second: [Point], shared: Int) {
   claim shoelace(first[shared..] + second[shared..]) == shoelace(first) + shoelace(second)
 
   swept_splits(first, shared)
-  swept_splits(second, shared)
   swept_backward(first[..shared + 1])
   prove second[..shared + 1][0] == first[shared] and second[..shared + 1][shared] == first[0]
-  swept_joins(first[shared..], second[shared..])
 }
 
 proof fn swept_splits(path: [Point], at: Int) {
   require 0 < at < path.size
   claim swept(path) == swept(path[..at + 1]) + swept(path[at..])
-
-  prove path == path[..at] + path[at..]
-
-  swept_joins(path[..at], path[at..])
-  prove path[..at + 1][..at] == path[..at]
 }
