@@ -15,3 +15,19 @@
 5. An edit happens completely or not at all. One that's refused changes nothing, and one that's
    reported as done is never lost.
 6. Damaged files are reported as damaged, and never printed as if they were a map.
+
+## Other rules
+- An insert or a move is judged by where the border ends up, and not by the way there. It may
+  shift land between areas, but can't turn an area inside out.
+- A dividing line starts and ends at two different markers that the area already has. To start in
+  the middle of a stretch, insert a marker there first.
+- A join removes the markers along the line, but keeps the two at its ends.
+- A join is also refused if the two areas touch at a marker away from their line, since the joined
+  area would close around another there.
+- Areas that only touch at a marker aren't neighbors.
+- The number of a removed marker or area is never given out again.
+- An outline starts at its lowest marker number. Area 0's runs clockwise.
+- If the journal is saved but the pages can't be written, the edit counts as done: it exits with 0
+  and prints a warning, every command sees it, and the next edit writes it to the pages.
+- A command waits for as long as another has the map. Only readers run together.
+- Damage is reported with exit code 3 when a command reads the damaged page. Nothing repairs it.
