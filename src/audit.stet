@@ -11,6 +11,7 @@ import ./sweep
 pub data Counts { markers: Int, stretches: Int, areas: Int }
 
 pub fn check(edit store: Store) -> Counts {
+  store.check_pages()
   areas = rings.area_ids(edit store)
   var stretches = List<Segment>(), walked = 0
   for area in [outside] + areas { walked += check_area(edit store, area, edit stretches) }

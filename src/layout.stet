@@ -1,6 +1,8 @@
-// Where each record is in the file. Page 0 holds the header. The rest belong to three tables, each
-// of which grows by extents of 1, 2, 4 … pages, so the header alone locates any record.
+// Where each record is in the file. Page 0 holds the header. The rest belong to the index or to
+// three tables, each of which grows by extents of 1, 2, 4 … pages, so the header alone locates any
+// record.
 import bytes { Bytes }
+import ./index
 import ./pages { Damaged, PageNumber, payload_size }
 import ./records { EdgeId }
 
@@ -13,11 +15,12 @@ pub table Table | record_size: Int {
 data Extents { slot_count: u32 = 0, first_pages: List<PageNumber> = [] }
 
 pub type Header {
-  page_count: u32 = 1,
+  pub page_count: u32 = 1,
   markers: Extents = Extents {},
   edges: Extents = Extents {},
   areas: Extents = Extents {},
   pub first_free_edge: EdgeId = records.no_edge,
+  pub index: index.Entry? = none,  // A map that an earlier version saved has none.
 }
 
 Header is Bytes { is_saved = true }
@@ -69,6 +72,18 @@ pub fn Header.place(self, table: Table, slot: u32) -> Place {
   first_page = @extents(table).first_pages.get(found.extent)
     else fail Damaged { detail: "the header has lost some pages of {table.name}" }
   Place { page: u32(first_page + found.page), offset: found.offset }
+}
+
+// Every page that has a slot of one of the tables.
+pub fn Header.record_pages(self) -> List<PageNumber> {
+  var numbers = List<PageNumber>()
+  for table in Table.all {
+    for slot in 0..Int(@slot_count(table)) by payload_size / table.record_size {
+      numbers.push(@place(table, u32(slot)).page)
+    }
+  }
+
+  numbers
 }
 
 // Adds a slot at the end of the table, and returns its number.

@@ -9,14 +9,22 @@ test "tables that grow in turns never share a byte" (turns: List<(Table, u8)>) {
       places.add(place)
     }
   }
+
+  expect header.record_pages().sorted() == owners.keys().sorted()
 }
 
 test "a full table is refused, and its header still fits in a page" {
   full = Extents { slot_count: u32.max_value(), first_pages: List.filled(25, u32.max_value()) }
   var header = Header { markers: full, edges: full, areas: full }
+  header.index = index.Entry { page: u32.max_value(), checksum: u32.max_value() }
   table = each(Table.all)
   expect position(table, u32.max_value()).extent < 25
   expect header.add_slot(table) fails Full { table }
   expect header.encode().size <= payload_size
   expect Header.decode(header.encode() + [0, 0]) == header
+}
+
+test "the index has room for full tables, and for its own pages between them" {
+  table_pages = Table.all.sum(table => 2 << position(table, u32.max_value()).extent)
+  expect 2 * table_pages <= index.spans[0] * index.entries_per_page
 }

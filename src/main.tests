@@ -1,4 +1,5 @@
 // These tests run the real main on a simulated machine.
+import codec
 import server/scenarios { CommandResult, check_all_or_nothing, check_concurrent, run_command }
 
 fn with_tool(scene: fn()) { scenarios.run(main, autostart: false, scene) }
@@ -61,10 +62,34 @@ test "a coordinate that doesn't fit is a usage error" with scenarios {
 
 test "a damaged page is reported" with scenarios {
   with_square(() => {
-    var saved = scenarios.read_file_bytes("map/pages") else panic("the map was saved")
+    var saved = saved_pages()
     saved[4096 + 12] ^= 1
     scenarios.write_file("map/pages", saved)
     expect_failure("outline 1", 3, "the map is damaged: page 1 fails its checksum")
+  })
+}
+
+fn saved_pages() -> List<u8> {
+  scenarios.read_file_bytes("map/pages") else panic("the map was saved")
+}
+
+// Puts one page back as it was in an earlier copy of the file.
+fn put_back(page: Int, earlier: [u8]) {
+  var saved = saved_pages()
+  saved[page * 4096..][..4096].copy_from(earlier[page * 4096..][..4096])
+  scenarios.write_file("map/pages", saved)
+}
+
+test "a page that was left as it was before an edit is reported" with scenarios {
+  with_square(() => {
+    earlier = saved_pages()
+    _ = output("batch", input: "move 3 20,20\ndivide 1 1 3\n")
+    put_back(1, earlier)
+    expect_failure(
+      each("areas", "check", "outline 2", "move 3 15,15", "join 1 2"),
+      3,
+      "the map is damaged: page 1 and the header weren't saved together",
+    )
   })
 }
 
@@ -290,5 +315,55 @@ test "two commands at once act as if one ran after the other" with scenarios {
 test "of two runs that create a map at once, one is refused" with scenarios {
   with_tool(() => check_concurrent("map create 0,0 4,0 0,4", "map create 0,0 6,0 0,6", reads: [
     "map areas",
+  ]))
+}
+
+// The square, as the version that had no index saved it: each page's first bytes, and its checksum.
+const unindexed_pages = [
+  (
+    "53686172656420426f756e64617279205265636f7264730a85440682915e99cbb15af682f2413d56024103000482"
+      + "f2413d560a410282f2413d56054101",
+    "815c4f9a",
+  ),
+  (
+    "0000000000000000000000000000000000000000090000000a00000000000000040000000a0000000a0000000600"
+      + "0000000000000a00000008",
+    "cea11f5c",
+  ),
+  (
+    "00000000000000000000000000000000000000000000000000000000000000000100000001000000040000000800"
+      + "0000020000000000000009000000050000000200000001000000060000000200000003000000000000000300"
+      + "0000070000000300000001000000080000000400000004000000000000000500000009000000040000000100"
+      + "0000020000000600000001000000000000000700000003",
+    "9247b66d",
+  ),
+  ("0900000002", "cac23423"),
+]
+
+fn with_unindexed_square(scene: fn()) {
+  with_tool(() => {
+    digits = unindexed_pages.map(((start, checksum)) => start.pad_end(2 * 4092, '0') + checksum)
+    scenarios.write_file("map/pages", codec.from_hex(digits.join("")) else panic("it's in hex"))
+    scene()
+  })
+}
+
+test "a map without an index is read, and its first edit protects every page" with scenarios {
+  with_unindexed_square(() => {
+    earlier = saved_pages()
+    expect output("areas") == "area 1 size 100\ntotal size 100\n"
+    _ = output("move 3 20,20")
+    expect output("check") == "sound: 4 markers, 4 stretches, 1 area\n"
+    _ = output("divide 1 1 3")
+    expect output("areas") == "area 1 size 100\narea 2 size 100\ntotal size 200\n"
+
+    put_back(each(0..4), earlier)
+    expect run_command("map areas").exit_code == 3
+  })
+}
+
+test "whatever fails, an index is added with its edit or not at all" with scenarios {
+  with_unindexed_square(() => check_all_or_nothing("map move 3 20,20", reads: [
+    "map areas", "map check",
   ]))
 }

@@ -5,7 +5,8 @@
 // the journal over the pages, and its commit takes them along. So recovery has no code of its own,
 // and a reader never has to write.
 import io
-import ./pages { Damaged, Journal, PageNumber, Payload, page_size, payload_size }
+import ./index { Entry }
+import ./pages { Damaged, Journal, PageNumber, Payload, header_page, page_size, payload_size }
 
 pub type Access = read_only | read_write
 
@@ -13,8 +14,10 @@ pub type Pager {
   folder: Path,
   lock: io.Lock,
   file: io.File?,
+  journal: Journal,  // Until the commit, it's whatever an earlier run left behind.
+  index: Entry? = none,
   unchanged: Map<PageNumber, Payload> = Map(),
-  journal: Journal,
+  changed: Map<PageNumber, Payload> = Map(),
 }
 
 // The journal couldn't be saved. A failure late in the save may still have left it in place.
@@ -41,10 +44,52 @@ fn read_journal(folder: Path) -> Journal {
 
 pub fn Pager.is_empty(self) -> Bool { @file is none and @journal.pages.is_empty() }
 
+pub fn Pager.pages_in_file(self) -> Int {
+  some(file) = @file else return 0
+  file.size().ceil_div(page_size)
+}
+
+// Has each page that's loaded from now on compared with the index that starts at `top`.
+pub fn Pager.use_index(edit self, top: Entry) { @index = top }
+
 // Lends a page to `decode`, and returns what that makes of it.
 pub fn Pager.read<T: Owned>(edit self, number: PageNumber, decode: fn([u8]) -> T) -> T {
-  if @journal.pages.get(number) is some(changed) { return decode(changed) }
-  decode(@unchanged.get_or_insert_by(number, () => read_page(@file, number)))
+  if @changed.get(number) is some(page) { return decode(page) }
+  if @unchanged.get(number) is some(page) { return decode(page) }
+  @load(number)
+  decode(@unchanged.get(number) else panic("it was just loaded"))
+}
+
+fn Pager.load(edit self, number: PageNumber) {
+  var entry = @index else {
+    @unchanged[number] = @read_saved(number)
+    return
+  }
+
+  for span in index.spans {
+    entry = @entry_below(entry, index.offset(number, span))
+      else fail Damaged { detail: "page {number} isn't in the index" }
+  }
+
+  @unchanged[number] = @read_listed(Entry { page: number, checksum: entry.checksum })
+}
+
+fn Pager.entry_below(edit self, parent: Entry, offset: Size) -> Entry? {
+  if not @unchanged.has(parent.page) { @unchanged[parent.page] = @read_listed(parent) }
+  Entry.decode(@unchanged.get(parent.page) else panic("it was just loaded"), offset)
+}
+
+fn Pager.read_listed(self, entry: Entry) -> Payload {
+  page = @read_saved(entry.page)
+  if pages.checksum(page, entry.page) != entry.checksum {
+    fail Damaged { detail: "page {entry.page} and the header weren't saved together" }
+  }
+
+  page
+}
+
+fn Pager.read_saved(self, number: PageNumber) -> Payload {
+  @journal.pages.get(number) else read_page(@file, number)
 }
 
 fn read_page(file: io.File?, number: PageNumber) -> Payload {
@@ -56,18 +101,61 @@ fn read_page(file: io.File?, number: PageNumber) -> Payload {
 
 // Starts a page of zeros, at a number that isn't in use.
 pub fn Pager.add_page(edit self, number: PageNumber) {
-  @journal.pages[number] = List.filled(payload_size, u8(0))
+  @changed[number] = List.filled(payload_size, u8(0))
+}
+
+// Has the commit save a page, whether or not it's written to.
+pub fn Pager.mark_changed(edit self, number: PageNumber) {
+  if @changed.has(number) { return }
+  if not @unchanged.has(number) { @load(number) }
+  @changed[number] = @unchanged.swap_remove(number) else panic("it was just loaded")
 }
 
 // Changes a page in memory. Nothing reaches the disk until `commit`.
 pub fn Pager.write(edit self, number: PageNumber, offset: Size, contents: [u8]) {
   require offset + contents.size <= payload_size
 
-  edit page = @journal.pages.get_or_insert_by(number, () => {
-    @unchanged.swap_remove(number) else read_page(@file, number)
-  })
-
+  @mark_changed(number)
+  edit page = @changed.get(number) else panic("it was just marked")
   page[offset..offset + contents.size].copy_from(contents)
+}
+
+// Lists the changed pages in the index, and returns its new top, which the header has to be given.
+// Only the header may be written after this. If the index grows, it adds to `page_count`.
+pub fn Pager.update_index(edit self, edit page_count: u32) -> Entry? {
+  numbers = @changed.keys().filter(number => number != header_page).sorted()
+  if numbers.is_empty() { return @index }
+  @update_branch(@index, index.spans, numbers, edit page_count)
+}
+
+// Returns the new entry for the branch that has all of `numbers`.
+fn Pager.update_branch(
+  edit self,
+  branch: Entry?,
+  spans: [Int],
+  numbers: [PageNumber],
+  edit page_count: u32,
+) -> Entry {
+  span = spans.first() else return @entry_for(numbers[0])
+  page = branch?.page else page_count
+  if branch is some(entry) {
+    @changed[page] = @unchanged.swap_remove(page) else @read_listed(entry)
+  } else {
+    @add_page(page)
+    page_count += 1
+  }
+
+  for group in numbers.chunks_by(number => Int(number) / span) {
+    offset = index.offset(group[0], span)
+    below = @read(page, entries => Entry.decode(entries, offset))
+    @write(page, offset, @update_branch(below, spans[1..], group, edit page_count).encode())
+  }
+
+  @entry_for(page)
+}
+
+fn Pager.entry_for(edit self, page: PageNumber) -> Entry {
+  Entry { page, checksum: @read(page, contents => pages.checksum(contents, page)) }
 }
 
 pub fn Pager.commit(take self) -> Saved {
@@ -78,6 +166,7 @@ pub fn Pager.commit(take self) -> Saved {
 
   claim if succeeds { io.save returned _ }
 
+  for number, page in replace(edit @changed, Map()) { @journal.pages[number] = page }
   io.save("{@folder}/journal", @journal.encode()) catch cause { fail NotSaved { cause } }
   @apply_journal() catch cause { return :only_in_journal(cause) }
   :in_pages

@@ -70,3 +70,50 @@ test "a damaged journal is reported, and not skipped" {
   io.save("map/journal", saved)
   expect stamps() fails Damaged { detail: "the journal can't be read" }
 }
+
+// These are on both sides of where each level of the index needs another page.
+const scattered: List<PageNumber> = [1, 510, 511, 261_120, 261_121, 100_000_000]
+
+// The file would be too large for the fake disk, so this leaves its pages in the journal.
+fn stamp_indexed(top: Entry?, numbers: [PageNumber], byte: u8, edit page_count: u32) -> Entry {
+  var pager = Pager.open("map", :read_write)
+  if top is some(entry) { pager.use_index(entry) }
+  for number in numbers {
+    if top is none { pager.add_page(number) }
+    pager.write(number, 7, [byte])
+  }
+
+  updated = pager.update_index(edit page_count) else panic("some pages were changed")
+  for number, page in pager.changed { pager.journal.pages[number] = page }
+  io.save("map/journal", pager.journal.encode())
+  updated
+}
+
+fn indexed_stamps(top: Entry) -> List<u8> {
+  var pager = Pager.open("map", :read_only)
+  pager.use_index(top)
+  scattered.map(number => pager.read(number, page => page[7]))
+}
+
+test "the index finds an old page in any of its branches, and an old page of its own" {
+  io.make_folders("map")
+  var page_count: u32 = 1000
+  first = stamp_indexed(none, scattered, 1, edit page_count)
+  earlier = read_journal("map")
+  target = each(scattered)
+  second = stamp_indexed(first, [target], 2, edit page_count)
+  expect indexed_stamps(second) == scattered.map(number => u8(if number == target { 2 } else { 1 }))
+  expect indexed_stamps(first) fails Damaged { .. }
+  expect page_count == 1000 + 1 + 3 + 5  // The index's pages, at each level.
+
+  var journal = read_journal("map")
+  rewritten =
+    journal.pages.keys().filter(page => journal.pages.get(page) != earlier.pages.get(page))
+  expect rewritten.size == 4
+  stale = each(rewritten)
+  journal.pages[stale] = earlier.pages.get(stale) else panic("no page was added")
+  io.save("map/journal", journal.encode())
+  expect indexed_stamps(second) fails Damaged {
+    detail: "page {stale} and the header weren't saved together",
+  }
+}

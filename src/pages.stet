@@ -15,17 +15,21 @@ pub Damaged is Shown {
   fn text(self) -> Text { "the map is damaged: {@detail}" }
 }
 
-// Adds a checksum. It starts from `seed`, so a page that's written in the wrong place is caught.
+pub const header_page: PageNumber = 0
+
+// It starts from `seed`, so a page that's written in the wrong place is caught.
+pub fn checksum(contents: [u8], seed: u32) -> u32 { crc.crc32c(seed, contents) }
+
 pub fn seal(contents: [u8], seed: u32) -> List<u8> {
   var sealed = copy contents
-  sealed.put_le32(crc.crc32c(seed, contents))
+  sealed.put_le32(checksum(contents, seed))
   sealed
 }
 
 pub fn unseal(sealed: [u8], seed: u32) -> [u8]? {
-  checksum = try sealed.le32(sealed.size - 4)
+  expected = try sealed.le32(sealed.size - 4)
   contents = sealed[..sealed.size - 4]
-  if crc.crc32c(seed, contents) == checksum { contents } else { none }
+  if checksum(contents, seed) == expected { contents } else { none }
 }
 
 // The new contents of every page that an edit changes.

@@ -3,14 +3,12 @@
 import io
 import ./layout { Header, Table }
 import ./pager { Access, Pager, Saved }
-import ./pages { Damaged }
+import ./pages { Damaged, header_page }
 import ./records { Area, AreaId, Edge, EdgeId, Marker, MarkerId, no_edge }
 
 pub type Store { pager: Pager, header: Header }
 
 pub type OpenError = no_map | map_exists
-
-const header_page = 0
 
 pub fn Store.open(folder: Path, access: Access) -> Store {
   if not io.exists(folder) { fail OpenError.no_map }
@@ -19,6 +17,13 @@ pub fn Store.open(folder: Path, access: Access) -> Store {
 
   header = pager.read(header_page, page => Header.decode(page))
     else fail Damaged { detail: "the header can't be read" }
+  if header.index is some(top) {
+    pager.use_index(top)
+  } else if pager.pages_in_file() > header.page_count {
+    // The extra pages are an index, so this header is from before the edit that added that.
+    fail Damaged { detail: "the header is older than the other pages" }
+  }
+
   Store { pager, header }
 }
 
@@ -37,8 +42,18 @@ pub fn Store.create(folder: Path) -> Store {
 }
 
 pub fn Store.commit(take self) -> Saved {
+  if @header.index is none {
+    for number in @header.record_pages() { @pager.mark_changed(number) }
+  }
+
+  @header.index = @pager.update_index(edit @header.page_count)
   @pager.write(header_page, 0, @header.encode())
   (take @pager).commit()
+}
+
+// Fails if any page is damaged, even one that no link leads to.
+pub fn Store.check_pages(edit self) {
+  for number in @header.record_pages() { @pager.read(number, _ => ()) }
 }
 
 // One more than the highest number that the table has given out.

@@ -49,3 +49,11 @@ expect_last 'divided area 1 (size 2) into area 1 (size 1) and area 90000 (size 1
 expect_last 'total size 90000' grid areas
 [ "$(grep -c ' size 1$' out)" = 90000 ]
 expect_last 'sound: 90601 markers, 180600 stretches, 90000 areas' grid check
+
+# One page is put back as it was, far enough into the file to be in a later branch of the index.
+cp comb/pages earlier
+"$PROGRAM" comb move 1000004 -8,500000 > out
+page=$(cmp -i 8192000 earlier comb/pages | awk '{ print 2000 + int(($5 - 1) / 4096) }')
+dd if=earlier of=comb/pages bs=4096 skip="$page" seek="$page" count=1 conv=notrunc 2> out
+if "$PROGRAM" comb areas > out 2> err; then echo "an old page was printed"; exit 1; fi
+grep -qF "page $page and the header weren't saved together" err
