@@ -153,6 +153,19 @@ test "whatever fails, an insert or a move is whole or absent" with scenarios {
   ]))
 }
 
+// 400 bends leave a table with a page that it hasn't reached yet, in the middle of the file.
+test "whatever fails, an edit that needs new pages is whole or absent" with scenarios {
+  with_square(() => {
+    if each(false, true) { _ = output("insert 3 4 {zigzag(400, 20)}") }
+    check_all_or_nothing("map insert 2 1 {zigzag(200, -2000)}", reads: ["map areas", "map check"])
+  })
+}
+
+// Corners that run west from x = `count`, at about this height.
+fn zigzag(count: Int, height: Int) -> Text {
+  List.filled_by(count, i => "{count - i},{height + i % 2}").join(" ")
+}
+
 test "a divided area's parts add up to it" with scenarios {
   with_square(() => {
     expect output("divide 1 1 3 3,6 4,6")

@@ -2,8 +2,7 @@
 //
 // A map is a folder. Its file `pages` is only overwritten once the same pages are safe in the file
 // `journal`, which is removed when they've been synced. If a run is cut short, the next one lays
-// the journal over the pages, and its commit takes them along. So recovery has no code of its own,
-// and a reader never has to write.
+// the journal over the pages, and its commit takes them along. So a reader never has to write.
 import io
 import ./index { Entry }
 import ./pages { Damaged, Journal, PageNumber, Payload, header_page, page_size, payload_size }
@@ -160,27 +159,52 @@ fn Pager.entry_for(edit self, page: PageNumber) -> Entry {
 
 pub fn Pager.commit(take self) -> Saved {
   claim before io.File.write_at(_, _, _) { io.save returned _ }
+  claim before io.save_with(_, _, _) { io.save returned _ }
   claim before io.remove(_, _) {
     after io.File.write_at(_, _, _) returned _ { io.File.sync returned _ }
   }
 
+  claim before io.remove(_, _) { io.File.sync returned _ or io.save_with returned _ }
   claim if succeeds { io.save returned _ }
 
+  is_recovery = not @journal.pages.is_empty()
   for number, page in replace(edit @changed, Map()) { @journal.pages[number] = page }
   io.save("{@folder}/journal", @journal.encode()) catch cause { fail NotSaved { cause } }
-  @apply_journal() catch cause { return :only_in_journal(cause) }
+  @apply_journal(is_recovery) catch cause { return :only_in_journal(cause) }
   :in_pages
 }
 
-fn Pager.apply_journal(self) {
+fn Pager.apply_journal(self, is_recovery: Bool) {
+  if is_recovery { @replace_file() } else { @overwrite_pages() }
+
+  // If a power cut brings the journal back, it only repeats what the pages say, since the next
+  // commit replaces it before it changes any.
+  io.remove("{@folder}/journal", durable: false)
+}
+
+fn Pager.overwrite_pages(self) {
   file = io.open_to_write("{@folder}/pages")
   for number, payload in @journal.pages {
     file.write_at(Int(number) * page_size, pages.seal(payload, number))
   }
 
   file.sync()
+}
 
-  // If a power cut brings the journal back, it only repeats what the pages say, since the next
-  // commit replaces it before it changes any.
-  io.remove("{@folder}/journal", durable: false)
+// The run that left a journal may have seen its sync fail. A block that the file had just gained
+// can then be lost for good, even if it's written and synced again, so only a new file is safe.
+fn Pager.replace_file(self) {
+  last = @journal.pages.keys().max() else panic("a journal was left behind")
+  count = max(@pages_in_file(), Int(last) + 1)
+  io.save_with("{@folder}/pages", fill: add => {
+    for number in 0..count {
+      if @journal.pages.get(u32(number)) is some(payload) {
+        add(pages.seal(payload, u32(number)))
+      } else {
+        var page = [u8(0); page_size]  // The pages that a table hasn't reached yet are zeros.
+        if @file is some(file) { _ = file.read_at(number * page_size, edit page) }
+        add(page)
+      }
+    }
+  })
 }

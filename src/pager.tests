@@ -47,6 +47,22 @@ test "a power cut leaves all of a commit or none, and the next commit builds on 
   expect stamps() == [found[0], 3, found[2]] and not io.exists("map/journal")
 }
 
+test "pages that a failed sync lost are saved by the next commit" {
+  _ = stamp([0, 1, 5], 1)
+  var pager = Pager.open("map", :read_write)
+  added: PageNumber = each(3, 6)  // One is in a gap in the file, and the other is past its end.
+  pager.add_page(added)
+  pager.write(added, 7, [2])
+  Disk.syncs_before_failure = 3
+  expect pager.commit() is :only_in_journal(_)
+
+  Disk.syncs_before_failure = none
+  expect stamp([1], 3) is :in_pages
+  Disk.restart(each(0..4))
+  var reader = Pager.open("map", :read_only)
+  expect reader.read(added, page => page[7]) == 2 and stamps() == [1, 3, 1]
+}
+
 test "a changed byte, a misplaced page and a short file are all damage" {
   _ = stamp([0, 1, 5], 1)
   var saved = io.read("map/pages")
