@@ -1,8 +1,10 @@
 // Random surveys, on a grid so small that most edits touch or cross something.
+import io
 import random { Rng }
 import system { FakeDisk }
 import ./helpers { points }
 import ./model { Model, Spot, sides, starting_at }
+import ./pages
 import ./rings
 
 with Fs, Disk, FileInfo, FileControl = FakeDisk.new()
@@ -114,4 +116,52 @@ test "random edits agree with a plain model, and no land ever has two owners" {
   }
 
   expect accepted == Set.of(["insert", "move", "divide", "join"])
+}
+
+// What each of the commands prints, or none where it reports damage.
+fn answers(lines: [Text]) -> List<Text?> {
+  lines.map(line => {
+    {
+      var store = Store.open("map", :read_only)
+      some(run_line(edit store, line))
+    } catch pages.Damaged(_) {
+      none
+    }
+  })
+}
+
+test "a file that mixes two states is never sound, and prints nothing that's of neither" {
+  var rng = random.new(each(0..4)), store = Store.create("map")
+
+  // With this many corners, the markers and the edges each take several pages.
+  south = List.filled_by(400, i => Point { x: i32(i), y: 0 })
+  _ = create(edit store, outlines.enclose(south + points("400,900 0,900")))
+  _ = store.commit()
+
+  reads: List<Text> = ["check", "areas", "outline 0", "outline 1", "neighbors 1"]
+  var states: List<(List<u8>, List<Text?>)> = [(io.read("map/pages"), answers(reads))]
+  for line in [
+    "move 401 500,900", "divide 1 2 402", "move 390 389,-7", "insert 5 6 4,-1", "join 1 2",
+  ] {
+    expect is_accepted(line)
+    states.push((io.read("map/pages"), answers(reads)))
+  }
+
+  for _ in 0..25 {
+    [first, second] = rng.sample(states, 2) else panic("there are enough states")
+    share = rng.float()
+    var mixed = copy first.0
+    for number, page in second.0.chunks(pages.page_size) {
+      if rng.chance(share) {
+        mixed[number * pages.page_size..][..pages.page_size].copy_from(page)
+      }
+    }
+
+    io.save("map/pages", mixed)
+    found = answers(reads)
+    expect (found[0] is not none) == (mixed == first.0 or mixed == second.0)
+    expect [first.1, second.1].any(real => {
+      every i, answer in found { answer is none or answer == real[i] }
+    })
+  }
 }

@@ -21,6 +21,7 @@ pub type Header {
   areas: Extents = Extents {},
   pub first_free_edge: EdgeId = records.no_edge,
   pub index: index.Entry? = none,  // A map that an earlier version saved has none.
+  pub commit_count: Int = 0,
 }
 
 Header is Bytes { is_saved = true }

@@ -16,6 +16,7 @@ test "tables that grow in turns never share a byte" (turns: List<(Table, u8)>) {
 test "a full table is refused, and its header still fits in a page" {
   full = Extents { slot_count: u32.max_value(), first_pages: List.filled(25, u32.max_value()) }
   var header = Header { markers: full, edges: full, areas: full }
+  header.commit_count = Int.max_value()
   header.index = index.Entry { page: u32.max_value(), checksum: u32.max_value() }
   table = each(Table.all)
   expect position(table, u32.max_value()).extent < 25

@@ -93,6 +93,28 @@ test "a page that was left as it was before an edit is reported" with scenarios 
   })
 }
 
+// The journal that would turn any earlier state of the map into this one.
+fn journal_of(saved: [u8]) -> List<u8> {
+  var journal = pages.Journal { pages: Map() }
+  for number, page in saved.chunks(4096) { journal.pages[u32(number)] = copy page[..4092] }
+  journal.encode()
+}
+
+test "a journal from an earlier edit is reported, and doesn't undo the later ones" with scenarios {
+  with_square(() => {
+    earlier = saved_pages()
+    _ = output("move 3 20,20")
+    scenarios.write_file("map/journal", journal_of(saved_pages()))
+    expect output("areas") == "area 1 size 200\ntotal size 200\n"
+
+    scenarios.write_file("map/journal", journal_of(earlier))
+    expect run_command("map {each("areas", "check", "move 3 5,6")}") == CommandResult {
+      exit_code: 3,
+      stderr: "boundary: the map is damaged: the journal is older than the pages\n",
+    }
+  })
+}
+
 test "whatever fails, there's a whole new map or none" with scenarios {
   with_tool(() => check_all_or_nothing("map create 0,0 4,0 0,4", reads: ["map areas"]))
 }

@@ -48,6 +48,13 @@ pub fn Pager.pages_in_file(self) -> Int {
   file.size().ceil_div(page_size)
 }
 
+// The file's copy of a page that's also in the journal. It's none if there's no such page, or if a
+// crash has torn it, which is no harm.
+pub fn Pager.page_under_journal(self, number: PageNumber) -> Payload? {
+  if not @journal.pages.has(number) { return none }
+  read_page(@file, number) catch Damaged(_) { none }
+}
+
 // Has each page that's loaded from now on compared with the index that starts at `top`.
 pub fn Pager.use_index(edit self, top: Entry) { @index = top }
 

@@ -17,6 +17,14 @@ pub fn Store.open(folder: Path, access: Access) -> Store {
 
   header = pager.read(header_page, page => Header.decode(page))
     else fail Damaged { detail: "the header can't be read" }
+
+  // A journal that was copied in from an earlier edit would undo the later ones.
+  if pager.page_under_journal(header_page) is some(page)
+      and Header.decode(page) is some(covered)
+      and covered.commit_count > header.commit_count {
+    fail Damaged { detail: "the journal is older than the pages" }
+  }
+
   if header.index is some(top) {
     pager.use_index(top)
   } else if pager.pages_in_file() > header.page_count {
@@ -47,6 +55,7 @@ pub fn Store.commit(take self) -> Saved {
   }
 
   @header.index = @pager.update_index(edit @header.page_count)
+  @header.commit_count += 1
   @pager.write(header_page, 0, @header.encode())
   (take @pager).commit()
 }
