@@ -1,4 +1,4 @@
-// Random surveys, on a grid so small that most edits touch or cross something.
+// Random surveys, on grids so small that most edits touch or cross something.
 import io
 import random { Rng }
 import system { FakeDisk }
@@ -61,7 +61,7 @@ fn is_accepted(line: Str) -> Bool {
   true
 }
 
-fn halved(doubled: Int) -> Text { "{F64(doubled) / 2.0}" }
+fn halved(doubled: i128) -> Text { "{doubled / 2}.{doubled % 2 * 5}".trim_suffix(".0") }
 
 // The sides that a report of neighbors lists, each with the area beyond it.
 fn listed_sides(report: Str) -> List<(Text, Int, Int)> {
@@ -81,7 +81,7 @@ fn name_beyond(expected: Model, from: Int, to: Int) -> Text {
 }
 
 fn expect_same(expected: Model) {
-  var store = Store.open("map", :read_only), sizes = "", total = 0
+  var store = Store.open("map", :read_only), sizes = "", total = i128(0)
   for area, markers in expected.areas {
     ordered = starting_at(markers, markers.min() else 0) else panic("an area has markers")
     lines = ordered.map(marker => "marker {marker} at {spots_text([expected.spot(marker)])}\n")
@@ -116,6 +116,88 @@ test "random edits agree with a plain model, and no land ever has two owners" {
   }
 
   expect accepted == Set.of(["insert", "move", "divide", "join"])
+}
+
+// A point of a grid that's centered on the origin, with `unit` between its lines.
+fn spread_spot(edit rng: Rng, unit: Int) -> Spot {
+  Spot { x: rng.between(-5, 5) * unit, y: rng.between(-5, 5) * unit }
+}
+
+// At least 100 bends, which is where the sweep takes over. They lie along two straight legs, so
+// that the line has a fair chance, but one of them may stray to the middle of a stretch or just
+// beside it.
+fn long_line(edit rng: Rng, map: Model, from: Int, to: Int, unit: Int) -> List<Spot> {
+  corner = spread_spot(edit rng, unit)
+  steps = [51, 60][rng.below(2)]
+  var bends = List<Spot>()
+  for (a, b) in [(map.spot(from), corner), (corner, map.spot(to))] {
+    for i in 1..=steps {
+      bends.push(Spot { x: a.x + (b.x - a.x) * i / steps, y: a.y + (b.y - a.y) * i / steps })
+    }
+  }
+
+  bends.truncate(if steps == 51 { 100 } else { bends.size - 1 })
+  if rng.chance(0.5) {
+    stretches = map.areas.values().flat_map(markers => sides(markers))
+    (a, b) = stretches[rng.below(stretches.size)]
+    bends[rng.below(bends.size)] = Spot {
+      x: (map.spot(a).x + map.spot(b).x) / 2 + rng.between(-1, 1),
+      y: (map.spot(a).y + map.spot(b).y) / 2,
+    }
+  }
+
+  bends
+}
+
+fn long_edit(edit rng: Rng, before: Model, unit: Int) -> (Text, Model?) {
+  area = pick(edit rng, before.areas.keys())
+  markers = before.areas.get(area) else panic("it was just listed")
+  (from, next) = sides(markers)[rng.below(markers.size)]
+  is_insert = rng.chance(0.4)
+  to = if is_insert { next } else { pick(edit rng, markers) }
+  bends = long_line(edit rng, before, from, to, unit)
+  if is_insert {
+    ("insert {from} {to} {spots_text(bends)}", before.insert(from, to, bends))
+  } else {
+    ("divide {area} {from} {to} {spots_text(bends)}", before.divide(area, from, to, bends))
+  }
+}
+
+test "long lines agree with a plain model, up to the edges of the plane" {
+  set_time_limit(120s)
+  unit = each(1020, 429_496_500)  // Both are multiples of 51 and of 60, so legs can touch exactly.
+  var rng = random.new(each(0..4)), accepted = Set<Text>(), crossings = 0
+  corners = [(-4, -4), (4, -4), (4, 4), (1, 0), (-1, 2), (-4, 4)].map(((x, y)) => Spot {
+    x: x * unit,
+    y: y * unit,
+  })
+
+  // The model compares every pair, so each survey stops after a few lines and starts again.
+  for _ in 0..4 {
+    io.remove_tree("map")
+    var store = Store.create("map"), expected = Model.new(corners)
+    _ = create(edit store, outlines.enclose(points(spots_text(corners))))
+    _ = store.commit()
+    while expected.spots.size < 300 {
+      (line, after) = long_edit(edit rng, expected, unit)
+      expect (line, is_accepted(line)) == (line, after is not none)
+      expected = after else {
+        if refusal_is_crossing(line) { crossings += 1 }
+        continue
+      }
+
+      accepted.add(line.cut(' ').0)
+      expect_same(expected)
+    }
+  }
+
+  expect accepted == Set.of(["insert", "divide"]) and crossings >= 10
+}
+
+fn refusal_is_crossing(line: Str) -> Bool {
+  var store = Store.open("map", :read_only)
+  _ = run_line(edit store, line) catch e { return e is outlines.Flaw(:crossing(_)) }
+  false
 }
 
 // What each of the commands prints, or none where it reports damage.

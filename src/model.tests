@@ -39,13 +39,15 @@ pub fn Model.spot(self, marker: Int) -> Spot {
 }
 
 // Adds up the trapezoids under the sides.
-pub fn Model.doubled_size(self, markers: [Int]) -> Int {
-  sides(markers).sum(((a, b)) => (@spot(a).x - @spot(b).x) * (@spot(a).y + @spot(b).y))
+pub fn Model.doubled_size(self, markers: [Int]) -> i128 {
+  sides(markers).sum(((a, b)) => i128(@spot(a).x - @spot(b).x) * (@spot(a).y + @spot(b).y))
 }
 
 // Solves for where the lines meet. If they're the same line, it measures their overlap instead.
 fn clash(a: Spot, b: Spot, c: Spot, d: Spot) -> Bool {
-  (ux, uy, vx, vy, wx, wy) = (b.x - a.x, b.y - a.y, d.x - c.x, d.y - c.y, c.x - a.x, c.y - a.y)
+  (ux, uy) = (i128(b.x - a.x), i128(b.y - a.y))
+  (vx, vy) = (i128(d.x - c.x), i128(d.y - c.y))
+  (wx, wy) = (i128(c.x - a.x), i128(c.y - a.y))
   divisor = ux * vy - uy * vx
   if divisor == 0 {
     if wx * uy != wy * ux { return false }
@@ -70,9 +72,10 @@ fn Model.makes_sense(self) -> Bool {
 
   if Set.of(edges).size != edges.size { return false }
   stretches = Set.of(edges.map(((a, b)) => (min(a, b), max(a, b)))).keys()
-  for i, (a, b) in stretches {
-    for (c, d) in stretches[..i] {
-      if clash(@spot(a), @spot(b), @spot(c), @spot(d)) { return false }
+  ends = stretches.map(((a, b)) => (@spot(a), @spot(b)))
+  for i, (a, b) in ends {
+    for (c, d) in ends[..i] {
+      if clash(a, b, c, d) { return false }
     }
   }
 

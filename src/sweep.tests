@@ -37,3 +37,51 @@ test "the sweep finds the one bad segment in a crowded drawing" {
     if is_bad { _ = drawing.pop() }
   }
 }
+
+// A point of the small grid, sheared and stretched over the whole plane. Points that were in line
+// stay so, unless they're among those that are nudged, and then they miss by a hair.
+fn draw_far(edit rng: random.Rng, shear: Int) -> Point {
+  (point, unit) = (draw(edit rng), 4_294_967_294 / (5 + 5 * shear))
+  nudge = if rng.chance(0.3) { (rng.below(2), rng.below(2)) } else { (0, 0) }
+  Point {
+    x: i32((Int(point.x) + shear * point.y) * unit + nudge.0 - (1 << 31)),
+    y: i32(Int(point.y) * 858_993_458 + nudge.1 - (1 << 31)),
+  }
+}
+
+test "the sweep tells a touch from a near miss across the whole plane" (seed: u64) {
+  var rng = random.new(seed), drawing = List<Segment>()
+  (shear, block_size) = (rng.below(3), [1, 2, 128][rng.below(3)])
+  for _ in 0..120 {
+    segment = Segment { from: draw_far(edit rng, shear), to: draw_far(edit rng, shear) }
+    if segment.from == segment.to { continue }
+    is_bad = drawing.any(other => other.crosses(segment))
+    drawing.push(segment)
+    expect (find_crossing(drawing, block_size) is not none) == is_bad
+    if is_bad { _ = drawing.pop() }
+  }
+}
+
+// The rungs all lie across the sweep at once, so they fill several blocks of the real size.
+test "the sweep finds one bad segment among hundreds that it's partway along" {
+  var rng = random.new(each(0..8))
+  var drawing = List.filled_by(600, rung => Segment {
+    from: Point { x: i32(rng.between(-(1 << 31), -1)), y: i32(rung * 1000) },
+    to: Point { x: i32(rng.between(1, (1 << 31) - 1)), y: i32(rung * 1000 + rng.below(2)) },
+  })
+
+  var verdicts = Set<Bool>()
+  for _ in 0..40 {
+    // It starts on a rung or between two, and goes no farther than the next.
+    from = Point { x: i32.wrap(rng.next()), y: i32(rng.below(1200) * 500) }
+    to = Point { x: i32.wrap(rng.next()), y: from.y + i32(rng.between(-1, 1) * 500) }
+    segment = Segment { from, to }
+    is_bad = drawing.any(other => other.crosses(segment))
+    drawing.push(segment)
+    expect (find_crossing(drawing) is not none) == is_bad
+    if is_bad { _ = drawing.pop() }
+    verdicts.add(is_bad)
+  }
+
+  expect verdicts.size == 2
+}
