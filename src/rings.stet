@@ -1,9 +1,10 @@
 // Walks the loop of edges around an area.
+import ./chart { Chart, is_link }
 import ./geometry { Point }
 import ./outlines
 import ./pages { Damaged }
 import ./records { AreaId, EdgeId, MarkerId }
-import ./store { Store }
+import ./store { Store, only_read }
 
 // A number that the user gave doesn't name anything.
 pub type Unknown = area(AreaId) | marker(MarkerId)
@@ -23,12 +24,59 @@ pub data Step { edge: EdgeId, marker: MarkerId, neighbor: AreaId }
 // An area's edges in order, and where each begins.
 pub data Ring { area: AreaId, steps: List<Step>, outline: List<Point> }
 
+// The step at `index` is what the chart has, and leads to the edge `next`.
+spec fn is_step(chart: Chart, ring: Ring, index: Int, next: EdgeId) -> Bool {
+  0 <= index < ring.steps.size
+    and index < ring.outline.size
+    and is_link(chart.edges, ring.steps[index].edge, next)
+    and chart.edges.get(ring.steps[index].edge) is some(edge)
+    and edge.area == ring.area
+    and edge.origin == ring.steps[index].marker
+    and chart.point(edge.origin) == ring.outline[index]
+}
+
+// The ring is one of the chart's loops, walked once around.
+pub spec fn is_ring(chart: Chart, ring: Ring) -> Bool {
+  ring.steps.size == ring.outline.size
+    and ring.steps.size > 0
+    and (every i in 0..ring.steps.size - 1 { is_step(chart, ring, i, ring.steps[i + 1].edge) })
+    and is_step(chart, ring, ring.steps.size - 1, ring.steps[0].edge)
+    and has_no_repeat(ring.steps)
+}
+
+spec fn has_no_repeat(steps: [Step]) -> Bool {
+  every j in 0..steps.size {
+    every i in 0..j { steps[i].edge != steps[j].edge }
+  }
+}
+
 // Each edge has to link back to the one before it. So no edge is reached from two others, and even
 // a walk through damaged records comes back to `start` or fails.
 pub fn walk(edit store: Store, start: EdgeId) -> Ring {
+  claim only_read(old store, store)
+  claim if succeeds and store.is_charted {
+    is_ring(store.chart, result) and result.steps[0].edge == start
+  }
+
   var id = start, edge = store.edge(start)
   var ring = Ring { area: edge.area, steps: [], outline: [] }
   loop {
+    invariant only_read(old store, store) and ring.steps.size == ring.outline.size
+    invariant if ring.steps.is_empty() { id == start } else { ring.steps[0].edge == start }
+    invariant if store.is_charted { store.chart.edges.get(id) == edge and edge.area == ring.area }
+
+    invariant if store.is_charted {
+      every i in 0..ring.steps.size - 1 { is_step(store.chart, ring, i, ring.steps[i + 1].edge) }
+    }
+
+    invariant if store.is_charted and ring.steps.size > 0 {
+      is_step(store.chart, ring, ring.steps.size - 1, id)
+    }
+
+    invariant if store.is_charted {
+      has_no_repeat(ring.steps) and every step in ring.steps { step.edge != id }
+    }
+
     twin = store.edge(id.twin())
     next = store.edge(edge.next)
     if next.previous != id or next.area != ring.area or next.origin != twin.origin {
@@ -43,6 +91,9 @@ pub fn walk(edit store: Store, start: EdgeId) -> Ring {
 }
 
 pub fn of_area(edit store: Store, id: AreaId) -> Ring {
+  claim only_read(old store, store)
+  claim if succeeds and store.is_charted { is_ring(store.chart, result) and result.area == id }
+
   area = store.find_area(id) else fail Unknown.area(id)
   ring = walk(edit store, area.edge)
   if ring.area != id {

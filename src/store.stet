@@ -1,12 +1,27 @@
 // Reads and writes records by their numbers. Changes stay in memory until `commit`, so dropping a
 // Store undoes them.
 import io
+import ./chart { Chart }
+import ./geometry { Point }
 import ./layout { Header, Table }
 import ./pager { Access, Pager, Saved }
 import ./pages { Damaged, header_page }
 import ./records { Area, AreaId, Edge, EdgeId, Marker, MarkerId, no_edge }
 
-pub type Store { pager: Pager, header: Header }
+// `chart` is the map that claims speak of. Each write changes it, and `is_charted` stays true while
+// each read agrees with it. Neither can affect what the code does, and a claim is proved for every
+// chart that a call might start with, so it holds for the one that the pages really have.
+pub type Store {
+  pager: Pager,
+  header: Header,
+  pub readonly chart: ProofOnly<Chart> = proof_only(Chart.empty()),
+  pub readonly is_charted: ProofOnly<Bool> = proof_only(true),
+}
+
+// Every read up to `now` agreed with the chart, and nothing was written since `before`.
+pub spec fn only_read(before: Store, now: Store) -> Bool {
+  identical(now.chart, before.chart) and (before.is_charted or not now.is_charted)
+}
 
 pub type OpenError = no_map | map_exists
 
@@ -90,50 +105,82 @@ fn Store.add_slot(edit self, table: Table) -> u32 {
 
 // The `find_` methods are for a number that may be unused, such as one that a user typed.
 pub fn Store.find_marker(edit self, id: MarkerId) -> Marker? {
-  @read(:markers, u32(id), slot => Marker.decode(slot))
+  found = @read(:markers, u32(id), slot => Marker.decode(slot))
+  @is_charted = proof_only(@is_charted and @chart.markers.get(id) == found)
+  found
 }
 
-pub fn Store.find_edge(edit self, id: EdgeId) -> Edge? {
-  @read(:edges, u32(id), slot => some(Edge.decode(slot)))
+fn Store.find_edge(edit self, id: EdgeId) -> Edge? {
+  found = @read(:edges, u32(id), slot => some(Edge.decode(slot)))
+  @is_charted = proof_only(
+    @is_charted
+      and @chart.edges.get(id) == if found is some(edge) and edge.is_free() { none } else { found }
+  )
+
+  found
 }
 
 pub fn Store.find_area(edit self, id: AreaId) -> Area? {
-  @read(:areas, u32(id), slot => Area.decode(slot))
+  found = @read(:areas, u32(id), slot => Area.decode(slot))
+  @is_charted = proof_only(@is_charted and @chart.areas.get(id) == found)
+  found
 }
 
 // These two follow a link, which only damage can leave dangling.
 pub fn Store.marker(edit self, id: MarkerId) -> Marker {
+  claim only_read(old self, self)
+  claim if succeeds and @is_charted { @chart.markers.get(id) == result and result.edge != no_edge }
+
   @find_marker(id) else fail Damaged { detail: "a link leads to marker {id}, which is missing" }
 }
 
 pub fn Store.edge(edit self, id: EdgeId) -> Edge {
+  claim only_read(old self, self)
+  claim if succeeds and @is_charted { @chart.edges.get(id) == result and not result.is_free() }
+
   if @find_edge(id) is some(edge) and not edge.is_free() { return edge }
   fail Damaged { detail: "a link leads to edge {id}, which is missing" }
 }
 
 pub fn Store.put_marker(edit self, id: MarkerId, marker: Marker) {
   @write(:markers, u32(id), marker.encode())
+  @chart = proof_only(@chart.with_marker(id, marker))
 }
 
-pub fn Store.put_edge(edit self, id: EdgeId, edge: Edge) { @write(:edges, u32(id), edge.encode()) }
+pub fn Store.put_edge(edit self, id: EdgeId, edge: Edge) {
+  @write(:edges, u32(id), edge.encode())
+  @chart = proof_only(@chart.with_edge(id, edge))
+}
 
-pub fn Store.put_area(edit self, id: AreaId, area: Area) { @write(:areas, u32(id), area.encode()) }
+pub fn Store.put_area(edit self, id: AreaId, area: Area) {
+  @write(:areas, u32(id), area.encode())
+  @chart = proof_only(@chart.with_area(id, area))
+}
 
 // People quote the numbers of markers and areas, so those are never given out twice.
-pub fn Store.new_marker(edit self) -> MarkerId { MarkerId(@add_slot(:markers)) }
+pub fn Store.new_marker(edit self) -> MarkerId {
+  id = MarkerId(@add_slot(:markers))
+  @is_charted = proof_only(@is_charted and not @chart.markers.has(id))
+  id
+}
 
-pub fn Store.new_area(edit self) -> AreaId { AreaId(@add_slot(:areas)) }
+pub fn Store.new_area(edit self) -> AreaId {
+  id = AreaId(@add_slot(:areas))
+  @is_charted = proof_only(@is_charted and not @chart.areas.has(id))
+  id
+}
 
 pub fn Store.remove_marker(edit self, id: MarkerId) {
-  @write(:markers, u32(id), [u8(0); records.marker_size])
+  @put_marker(id, Marker { point: Point { x: 0, y: 0 }, edge: no_edge })
 }
 
-pub fn Store.remove_area(edit self, id: AreaId) {
-  @write(:areas, u32(id), [u8(0); records.area_size])
-}
+pub fn Store.remove_area(edit self, id: AreaId) { @put_area(id, Area { edge: no_edge }) }
 
 // Finds room for an edge and its twin, and prefers the slots of a stretch that was removed.
 pub fn Store.new_stretch(edit self) -> EdgeId {
+  claim only_read(old self, self)
+  claim if succeeds and @is_charted { not @chart.edges.has(result) }
+
   reused = @header.first_free_edge
   if reused != no_edge {
     @header.first_free_edge = @next_free_edge(reused)
@@ -142,6 +189,7 @@ pub fn Store.new_stretch(edit self) -> EdgeId {
 
   added = EdgeId(@add_slot(:edges))
   _ = @add_slot(:edges)
+  @is_charted = proof_only(@is_charted and not @chart.edges.has(added))
   added
 }
 

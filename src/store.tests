@@ -1,5 +1,5 @@
+import random
 import system { FakeDisk }
-import ./geometry { Point }
 
 with Fs, Disk, FileInfo, FileControl = FakeDisk.new()
 
@@ -51,4 +51,49 @@ test "a map has to be created, and only once" {
   expect Store.open("map", :read_only) fails :no_map
   _ = Store.create("map").commit()
   expect Store.create("map") fails :map_exists
+}
+
+// The claims about the chart only apply while reads agree with it, which this tests with plain
+// Maps.
+test "a read gives what was last written there, and a new slot is empty" {
+  var rng = random.new(each(0..6)), store = Store.create("map")
+  var markers = Map<MarkerId, Marker>(), edges = Map<EdgeId, Edge>(), areas = Map<AreaId, Area>()
+  for _ in 0..4 {
+    for _ in 0..1200 {
+      (value, adds) = (u32(rng.between(1, u32.max_value())), rng.chance(0.7))
+      marker_id = if adds { store.new_marker() } else { rng.choice(markers.keys()) else continue }
+      area_id = if adds { store.new_area() } else { rng.choice(areas.keys()) else continue }
+      edge_id = if adds { store.new_stretch() } else { rng.choice(edges.keys()) else continue }
+      expect [markers.has(marker_id), areas.has(area_id), edges.has(edge_id)] == [not adds; 3]
+
+      if adds or rng.chance(0.5) {
+        markers[marker_id] = Marker { point: sample(value / 2).point, edge: EdgeId(value) }
+        store.put_marker(marker_id, markers[marker_id])
+        areas[area_id] = Area { edge: EdgeId(value) }
+        store.put_area(area_id, areas[area_id])
+        for id in [edge_id, edge_id.twin()] {
+          edges[id] = Edge { origin: MarkerId(value), area: area_id, next: id, previous: edge_id }
+          store.put_edge(id, edges[id])
+        }
+      } else {
+        store.remove_marker(marker_id)
+        store.remove_area(area_id)
+        store.remove_stretch(edge_id)
+        _ = (markers.swap_remove(marker_id), areas.swap_remove(area_id))
+        _ = (edges.swap_remove(edge_id), edges.swap_remove(edge_id.twin()))
+      }
+    }
+
+    if rng.chance(0.7) {
+      _ = store.commit()
+      store = Store.open("map", :read_write)
+    }
+
+    for slot in 0..store.slot_count(:edges) + 2 {
+      expect store.find_marker(MarkerId(slot)) == markers.get(MarkerId(slot))
+      expect store.find_area(AreaId(slot)) == areas.get(AreaId(slot))
+      edge = store.find_edge(EdgeId(slot)) else Edge.free(no_edge)
+      expect (if edge.is_free() { none } else { some(edge) }) == edges.get(EdgeId(slot))
+    }
+  }
 }

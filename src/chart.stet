@@ -1,0 +1,126 @@
+// A map's records as the claims see them: all at once, with no pages. None of this is ever built.
+import ./geometry { Point }
+import ./records { Area, AreaId, Edge, EdgeId, Marker, MarkerId, no_edge }
+
+// It has no free edges.
+pub type Edges = SpecMap<EdgeId, Edge>
+
+pub spec data Chart {
+  edges: Edges,
+  markers: SpecMap<MarkerId, Marker>,
+  areas: SpecMap<AreaId, Area>,
+}
+
+pub spec fn Chart.empty() -> Chart {
+  Chart {
+    edges: SpecMap<EdgeId, Edge>(),
+    markers: SpecMap<MarkerId, Marker>(),
+    areas: SpecMap<AreaId, Area>(),
+  }
+}
+
+// Writing an empty record removes the one that was there.
+pub spec fn Chart.with_edge(self, id: EdgeId, edge: Edge) -> Chart {
+  Chart {
+    ..self,
+    edges: if edge.is_free() { @edges.without(id) } else { @edges.with_entry(id, edge) },
+  }
+}
+
+pub spec fn Chart.with_marker(self, id: MarkerId, marker: Marker) -> Chart {
+  Chart {
+    ..self,
+    markers: if marker.edge == no_edge {
+      @markers.without(id)
+    } else {
+      @markers.with_entry(id, marker)
+    },
+  }
+}
+
+pub spec fn Chart.with_area(self, id: AreaId, area: Area) -> Chart {
+  Chart {
+    ..self,
+    areas: if area.edge == no_edge { @areas.without(id) } else { @areas.with_entry(id, area) },
+  }
+}
+
+pub spec fn Chart.point(self, id: MarkerId) -> Point? { @markers.get(id)?.point }
+
+// `second` follows `first` around one area, and starts at the marker where the other side of
+// `first` starts. So the two sides of that stretch agree about where it ends.
+pub spec fn is_link(edges: Edges, first: EdgeId, second: EdgeId) -> Bool {
+  edges.get(first) is some(before)
+    and edges.get(second) is some(after)
+    and edges.get(first.twin()) is some(other_side)
+    and before.next == second
+    and after.previous == first
+    and after.area == before.area
+    and after.origin == other_side.origin
+}
+
+// Rules 2 and 3: every edge has another side, an edge that follows it, and one that it follows.
+pub spec fn is_linked(edges: Edges) -> Bool {
+  every id: EdgeId {
+    if edges.get(id) is some(edge) {
+      is_link(edges, id, edge.next) and is_link(edges, edge.previous, id)
+    }
+  }
+}
+
+// Rule 2: if an edge runs from one marker to another, its twin runs back between the same two.
+pub proof fn both_sides_agree(edges: Edges, id: EdgeId) {
+  require is_linked(edges), edges.has(id)
+  claim start_of(edges, id) is not none and end_of(edges, id) is not none
+  claim start_of(edges, id.twin()) == end_of(edges, id)
+  claim end_of(edges, id.twin()) == start_of(edges, id)
+}
+
+spec fn start_of(edges: Edges, id: EdgeId) -> MarkerId? { edges.get(id)?.origin }
+
+spec fn end_of(edges: Edges, id: EdgeId) -> MarkerId? { start_of(edges, next_of(edges, id)) }
+
+pub spec fn next_of(edges: Edges, id: EdgeId) -> EdgeId { edges.get(id)?.next else no_edge }
+
+// Where a walk is after this many steps.
+spec fn walked(edges: Edges, start: EdgeId, steps: Int) -> EdgeId {
+  if steps <= 0 { start } else { next_of(edges, walked(edges, start, steps - 1)) }
+}
+
+// Rule 3: a walk from any edge stays with its area, and returns to the start.
+pub proof fn every_walk_returns(edges: Edges, start: EdgeId) {
+  require is_linked(edges), edges.has(start)
+  claim any steps in 1..=1 << 32 { walked(edges, start, steps) == start }
+
+  if every steps in 1..=1 << 32 { walked(edges, start, steps) != start } {
+    visited = range_list(0, (1 << 32) + 1)
+    prove every j in 0..visited.size {
+      every i in 0..j { walked(edges, start, i) != walked(edges, start, j) }
+    } by {
+      never_repeats_up_to(edges, start, j)
+    }
+
+    pigeonhole_in_range(visited, steps => Int(u32(walked(edges, start, steps))), 0, 1 << 32)
+  }
+}
+
+proof fn never_repeats_up_to(edges: Edges, start: EdgeId, j: Int) {
+  require is_linked(edges), edges.has(start), j >= 0
+  require every steps in 1..=j { walked(edges, start, steps) != start }
+  claim every i in 0..j { walked(edges, start, i) != walked(edges, start, j) }
+
+  if j > 0 {
+    never_repeats_up_to(edges, start, j - 1)
+    prove every i in 0..j { walked(edges, start, i) != walked(edges, start, j) } by {
+      a_walk_keeps_its_area(edges, start, i - 1)
+      a_walk_keeps_its_area(edges, start, j - 1)
+    }
+  }
+}
+
+pub proof fn a_walk_keeps_its_area(edges: Edges, start: EdgeId, steps: Int) {
+  require is_linked(edges), edges.has(start)
+  claim edges.get(walked(edges, start, steps))?.area == edges.get(start)?.area
+
+  if steps > 0 { a_walk_keeps_its_area(edges, start, steps - 1) }
+}
