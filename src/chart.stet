@@ -47,6 +47,13 @@ pub spec fn Chart.with_area(self, id: AreaId, area: Area) -> Chart {
 
 pub spec fn Chart.point(self, id: MarkerId) -> Point? { @markers.get(id)?.point }
 
+// No marker was moved or removed.
+pub spec fn keeps_points(before: Chart, now: Chart) -> Bool {
+  every id: MarkerId {
+    if before.markers.has(id) { now.point(id) == before.point(id) }
+  }
+}
+
 // `second` follows `first` around one area, and starts at the marker where the other side of
 // `first` starts. So the two sides of that stretch agree about where it ends.
 pub spec fn is_link(edges: Edges, first: EdgeId, second: EdgeId) -> Bool {

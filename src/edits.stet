@@ -1,11 +1,14 @@
 // The edits. Each one reads the rings that it will change, has `outlines` plan or refuse their new
 // shapes, rewires the records, and then walks the rings again to confirm that they match the plan.
+part proofs/edits
+
+import ./chart { Chart, Edges, is_link, is_linked }
 import ./geometry { Point }
 import ./outlines
 import ./records { AreaId, EdgeId, Marker, MarkerId, outside }
-import ./rings { Ring }
-import ./store { Store }
-import ./wiring
+import ./rings { Ring, is_ring }
+import ./store { Store, keeps_links, only_read }
+import ./wiring { Gap, has_edge, is_gap_at, is_open_at, is_reassigned }
 
 // An edit that names the wrong markers or areas. For a bad shape, see `outlines.Flaw`.
 pub type Refusal =
@@ -30,6 +33,8 @@ pub Refusal is Shown {
 
 // Only a bug can make this panic, and it does so before anything is saved.
 fn confirm(edit store: Store, start: EdgeId, area: AreaId, planned: [Point]) {
+  claim only_read(old store, store)
+
   ring = rings.walk(edit store, start)
   if ring.area != area or ring.outline != planned {
     panic("the rewired edges don't match the plan")
@@ -40,6 +45,8 @@ pub data Created { area: AreaId, markers: List<MarkerId> }
 
 // Gives a new store its one area. The markers are numbered in the order of the corners.
 pub fn create(edit store: Store, border: outlines.Border) -> Created {
+  claim if succeeds { keeps_links(old store, store) }
+
   area = store.new_area()
   (left, right) = if outlines.doubled_size(border.corners) > 0 {
     (area, outside)
@@ -55,6 +62,8 @@ pub fn create(edit store: Store, border: outlines.Border) -> Created {
 
 // Reroutes the stretch between two markers through new ones, which needn't lie on it.
 pub fn insert(edit store: Store, from: MarkerId, to: MarkerId, bends: [Point]) -> List<MarkerId> {
+  claim if succeeds { keeps_links(old store, store) }
+
   leaving = rings.edges_from(edit store, from)
   arriving = Set.of(rings.edges_from(edit store, to).map(edge => edge.twin()))
   stretch = leaving.first_where(edge => arriving.has(edge)) else fail Refusal.no_stretch(from, to)
@@ -69,6 +78,10 @@ pub fn insert(edit store: Store, from: MarkerId, to: MarkerId, bends: [Point]) -
     right.area == outside,
   )
 
+  proof if store.is_charted and is_linked(store.chart.edges) {
+    removing_a_stretch_opens_gaps(store.chart.edges, stretch, left, right)
+  }
+
   store.remove_stretch(stretch)
   line = wiring.add_line(edit store, bends, left, right)
   confirm(edit store, left.after, left.area, left_plan)
@@ -78,7 +91,11 @@ pub fn insert(edit store: Store, from: MarkerId, to: MarkerId, bends: [Point]) -
 
 // Returns where the marker was. No link changes, so there's nothing to confirm.
 pub fn move(edit store: Store, id: MarkerId, point: Point) -> Point {
+  claim if succeeds { keeps_links(old store, store) }
+
   for edge in rings.edges_from(edit store, id) {
+    invariant only_read(old store, store)
+
     ring = rings.walk(edit store, edge)
     _ = outlines.redraw(ring.outline[1..], [point], ring.area == outside)
   }
@@ -90,6 +107,9 @@ pub fn move(edit store: Store, id: MarkerId, point: Point) -> Point {
 
 // Reads the ring of an area that may be divided or joined.
 fn land(edit store: Store, area: AreaId) -> Ring {
+  claim only_read(old store, store)
+  claim if succeeds and store.is_charted { is_ring(store.chart, result) and result.area == area }
+
   if area == outside { fail Refusal.is_outside }
   rings.of_area(edit store, area)
 }
@@ -115,6 +135,8 @@ pub fn divide(
   to: MarkerId,
   bends: [Point],
 ) -> Divided {
+  claim if succeeds { keeps_links(old store, store) }
+
   claim if succeeds {
     result.left.doubled_size + result.right.doubled_size == result.whole.doubled_size
   }
@@ -130,14 +152,14 @@ pub fn divide(
   plan = outlines.divide(ring.outline, bends, end)
 
   added = store.new_area()
-  left = wiring.Gap {
-    area,
-    before: ring.steps[ring.steps.size - 1].edge,
-    after: ring.steps[end].edge,
+  left = Gap { area, before: ring.steps[ring.steps.size - 1].edge, after: ring.steps[end].edge }
+
+  right = Gap { area: added, before: ring.steps[end - 1].edge, after: ring.steps[0].edge }
+  wiring.reassign(edit store, ring.steps[..end], added)
+  proof if store.is_charted and is_linked(old store.chart.edges) {
+    reassigning_opens_gaps(old store.chart, store.chart.edges, ring, end, left, right)
   }
 
-  right = wiring.Gap { area: added, before: ring.steps[end - 1].edge, after: ring.steps[0].edge }
-  wiring.reassign(edit store, ring.steps[..end], added)
   line = wiring.add_line(edit store, bends, left, right)
   confirm(edit store, left.after, area, plan.left)
   confirm(edit store, right.after, added, plan.right)

@@ -125,6 +125,11 @@ pub fn Ring.doubled_size(self) -> i128 {
 
 // Makes the step with this index the first.
 pub fn Ring.start_at(edit self, index: Int) {
+  claim @area == old @area and @steps.size == old @steps.size
+  claim every chart: Chart {
+    if is_ring(chart, old self) { is_ring(chart, self) }
+  }
+
   @steps = @steps[index..] + @steps[..index]
   @outline = @outline[index..] + @outline[..index]
 }
@@ -136,9 +141,13 @@ pub fn Ring.start_at_lowest_marker(edit self) {
 
 // The edges that leave a marker, one for each area that meets there. It ends as `walk` does.
 pub fn edges_from(edit store: Store, id: MarkerId) -> List<EdgeId> {
+  claim only_read(old store, store)
+
   marker = store.find_marker(id) else fail Unknown.marker(id)
   var edges = List<EdgeId>(), current = marker.edge
   loop {
+    invariant only_read(old store, store)
+
     edges.push(current)
     next_id = store.edge(current.twin()).next
     next = store.edge(next_id)

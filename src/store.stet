@@ -1,7 +1,7 @@
 // Reads and writes records by their numbers. Changes stay in memory until `commit`, so dropping a
 // Store undoes them.
 import io
-import ./chart { Chart }
+import ./chart { Chart, is_linked }
 import ./geometry { Point }
 import ./layout { Header, Table }
 import ./pager { Access, Pager, Saved }
@@ -21,6 +21,12 @@ pub type Store {
 // Every read up to `now` agreed with the chart, and nothing was written since `before`.
 pub spec fn only_read(before: Store, now: Store) -> Bool {
   identical(now.chart, before.chart) and (before.is_charted or not now.is_charted)
+}
+
+// Rules 2 and 3: if all the edges were linked `before`, they still are.
+pub spec fn keeps_links(before: Store, now: Store) -> Bool {
+  not now.is_charted
+    or (before.is_charted and (not is_linked(before.chart.edges) or is_linked(now.chart.edges)))
 }
 
 pub type OpenError = no_map | map_exists
@@ -143,16 +149,28 @@ pub fn Store.edge(edit self, id: EdgeId) -> Edge {
 }
 
 pub fn Store.put_marker(edit self, id: MarkerId, marker: Marker) {
+  claim if succeeds {
+    identical(@chart, (old @chart).with_marker(id, marker)) and @is_charted == old @is_charted
+  }
+
   @write(:markers, u32(id), marker.encode())
   @chart = proof_only(@chart.with_marker(id, marker))
 }
 
 pub fn Store.put_edge(edit self, id: EdgeId, edge: Edge) {
+  claim if succeeds {
+    identical(@chart, (old @chart).with_edge(id, edge)) and @is_charted == old @is_charted
+  }
+
   @write(:edges, u32(id), edge.encode())
   @chart = proof_only(@chart.with_edge(id, edge))
 }
 
 pub fn Store.put_area(edit self, id: AreaId, area: Area) {
+  claim if succeeds {
+    identical(@chart, (old @chart).with_area(id, area)) and @is_charted == old @is_charted
+  }
+
   @write(:areas, u32(id), area.encode())
   @chart = proof_only(@chart.with_area(id, area))
 }
@@ -165,6 +183,8 @@ pub fn Store.new_marker(edit self) -> MarkerId {
 }
 
 pub fn Store.new_area(edit self) -> AreaId {
+  claim only_read(old self, self)
+
   id = AreaId(@add_slot(:areas))
   @is_charted = proof_only(@is_charted and not @chart.areas.has(id))
   id
@@ -194,6 +214,13 @@ pub fn Store.new_stretch(edit self) -> EdgeId {
 }
 
 pub fn Store.remove_stretch(edit self, id: EdgeId) {
+  claim if succeeds {
+    identical(@chart, Chart {
+      ..old @chart,
+      edges: (old @chart).edges.without(id).without(id.twin()),
+    }) and @is_charted == old @is_charted
+  }
+
   @put_edge(id, Edge.free(next: @header.first_free_edge))
   @put_edge(id.twin(), Edge.free(next: no_edge))
   @header.first_free_edge = id

@@ -1,20 +1,64 @@
 // Changes the links between records. Nothing here looks at geometry: the edits have settled that.
+part proofs/wiring
+
+import ./chart { Chart, Edges, is_link, is_linked, keeps_points }
 import ./geometry { Point }
-import ./records { Area, AreaId, Edge, EdgeId, Marker, MarkerId, no_edge }
+import ./records { Area, AreaId, Edge, EdgeId, Marker, MarkerId, no_edge, no_marker }
 import ./rings { Step }
-import ./store { Store }
+import ./store { Store, only_read }
 
 // Makes `after` follow `before` around their area.
-pub fn link(edit store: Store, before: EdgeId, after: EdgeId) {
+fn link(edit store: Store, before: EdgeId, after: EdgeId) {
+  claim if succeeds and store.is_charted {
+    old store.is_charted
+      and identical(store.chart, Chart {
+        ..old store.chart,
+        edges: linked(old store.chart.edges, before, after),
+      })
+      and (old store.chart).edges.has(before)
+      and (old store.chart).edges.has(after)
+  }
+
   store.put_edge(before, Edge { ..store.edge(before), next: after })
   store.put_edge(after, Edge { ..store.edge(after), previous: before })
 }
 
 // Points an edge's marker and area at it, in case the edges that they had are gone.
-pub fn anchor(edit store: Store, id: EdgeId) {
+fn anchor(edit store: Store, id: EdgeId) {
+  require id != no_edge
+  claim if succeeds and store.is_charted {
+    old store.is_charted
+      and identical(store.chart.edges, old store.chart.edges)
+      and keeps_points(old store.chart, store.chart)
+  }
+
   edge = store.edge(id)
   store.put_marker(edge.origin, Marker { ..store.marker(edge.origin), edge: id })
   store.put_area(edge.area, Area { edge: id })
+}
+
+// Adds both sides of a stretch, which aren't linked to anything yet. Returns the left one.
+fn add_stretch(
+  edit store: Store,
+  from: MarkerId,
+  to: MarkerId,
+  left: AreaId,
+  right: AreaId,
+) -> EdgeId {
+  require from != no_marker, to != no_marker
+  claim if succeeds and store.is_charted {
+    old store.is_charted
+      and not (old store.chart).edges.has(result)
+      and identical(store.chart, Chart {
+        ..old store.chart,
+        edges: with_stretch(old store.chart.edges, result, from, to, left, right),
+      })
+  }
+
+  id = store.new_stretch()
+  store.put_edge(id, Edge { origin: from, area: left, next: no_edge, previous: no_edge })
+  store.put_edge(id.twin(), Edge { origin: to, area: right, next: no_edge, previous: no_edge })
+  id
 }
 
 // The first and last edges along a line's left side, and the markers at its bends.
@@ -29,30 +73,87 @@ fn lay_line(
   left: AreaId,
   right: AreaId,
 ) -> Line {
-  markers = bends.map(_ => store.new_marker())
-  stops = [from] + markers + [to]
-  edges = List.filled_by(bends.size + 1, _ => store.new_stretch())
-  for index, id in edges {
-    store.put_edge(id, Edge { origin: stops[index], area: left, next: no_edge, previous: no_edge })
-    store.put_edge(id.twin(), Edge {
-      origin: stops[index + 1],
-      area: right,
-      next: no_edge,
-      previous: no_edge,
-    })
+  claim if succeeds and store.is_charted {
+    old store.is_charted and keeps_points(old store.chart, store.chart)
   }
 
+  claim if succeeds and store.is_charted and is_paired(old store.chart.edges) {
+    has_new_line(old store.chart.edges, store.chart.edges, result.first, result.last)
+      and starts(store.chart.edges, result.first, from, left, right)
+      and starts(store.chart.edges, result.last.twin(), to, right, left)
+  }
+
+  markers = new_markers(edit store, bends.size)
+  stops = markers + [to]
+  first = add_stretch(edit store, from, stops[0], left, right)
+  var last = first
   for index, point in bends {
-    store.put_marker(markers[index], Marker { point, edge: edges[index + 1] })
-    link(edit store, edges[index], edges[index + 1])
-    link(edit store, edges[index + 1].twin(), edges[index].twin())
+    invariant if store.is_charted {
+      old store.is_charted and keeps_points(old store.chart, store.chart)
+    }
+
+    invariant if store.is_charted {
+      every id in markers { not (old store.chart).markers.has(id) }
+    }
+
+    invariant if store.is_charted and is_paired(old store.chart.edges) {
+      has_new_line(old store.chart.edges, store.chart.edges, first, last)
+        and starts(store.chart.edges, first, from, left, right)
+        and starts(store.chart.edges, last.twin(), stops[index], right, left)
+    }
+
+    spec shorter = store.chart.edges
+    added = add_stretch(edit store, stops[index], stops[index + 1], left, right)
+    proof if store.is_charted and is_paired(old store.chart.edges) {
+      line_grows(
+        old store.chart.edges,
+        shorter,
+        first,
+        last,
+        added,
+        stops[index],
+        stops[index + 1],
+        left,
+        right,
+      )
+    }
+
+    store.put_marker(markers[index], Marker { point, edge: added })
+    link(edit store, last, added)
+    link(edit store, added.twin(), last.twin())
+    last = added
   }
 
-  Line { first: edges[0], last: edges[bends.size], markers }
+  Line { first, last, markers }
+}
+
+fn new_markers(edit store: Store, count: Size) -> List<MarkerId> {
+  claim only_read(old store, store)
+  claim if succeeds { result.size == count }
+  claim if succeeds and store.is_charted {
+    every id in result { not store.chart.markers.has(id) }
+  }
+
+  var markers = List<MarkerId>()
+  for done in 0..count {
+    invariant only_read(old store, store) and markers.size == done
+    invariant if store.is_charted {
+      every id in markers { not store.chart.markers.has(id) }
+    }
+
+    markers.push(store.new_marker())
+  }
+
+  markers
 }
 
 // Adds a line that returns to its start. The result has all of its markers.
 pub fn add_loop(edit store: Store, corners: [Point], left: AreaId, right: AreaId) -> Line {
+  claim if succeeds and store.is_charted { old store.is_charted }
+  claim if succeeds and store.is_charted and is_linked(old store.chart.edges) {
+    is_linked(store.chart.edges)
+  }
+
   start = store.new_marker()
   line = lay_line(edit store, start, corners[1..], start, left, right)
   store.put_marker(start, Marker { point: corners[0], edge: line.first })
@@ -66,11 +167,43 @@ pub fn add_loop(edit store: Store, corners: [Point], left: AreaId, right: AreaId
 // The place in an area's loop where a line will go.
 pub data Gap { area: AreaId, before: EdgeId, after: EdgeId }
 
+// All is linked but for the two gaps, and a line between their markers would fit them both.
+pub spec fn is_open_at(edges: Edges, left: Gap, right: Gap) -> Bool {
+  left.before != right.before
+    and left.after != right.after
+    and fits(edges, left, right)
+    and fits(edges, right, left)
+    and is_paired(edges)
+    and is_linked_but(edges, [left.before, right.before], [left.after, right.after])
+}
+
+// The gap's edges are its area's, and it opens at the marker where the other gap closes.
+spec fn fits(edges: Edges, gap: Gap, other: Gap) -> Bool {
+  edges.get(gap.before)?.area == gap.area
+    and edges.get(gap.after)?.area == gap.area
+    and edges.get(gap.before.twin())?.origin == edges.get(other.after)?.origin
+}
+
 // Adds a line, and links its left side into one gap and its right side into the other.
 pub fn add_line(edit store: Store, bends: [Point], left: Gap, right: Gap) -> Line {
+  claim if succeeds and store.is_charted {
+    old store.is_charted
+      and keeps_points(old store.chart, store.chart)
+      and (old store.chart).edges.has(left.after)
+      and (old store.chart).edges.has(right.after)
+  }
+
+  claim if succeeds and store.is_charted and is_open_at(old store.chart.edges, left, right) {
+    is_linked(store.chart.edges)
+  }
+
   from = store.edge(right.after).origin
   to = store.edge(left.after).origin
   line = lay_line(edit store, from, bends, to, left.area, right.area)
+  proof if store.is_charted and is_open_at(old store.chart.edges, left, right) {
+    line_fills_gaps(old store.chart.edges, store.chart.edges, line, from, to, left, right)
+  }
+
   link(edit store, left.before, line.first)
   link(edit store, line.last, left.after)
   link(edit store, right.before, line.last.twin())
@@ -80,15 +213,47 @@ pub fn add_line(edit store: Store, bends: [Point], left: Gap, right: Gap) -> Lin
   line
 }
 
+pub spec fn is_gap_at(edges: Edges, id: EdgeId, gap: Gap) -> Bool {
+  edges.get(id) is some(edge)
+    and gap == Gap { area: edge.area, before: edge.previous, after: edge.next }
+}
+
 // The gap that an edge would leave.
 pub fn gap_at(edit store: Store, id: EdgeId) -> Gap {
+  claim only_read(old store, store)
+  claim if succeeds and store.is_charted { is_gap_at(store.chart.edges, id, result) }
+
   edge = store.edge(id)
   Gap { area: edge.area, before: edge.previous, after: edge.next }
 }
 
+pub spec fn has_edge(steps: [Step], id: EdgeId) -> Bool {
+  any step in steps { step.edge == id }
+}
+
+pub spec fn is_reassigned(before: Edges, now: Edges, steps: [Step], area: AreaId) -> Bool {
+  every id: EdgeId {
+    now.get(id)
+      == if before.get(id) is some(edge) and has_edge(steps, id) {
+        some(Edge { ..edge, area })
+      } else {
+        before.get(id)
+      }
+  }
+}
+
 // Hands some edges to another area.
 pub fn reassign(edit store: Store, steps: [Step], area: AreaId) {
-  for step in steps {
+  claim if succeeds and store.is_charted {
+    old store.is_charted and is_reassigned(old store.chart.edges, store.chart.edges, steps, area)
+  }
+
+  for done, step in steps {
+    invariant if store.is_charted {
+      old store.is_charted
+        and is_reassigned(old store.chart.edges, store.chart.edges, steps[..done], area)
+    }
+
     store.put_edge(step.edge, Edge { ..store.edge(step.edge), area })
   }
 }
