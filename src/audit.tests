@@ -3,6 +3,7 @@ import system { FakeDisk }
 import ./edits
 import ./helpers { at, points }
 import ./records { Area, Edge, Marker }
+import ./wiring
 
 with Fs, Disk, FileInfo, FileControl = FakeDisk.new()
 
@@ -61,4 +62,17 @@ test "a stray or missing record is found" {
   }
 
   expect check(edit store) fails Damaged { .. }
+}
+
+test "a join reports two areas that disagree about their line" {
+  // Four triangles meet at marker 5. The one to the south then poses as area 2, which is the east.
+  var store = Store.create("map")
+  _ = edits.create(edit store, outlines.enclose(points("0,0 10,0 10,10 0,10")))
+  _ = edits.divide(edit store, AreaId(1), MarkerId(1), MarkerId(3), points("5,5"))
+  _ = edits.divide(edit store, AreaId(1), MarkerId(5), MarkerId(4), [])
+  south = edits.divide(edit store, AreaId(2), MarkerId(5), MarkerId(2), []).right.area
+  wiring.reassign(edit store, rings.of_area(edit store, south).steps, AreaId(2))
+  expect edits.join(edit store, AreaId(1), AreaId(2)) fails Damaged {
+    detail: "areas 1 and 2 disagree about the line between them",
+  }
 }

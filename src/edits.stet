@@ -5,7 +5,8 @@ part proofs/edits
 import ./chart { Chart, Edges, is_link, is_linked }
 import ./geometry { Point }
 import ./outlines
-import ./records { AreaId, EdgeId, Marker, MarkerId, outside }
+import ./pages { Damaged }
+import ./records { AreaId, Edge, EdgeId, Marker, MarkerId, outside }
 import ./rings { Ring, is_ring }
 import ./store { Store, keeps_links, only_read }
 import ./wiring { Gap, has_edge, is_gap_at, is_open_at, is_reassigned }
@@ -174,19 +175,37 @@ pub fn divide(
 
 pub data Joined { kept: Measured, absorbed: Measured, whole: Measured }
 
+// Whether the rings start with the two sides of one line, which has `shared` stretches.
+fn start_together(first: Ring, second: Ring, shared: Int) -> Bool {
+  0 < shared < min(first.steps.size, second.steps.size) and every i in 0..shared {
+    second.steps[i].edge == first.steps[shared - 1 - i].edge.twin()
+  }
+}
+
 // Removes the line between two areas. The joined area has the number `kept`.
 pub fn join(edit store: Store, kept: AreaId, absorbed: AreaId) -> Joined {
+  claim if succeeds { keeps_links(old store, store) }
   claim if succeeds {
     result.whole.doubled_size == result.kept.doubled_size + result.absorbed.doubled_size
   }
 
   var first = land(edit store, kept), second = land(edit store, absorbed)
+  if kept == absorbed { fail Refusal.not_neighbors(kept, absorbed) }
   shared = first.start_along(absorbed) else fail Refusal.not_neighbors(kept, absorbed)
   second.start_at(corner_index(second, first.steps[shared].marker))
+  if not start_together(first, second, shared) {
+    fail Damaged { detail: "areas {kept} and {absorbed} disagree about the line between them" }
+  }
+
   plan = outlines.join(first.outline, second.outline, shared)
 
   wiring.reassign(edit store, second.steps[shared..], kept)
+  spec reassigned = store.chart.edges
   wiring.remove_line(edit store, first.steps[..shared])
+  proof if store.is_charted and is_linked(old store.chart.edges) {
+    joining_keeps_links(old store.chart, reassigned, store.chart.edges, first, second, shared)
+  }
+
   store.remove_area(absorbed)
   confirm(edit store, first.steps[shared].edge, kept, plan)
 

@@ -260,14 +260,58 @@ pub fn reassign(edit store: Store, steps: [Step], area: AreaId) {
 
 // Removes a line and the markers along it, and closes up the loops at both of its ends.
 pub fn remove_line(edit store: Store, line: [Step]) {
-  first = line[0].edge
-  last = line[line.size - 1].edge
-  for (arriving, leaving) in [(first.twin(), first), (last, last.twin())] {
-    after = store.edge(arriving).next
-    link(edit store, store.edge(leaving).previous, after)
-    anchor(edit store, after)
+  require line.size > 0
+  claim if succeeds and store.is_charted {
+    old store.is_charted
+      and lacks_line(bypassed_line(old store.chart.edges, line), store.chart.edges, line)
   }
 
-  for step in line { store.remove_stretch(step.edge) }
-  for step in line[1..] { store.remove_marker(step.marker) }
+  first = line[0].edge
+  last = line[line.size - 1].edge
+  bypass(edit store, first)
+  bypass(edit store, last.twin())
+
+  spec closed = store.chart.edges
+  for done, step in line {
+    invariant if store.is_charted {
+      old store.is_charted and identical(closed, bypassed_line(old store.chart.edges, line))
+    }
+
+    invariant lacks_line(closed, store.chart.edges, line[..done])
+
+    store.remove_stretch(step.edge)
+  }
+
+  for step in line[1..] {
+    invariant if store.is_charted {
+      old store.is_charted and identical(closed, bypassed_line(old store.chart.edges, line))
+    }
+
+    invariant lacks_line(closed, store.chart.edges, line)
+
+    store.remove_marker(step.marker)
+  }
+}
+
+// At the marker where an edge starts, links the loops on its two sides to each other, past it.
+fn bypass(edit store: Store, id: EdgeId) {
+  claim if succeeds and store.is_charted {
+    old store.is_charted and identical(store.chart.edges, bypassed(old store.chart.edges, id))
+  }
+
+  after = store.edge(id.twin()).next
+  link(edit store, store.edge(id).previous, after)
+  anchor(edit store, after)
+}
+
+pub spec fn bypassed_line(edges: Edges, line: [Step]) -> Edges {
+  if line.size == 0 { return edges }
+  bypassed(bypassed(edges, line[0].edge), line[line.size - 1].edge.twin())
+}
+
+pub spec fn lacks_line(before: Edges, now: Edges, line: [Step]) -> Bool {
+  every id: EdgeId {
+    now.get(id)
+      == if has_edge(line, id) or has_edge(line, id.twin()) { none } else { before.get(id) }
+  }
 }
