@@ -7,7 +7,7 @@ import ./outlines
 import ./pager { Access }
 import ./records { AreaId, MarkerId }
 import ./reports
-import ./store { Store }
+import ./store { Store, keeps_links }
 
 pub type Command =
   // start a map with one area, from these corners or standard input's
@@ -34,12 +34,19 @@ pub table access(command: Command) -> Access {
 
 // Returns the lines to print, as `run` does.
 pub fn create(edit store: Store, border: outlines.Border) -> Text {
+  claim if succeeds { keeps_links(old store, store) }
+
   created = edits.create(edit store, border)
   "created area {created.area} with {reports.markers_text(created.markers)}\n"
 }
 
 // Returns the lines to print.
 pub fn run(edit store: Store, command: Command) -> Text {
+  claim if succeeds { keeps_links(old store, store) }
+
+  // A command that isn't committed has nothing to lose.
+  claim if access(command) is :read_only { pager.Pager.write never called }
+
   match command {
     :create(_) | :batch => panic("main runs this command itself")
     :insert(from, to, points) => {

@@ -19,6 +19,9 @@ import ./store { Store }
 // later.
 claim never uses files except [files.read, io.lock, io.make_folders, pager.Pager.commit]
 
+// Only the commands change records, so their claims cover every edit too.
+claim never uses pager.Pager.write except [commands.create, commands.run, Store.commit]
+
 // Keeps a map of areas that share their borders, in the folder MAP. A point is written X,Y.
 data Options { map: cli.File, command: Command }
 
@@ -78,6 +81,22 @@ fn transact<E>(folder: Path, access: pager.Access, work: fn(edit Store) -> Text 
 
 // If it fails in a batch's line, it leaves that line's number in `line_number`.
 fn run(folder: Path, command: Command, edit line_number: Int?) -> Text {
+  // Rule 5: an edit is in the journal before it's reported.
+  claim if succeeds {
+    after commands.create(_, _) returned _ { io.save returned _ }
+  }
+
+  claim if succeeds {
+    after commands.run(_, done) returned _ {
+      commands.access(done) is :read_only or io.save returned _
+    }
+  }
+
+  // It's saved in one step, once all of it has succeeded.
+  claim before Store.commit(_) { commands.run never failed and commands.create never failed }
+  claim Store.commit.calls.size <= 1
+  claim before commands.run(_, _) { Store.commit never called }
+
   match command {
     :create(corners) => create(folder, corners)
     :batch => run_batch(folder, edit line_number)

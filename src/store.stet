@@ -191,6 +191,11 @@ pub fn Store.new_area(edit self) -> AreaId {
 }
 
 pub fn Store.remove_marker(edit self, id: MarkerId) {
+  claim if succeeds {
+    identical(@chart, Chart { ..old @chart, markers: (old @chart).markers.without(id) })
+      and @is_charted == old @is_charted
+  }
+
   @put_marker(id, Marker { point: Point { x: 0, y: 0 }, edge: no_edge })
 }
 
