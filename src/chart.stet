@@ -45,12 +45,29 @@ pub spec fn Chart.with_area(self, id: AreaId, area: Area) -> Chart {
   }
 }
 
+pub spec fn Chart.with_point(self, id: MarkerId, point: Point) -> Chart {
+  marker = @markers.get(id) else return self
+  Chart { ..self, markers: @markers.with_entry(id, Marker { ..marker, point }) }
+}
+
 pub spec fn Chart.point(self, id: MarkerId) -> Point? { @markers.get(id)?.point }
 
 // No marker was moved or removed.
 pub spec fn keeps_points(before: Chart, now: Chart) -> Bool {
   every id: MarkerId {
     if before.markers.has(id) { now.point(id) == before.point(id) }
+  }
+}
+
+// The area has the same edges as before, with the same links, and none of its corners has moved.
+pub spec fn keeps_border(before: Chart, now: Chart, area: AreaId) -> Bool {
+  every id: EdgeId {
+    if before.edges.get(id)?.area == area or now.edges.get(id)?.area == area {
+      now.edges.get(id) == before.edges.get(id)
+        and now.edges.get(id) is some(edge)
+        and (not before.markers.has(edge.origin)
+          or now.point(edge.origin) == before.point(edge.origin))
+    }
   }
 }
 
@@ -75,6 +92,30 @@ pub spec fn is_linked(edges: Edges) -> Bool {
   }
 }
 
+// These edges leave the marker, and turning around it from any of them leads to another.
+pub spec fn is_fan(edges: Edges, marker: MarkerId, fan: [EdgeId]) -> Bool {
+  fan.size > 0 and every id in fan {
+    start_of(edges, id) == marker and fan.has(next_of(edges, id.twin()))
+  }
+}
+
+// Turning around the marker passes every edge that leaves it, and no area has two of them. That no
+// edit spoils this is only tested, by `audit`.
+pub spec fn is_junction(edges: Edges, marker: MarkerId) -> Bool {
+  (every fan: List<EdgeId> {
+    every id: EdgeId {
+      if is_fan(edges, marker, fan) and start_of(edges, id) == marker { fan.has(id) }
+    }
+  })
+    and every a: EdgeId {
+      every b: EdgeId {
+        if a != b and start_of(edges, a) == marker and start_of(edges, b) == marker {
+          edges.get(a)?.area != edges.get(b)?.area
+        }
+      }
+    }
+}
+
 // Rule 2: if an edge runs from one marker to another, its twin runs back between the same two.
 pub proof fn both_sides_agree(edges: Edges, id: EdgeId) {
   require is_linked(edges), edges.has(id)
@@ -83,7 +124,7 @@ pub proof fn both_sides_agree(edges: Edges, id: EdgeId) {
   claim end_of(edges, id.twin()) == start_of(edges, id)
 }
 
-spec fn start_of(edges: Edges, id: EdgeId) -> MarkerId? { edges.get(id)?.origin }
+pub spec fn start_of(edges: Edges, id: EdgeId) -> MarkerId? { edges.get(id)?.origin }
 
 spec fn end_of(edges: Edges, id: EdgeId) -> MarkerId? { start_of(edges, next_of(edges, id)) }
 

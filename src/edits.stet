@@ -2,7 +2,7 @@
 // shapes, rewires the records, and then walks the rings again to confirm that they match the plan.
 part proofs/edits
 
-import ./chart { Chart, Edges, is_link, is_linked }
+import ./chart { Chart, Edges, is_fan, is_junction, is_link, is_linked, keeps_border, start_of }
 import ./geometry { Point }
 import ./outlines
 import ./pages { Damaged }
@@ -32,9 +32,26 @@ pub Refusal is Shown {
   }
 }
 
+// Walking the area's edges gives this outline.
+spec fn has_outline(chart: Chart, area: AreaId, outline: [Point]) -> Bool {
+  any ring: Ring {
+    is_ring(chart, ring) and ring.area == area and ring.outline == outline
+  }
+}
+
+// Walking the area's edges gives an outline that was checked where it runs through `bends`.
+spec fn is_planned(chart: Chart, area: AreaId, bends: [Point]) -> Bool {
+  any ring: Ring {
+    is_ring(chart, ring)
+      and ring.area == area
+      and outlines.is_redrawn(ring.outline, bends, area == outside)
+  }
+}
+
 // Only a bug can make this panic, and it does so before anything is saved.
 fn confirm(edit store: Store, start: EdgeId, area: AreaId, planned: [Point]) {
   claim only_read(old store, store)
+  claim if succeeds and store.is_charted { has_outline(store.chart, area, planned) }
 
   ring = rings.walk(edit store, start)
   if ring.area != area or ring.outline != planned {
@@ -65,6 +82,15 @@ pub fn create(edit store: Store, border: outlines.Border) -> Created {
 pub fn insert(edit store: Store, from: MarkerId, to: MarkerId, bends: [Point]) -> List<MarkerId> {
   claim if succeeds { keeps_links(old store, store) }
 
+  // Every outline that it changes was planned, and is saved as it was planned.
+  claim if succeeds and store.is_charted and is_linked(old store.chart.edges) {
+    every area: AreaId {
+      keeps_border(old store.chart, store.chart, area)
+        or is_planned(store.chart, area, bends)
+        or is_planned(store.chart, area, bends.reversed())
+    }
+  }
+
   leaving = rings.edges_from(edit store, from)
   arriving = Set.of(rings.edges_from(edit store, to).map(edge => edge.twin()))
   stretch = leaving.first_where(edge => arriving.has(edge)) else fail Refusal.no_stretch(from, to)
@@ -87,6 +113,14 @@ pub fn insert(edit store: Store, from: MarkerId, to: MarkerId, bends: [Point]) -
   line = wiring.add_line(edit store, bends, left, right)
   confirm(edit store, left.after, left.area, left_plan)
   confirm(edit store, right.after, right.area, right_plan)
+  prove if store.is_charted { is_planned(store.chart, left.area, bends) }
+  prove if store.is_charted { is_planned(store.chart, right.area, bends.reversed()) }
+  prove if store.is_charted and is_linked(old store.chart.edges) {
+    every area: AreaId {
+      area == left.area or area == right.area or keeps_border(old store.chart, store.chart, area)
+    }
+  }
+
   line.markers
 }
 
@@ -94,11 +128,36 @@ pub fn insert(edit store: Store, from: MarkerId, to: MarkerId, bends: [Point]) -
 pub fn move(edit store: Store, id: MarkerId, point: Point) -> Point {
   claim if succeeds { keeps_links(old store, store) }
 
-  for edge in rings.edges_from(edit store, id) {
+  // It puts the marker at `point`, and changes nothing else.
+  claim if succeeds and store.is_charted {
+    identical(store.chart, (old store.chart).with_point(id, point))
+      and store.chart.point(id) == point
+      and (old store.chart).point(id) == result
+  }
+
+  // Every outline that it changes was planned, and is saved as it was planned.
+  claim if succeeds and store.is_charted and is_junction(old store.chart.edges, id) {
+    every area: AreaId {
+      keeps_border(old store.chart, store.chart, area) or is_planned(store.chart, area, [point])
+    }
+  }
+
+  fan = rings.edges_from(edit store, id)
+  spec moved = store.chart.with_point(id, point)
+  for done, edge in fan {
     invariant only_read(old store, store)
+    invariant if store.is_charted { is_fan(store.chart.edges, id, fan) }
+    invariant if store.is_charted and is_junction(store.chart.edges, id) {
+      every leaving in fan[..done] {
+        is_planned(moved, store.chart.edges.get(leaving)?.area else outside, [point])
+      }
+    }
 
     ring = rings.walk(edit store, edge)
     _ = outlines.redraw(ring.outline[1..], [point], ring.area == outside)
+    proof if store.is_charted and is_junction(store.chart.edges, id) {
+      a_move_gives_its_plan(store.chart, ring, id, point)
+    }
   }
 
   marker = store.marker(id)

@@ -166,6 +166,17 @@ pub fn enclose(corners: [Point]) -> Border {
   Border { corners: close(corners[..1], corners[1..]) }
 }
 
+// The outline ends with `bends`, and keeps rule 1 as far as they and their sides go. The sides of a
+// longer line are left to the sweep, which isn't proved.
+pub spec fn is_redrawn(outline: [Point], bends: [Point], is_outside: Bool) -> Bool {
+  kept = outline.size - bends.size
+  kept >= 2
+    and outline[kept..] == bends
+    and corners_differ(outline, kept)
+    and (bends.size >= 100 or sides_are_clear(outline, kept - 1))
+    and if is_outside { shoelace(outline) < 0 } else { shoelace(outline) > 0 }
+}
+
 // Plans an area's outline after an insert or a move. `kept` is the part that stays as it is.
 pub fn redraw(kept: [Point], bends: [Point], is_outside: Bool) -> List<Point> {
   require kept.size >= 2
@@ -174,6 +185,8 @@ pub fn redraw(kept: [Point], bends: [Point], is_outside: Bool) -> List<Point> {
   claim if succeeds {
     if is_outside { shoelace(result) < 0 } else { shoelace(result) > 0 }
   }
+
+  claim if succeeds { is_redrawn(result, bends, is_outside) }
 
   outline = close(kept, bends)
   if doubled_size(outline).sign() != if is_outside { -1 } else { 1 } { fail Flaw.inside_out }

@@ -1,5 +1,5 @@
 // Walks the loop of edges around an area.
-import ./chart { Chart, is_link }
+import ./chart { Chart, is_fan, is_link, next_of, start_of }
 import ./geometry { Point }
 import ./outlines
 import ./pages { Damaged }
@@ -142,11 +142,19 @@ pub fn Ring.start_at_lowest_marker(edit self) {
 // The edges that leave a marker, one for each area that meets there. It ends as `walk` does.
 pub fn edges_from(edit store: Store, id: MarkerId) -> List<EdgeId> {
   claim only_read(old store, store)
+  claim if succeeds and store.is_charted { is_fan(store.chart.edges, id, result) }
 
   marker = store.find_marker(id) else fail Unknown.marker(id)
   var edges = List<EdgeId>(), current = marker.edge
   loop {
     invariant only_read(old store, store)
+    invariant if edges.is_empty() { current == marker.edge } else { edges[0] == marker.edge }
+    invariant if store.is_charted {
+      every i in 0..edges.size {
+        next_of(store.chart.edges, edges[i].twin()) == (edges.get(i + 1) else current)
+          and start_of(store.chart.edges, edges.get(i + 1) else current) == id
+      }
+    }
 
     edges.push(current)
     next_id = store.edge(current.twin()).next

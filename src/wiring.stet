@@ -83,6 +83,10 @@ fn lay_line(
       and starts(store.chart.edges, result.last.twin(), to, right, left)
   }
 
+  claim if succeeds and store.is_charted and is_paired(old store.chart.edges) {
+    changes_only(old store.chart.edges, store.chart.edges, left, right)
+  }
+
   markers = new_markers(edit store, bends.size)
   stops = markers + [to]
   first = add_stretch(edit store, from, stops[0], left, right)
@@ -100,6 +104,10 @@ fn lay_line(
       has_new_line(old store.chart.edges, store.chart.edges, first, last)
         and starts(store.chart.edges, first, from, left, right)
         and starts(store.chart.edges, last.twin(), stops[index], right, left)
+    }
+
+    invariant if store.is_charted and is_paired(old store.chart.edges) {
+      changes_only(old store.chart.edges, store.chart.edges, left, right)
     }
 
     spec shorter = store.chart.edges
@@ -184,6 +192,18 @@ spec fn fits(edges: Edges, gap: Gap, other: Gap) -> Bool {
     and edges.get(gap.before.twin())?.origin == edges.get(other.after)?.origin
 }
 
+// Any edge that was added, changed or removed is one of these two areas'.
+pub spec fn changes_only(before: Edges, now: Edges, first: AreaId, second: AreaId) -> Bool {
+  every id: EdgeId {
+    now.get(id) == before.get(id)
+      or (is_either(before.get(id), first, second) and is_either(now.get(id), first, second))
+  }
+}
+
+spec fn is_either(edge: Edge?, first: AreaId, second: AreaId) -> Bool {
+  edge is none or edge?.area == first or edge?.area == second
+}
+
 // Adds a line, and links its left side into one gap and its right side into the other.
 pub fn add_line(edit store: Store, bends: [Point], left: Gap, right: Gap) -> Line {
   claim if succeeds and store.is_charted {
@@ -195,6 +215,10 @@ pub fn add_line(edit store: Store, bends: [Point], left: Gap, right: Gap) -> Lin
 
   claim if succeeds and store.is_charted and is_open_at(old store.chart.edges, left, right) {
     is_linked(store.chart.edges)
+  }
+
+  claim if succeeds and store.is_charted and is_open_at(old store.chart.edges, left, right) {
+    changes_only(old store.chart.edges, store.chart.edges, left.area, right.area)
   }
 
   from = store.edge(right.after).origin

@@ -185,3 +185,24 @@ proof fn runs_of_ring(chart: Chart, ring: Ring, cut: Int) {
     }
   }
 }
+
+proof fn a_move_gives_its_plan(chart: Chart, ring: Ring, id: MarkerId, point: Point) {
+  require is_ring(chart, ring),
+    is_junction(chart.edges, id),
+    start_of(chart.edges, ring.steps[0].edge) == id
+  require outlines.is_redrawn(ring.outline[1..] + [point], [point], ring.area == outside)
+  claim is_planned(chart.with_point(id, point), ring.area, [point])
+
+  prove every i in 1..ring.steps.size { ring.steps[i].marker != id } by {
+    prove start_of(chart.edges, ring.steps[i].edge) == ring.steps[i].marker
+    prove chart.edges.get(ring.steps[i].edge)?.area == ring.area
+  }
+
+  spec moved = Ring {
+    area: ring.area,
+    steps: ring.steps[1..] + ring.steps[..1],
+    outline: ring.outline[1..] + [point],
+  }
+
+  prove is_ring(chart.with_point(id, point), moved)
+}

@@ -137,6 +137,9 @@ proof fn line_fills_gaps(
   spec done =
     linked(linked(left_done, right.before, line.last.twin()), line.first.twin(), right.after)
   claim is_linked(done)
+  claim if changes_only(before, now, left.area, right.area) {
+    changes_only(before, done, left.area, right.area)
+  }
 
   prove every id: EdgeId { id.twin().twin() == id and id.twin() != id }
   prove is_link(done, left.before, line.first) and is_link(done, line.last, left.after)
@@ -145,6 +148,8 @@ proof fn line_fills_gaps(
   spec tails = [left.before, line.last, right.before, line.first.twin()]
   spec heads = [line.first, left.after, line.last.twin(), right.after]
   loose_ends_are_tied(now, done, tails, heads)
+  prove every id in tails + heads { is_either(now.get(id), left.area, right.area) }
+  prove changes_only(now, done, left.area, right.area)
 }
 
 // The edges in `tails` lead nowhere yet, and nothing leads to those in `heads`. All else is linked.
