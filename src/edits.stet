@@ -48,6 +48,15 @@ spec fn is_planned(chart: Chart, area: AreaId, bends: [Point]) -> Bool {
   }
 }
 
+// Walking the area's edges gives an outline of this size.
+spec fn has_size(chart: Chart, measured: Measured) -> Bool {
+  any ring: Ring {
+    is_ring(chart, ring)
+      and ring.area == measured.area
+      and outlines.shoelace(ring.outline) == measured.doubled_size
+  }
+}
+
 // Only a bug can make this panic, and it does so before anything is saved.
 fn confirm(edit store: Store, start: EdgeId, area: AreaId, planned: [Point]) {
   claim only_read(old store, store)
@@ -205,6 +214,21 @@ pub fn divide(
     result.left.doubled_size > 0 and result.right.doubled_size > 0
   }
 
+  // Those are the sizes on the map, before and after, and no other area is changed.
+  claim if succeeds and store.is_charted {
+    has_size(old store.chart, result.whole)
+      and has_size(store.chart, result.left)
+      and has_size(store.chart, result.right)
+  }
+
+  claim if succeeds and store.is_charted and is_linked(old store.chart.edges) {
+    every other: AreaId {
+      other == area
+        or other == result.right.area
+        or keeps_border(old store.chart, store.chart, other)
+    }
+  }
+
   var ring = land(edit store, area)
   ring.start_at(corner_index(ring, from))
   end = corner_index(ring, to)
@@ -246,6 +270,13 @@ pub fn join(edit store: Store, kept: AreaId, absorbed: AreaId) -> Joined {
   claim if succeeds { keeps_links(old store, store) }
   claim if succeeds {
     result.whole.doubled_size == result.kept.doubled_size + result.absorbed.doubled_size
+  }
+
+  // Those are the sizes on the map, before and after.
+  claim if succeeds and store.is_charted {
+    has_size(old store.chart, result.kept)
+      and has_size(old store.chart, result.absorbed)
+      and has_size(store.chart, result.whole)
   }
 
   var first = land(edit store, kept), second = land(edit store, absorbed)

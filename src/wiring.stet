@@ -269,13 +269,16 @@ pub spec fn is_reassigned(before: Edges, now: Edges, steps: [Step], area: AreaId
 // Hands some edges to another area.
 pub fn reassign(edit store: Store, steps: [Step], area: AreaId) {
   claim if succeeds and store.is_charted {
-    old store.is_charted and is_reassigned(old store.chart.edges, store.chart.edges, steps, area)
+    old store.is_charted
+      and is_reassigned(old store.chart.edges, store.chart.edges, steps, area)
+      and identical(store.chart.markers, old store.chart.markers)
   }
 
   for done, step in steps {
     invariant if store.is_charted {
       old store.is_charted
         and is_reassigned(old store.chart.edges, store.chart.edges, steps[..done], area)
+        and identical(store.chart.markers, old store.chart.markers)
     }
 
     store.put_edge(step.edge, Edge { ..store.edge(step.edge), area })

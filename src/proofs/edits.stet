@@ -28,6 +28,7 @@ proof fn reassigning_opens_gaps(
 
   require right.before == ring.steps[end - 1].edge, right.after == ring.steps[0].edge
   claim is_open_at(now, left, right)
+  claim wiring.changes_only(chart.edges, now, left.area, right.area)
 
   prove every i in 0..ring.steps.size {
     has_edge(ring.steps[..end], ring.steps[i].edge) == (i < end)
