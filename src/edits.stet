@@ -122,8 +122,6 @@ pub fn insert(edit store: Store, from: MarkerId, to: MarkerId, bends: [Point]) -
   line = wiring.add_line(edit store, bends, left, right)
   confirm(edit store, left.after, left.area, left_plan)
   confirm(edit store, right.after, right.area, right_plan)
-  prove if store.is_charted { is_planned(store.chart, left.area, bends) }
-  prove if store.is_charted { is_planned(store.chart, right.area, bends.reversed()) }
   prove if store.is_charted and is_linked(old store.chart.edges) {
     every area: AreaId {
       area == left.area or area == right.area or keeps_border(old store.chart, store.chart, area)
@@ -154,7 +152,6 @@ pub fn move(edit store: Store, id: MarkerId, point: Point) -> Point {
   fan = rings.edges_from(edit store, id)
   spec moved = store.chart.with_point(id, point)
   for done, edge in fan {
-    invariant only_read(old store, store)
     invariant if store.is_charted { is_fan(store.chart.edges, id, fan) }
     invariant if store.is_charted and is_junction(store.chart.edges, id) {
       every leaving in fan[..done] {

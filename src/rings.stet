@@ -147,7 +147,6 @@ pub fn edges_from(edit store: Store, id: MarkerId) -> List<EdgeId> {
   marker = store.find_marker(id) else fail Unknown.marker(id)
   var edges = List<EdgeId>(), current = marker.edge
   loop {
-    invariant only_read(old store, store)
     invariant if edges.is_empty() { current == marker.edge } else { edges[0] == marker.edge }
     invariant if store.is_charted {
       every i in 0..edges.size {

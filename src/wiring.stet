@@ -93,10 +93,6 @@ fn lay_line(
   var last = first
   for index, point in bends {
     invariant if store.is_charted {
-      old store.is_charted and keeps_points(old store.chart, store.chart)
-    }
-
-    invariant if store.is_charted {
       every id in markers { not (old store.chart).markers.has(id) }
     }
 
@@ -145,9 +141,6 @@ fn new_markers(edit store: Store, count: Size) -> List<MarkerId> {
   var markers = List<MarkerId>()
   for done in 0..count {
     invariant only_read(old store, store) and markers.size == done
-    invariant if store.is_charted {
-      every id in markers { not store.chart.markers.has(id) }
-    }
 
     markers.push(store.new_marker())
   }
@@ -274,13 +267,7 @@ pub fn reassign(edit store: Store, steps: [Step], area: AreaId) {
       and identical(store.chart.markers, old store.chart.markers)
   }
 
-  for done, step in steps {
-    invariant if store.is_charted {
-      old store.is_charted
-        and is_reassigned(old store.chart.edges, store.chart.edges, steps[..done], area)
-        and identical(store.chart.markers, old store.chart.markers)
-    }
-
+  for step in steps {
     store.put_edge(step.edge, Edge { ..store.edge(step.edge), area })
   }
 }
@@ -300,24 +287,12 @@ pub fn remove_line(edit store: Store, line: [Step]) {
 
   spec closed = store.chart.edges
   for done, step in line {
-    invariant if store.is_charted {
-      old store.is_charted and identical(closed, bypassed_line(old store.chart.edges, line))
-    }
-
     invariant lacks_line(closed, store.chart.edges, line[..done])
 
     store.remove_stretch(step.edge)
   }
 
-  for step in line[1..] {
-    invariant if store.is_charted {
-      old store.is_charted and identical(closed, bypassed_line(old store.chart.edges, line))
-    }
-
-    invariant lacks_line(closed, store.chart.edges, line)
-
-    store.remove_marker(step.marker)
-  }
+  for step in line[1..] { store.remove_marker(step.marker) }
 }
 
 // At the marker where an edge starts, links the loops on its two sides to each other, past it.

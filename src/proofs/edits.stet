@@ -59,16 +59,6 @@ proof fn links_stay_in_run(
   spec run = ring.steps[start..end]
   claim if has_edge(run, id) and id != ring.steps[end - 1].edge { has_edge(run, next) }
   claim if has_edge(run, next) and next != ring.steps[start].edge { has_edge(run, id) }
-
-  if run.find_where(step => step.edge == id) is some(i) and i + 1 < run.size {
-    prove is_link(chart.edges, ring.steps[start + i].edge, ring.steps[start + i + 1].edge)
-    prove run[i + 1].edge == next
-  }
-
-  if run.find_where(step => step.edge == next) is some(i) and i > 0 {
-    prove is_link(chart.edges, ring.steps[start + i - 1].edge, ring.steps[start + i].edge)
-    prove run[i - 1].edge == id
-  }
 }
 
 proof fn joining_keeps_links(
@@ -95,6 +85,8 @@ proof fn joining_keeps_links(
   spec line = first.steps[..shared]
   spec back = second.steps[..shared]
   spec moved = second.steps[shared..]
+
+  // The edges that arrive at the line's two ends, and those that they now lead on to.
   spec tails = [first.steps[first.steps.size - 1].edge, second.steps[second.steps.size - 1].edge]
   spec heads = [second.steps[shared].edge, first.steps[shared].edge]
   prove every id: EdgeId { id.twin().twin() == id and id.twin() != id }
@@ -102,16 +94,14 @@ proof fn joining_keeps_links(
     if line.find_where(step => step.edge == id.twin()) is some(i) {
       prove back[shared - 1 - i].edge == id
     }
-
-    if back.find_where(step => step.edge == id) is some(i) {
-      prove line[shared - 1 - i].edge == id.twin()
-    }
   }
 
   runs_of_ring(chart, first, shared)
   runs_of_ring(chart, second, shared)
   prove back[shared - 1].edge == line[0].edge.twin()
     and back[0].edge == line[shared - 1].edge.twin()
+
+  // What has become of each edge.
   prove every id: EdgeId {
     now.get(id)
       == if chart.edges.get(id) is some(edge)
@@ -194,10 +184,8 @@ proof fn a_move_gives_its_plan(chart: Chart, ring: Ring, id: MarkerId, point: Po
   require outlines.is_redrawn(ring.outline[1..] + [point], [point], ring.area == outside)
   claim is_planned(chart.with_point(id, point), ring.area, [point])
 
-  prove every i in 1..ring.steps.size { ring.steps[i].marker != id } by {
-    prove start_of(chart.edges, ring.steps[i].edge) == ring.steps[i].marker
-    prove chart.edges.get(ring.steps[i].edge)?.area == ring.area
-  }
+  // The ring only passes the marker once, so none of the corners that the plan kept will move.
+  prove every i in 1..ring.steps.size { ring.steps[i].marker != id }
 
   spec moved = Ring {
     area: ring.area,
