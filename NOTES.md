@@ -31,3 +31,7 @@
   and prints a warning, every command sees it, and the next edit writes it to the pages.
 - A command waits for as long as another has the map. Only readers run together.
 - Damage is reported with exit code 3 when a command reads the damaged page. Nothing repairs it.
+- A page or a journal from another state of the map is damage. `check` reads every page that's in
+  use. A whole folder that's put back as it was is that earlier map, and isn't damaged.
+- A map that was saved before there was an index is read as it is, and its next edit adds one. Until
+  then an old page in it can go unnoticed. The versions without an index report a newer map as damaged.

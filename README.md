@@ -55,9 +55,11 @@ a kill, an edit was saved whole or not at all, so look before you repeat it.
 
 ## The files
 
-`pages` holds a header and three tables of records, in 4 KB pages with checksums. An edit first saves
-the pages that it changes in `journal`, then overwrites them in `pages`, and then removes the journal.
-One that's left by a crash is part of the map, so copy the whole folder, while no edit is running.
+`pages` holds a header, three tables of records and an index, in 4 KB pages with checksums. The index
+says what each page's checksum should be now, so a page from before an edit is reported as damage.
+An edit first saves the pages that it changes in `journal`, then overwrites them in `pages`, and then
+removes the journal. One that's left by a crash is part of the map, so copy the whole folder, while
+no edit is running. The next edit then writes a new copy of `pages`, and needs room for that.
 
 An edit reads only the areas that it changes, and takes time in proportion to their outlines: a few
 milliseconds for small areas in a map of 90,000, and up to half a second for one with a million
@@ -65,7 +67,7 @@ corners. A command keeps the pages that it has read in memory, which came to 130
 
 ## How sure it is
 
-**Proved**
+**Proved of the shapes**
 - The two sizes that `divide` works out are both positive, and add up exactly to the whole. The size
   that `join` works out is the sum of its two parts. Sizes follow the surveyor's formula, whichever
   corner it starts from.
@@ -74,18 +76,44 @@ corners. A command keeps the pages that it has read in memory, which came to 130
   line has at most 100 stretches, none of them crosses another stretch of that outline. Longer lines
   go through a faster search, which is only tested. So is the step from each changed outline being
   sound to the whole map having no crossing.
-- A record reads back from its bytes as it was written.
+
+**Proved of the records**
+
+These suppose that a record reads back as it was last written, and that a new slot is empty. That's
+proved of one record's bytes, but finding them again in the pages is only tested.
+- Every command keeps the edges linked, from `create` on: each has another side, an edge that follows
+  it and one that it follows. So the two sides of a stretch run between the same two markers, and a
+  walk from any edge stays with one area and returns to its start. That an area has just one loop,
+  and that its record and its markers' records lead to the right edges, is only tested.
+- `insert` plans the outline of every area that it changes, and `divide` changes only its two parts.
+- `move` puts the marker where it was asked to and changes nothing else. It plans the outline of
+  every area that it changes, and those are the outlines that result. This supposes that turning
+  around the marker passes each of its areas exactly once, which is only tested.
+
+**Proved of saving**
+- A run saves at most once, and only after all of its commands have succeeded. It doesn't report an
+  edit until a journal is saved, and a command that isn't saved writes no record. That the journal
+  has the right pages is only tested.
 - Only a commit writes a map's files. It overwrites no page until the journal is saved, and doesn't
   remove the journal until the pages are synced.
 
 **Checked as it runs**
 - Before an edit that changes links is saved, each area that it rewired is walked back to its start
-  and compared with the plan.
-- Every page's checksum is checked as it's read, and every link as it's walked.
+  and compared with the plan. The claims that `insert` saves its planned outlines, and that the new
+  sizes which `divide` and `join` work out are those on the map, rest on this check.
+- `join` checks that both areas have the same line, and the proof of its links rests on that.
+- Every page is compared with its own checksum and with the index as it's read, and every link is
+  checked as it's walked. A checksum has 32 bits, so about one bad page in four billion would pass.
 
 **Only tested**
 - Which edits are accepted, and what's printed. Random surveys are compared with a plain model that
-  looks for crossings in the whole map.
+  looks for crossings in the whole map. Some draw lines of over 100 stretches, out to the largest
+  coordinates.
+- The faster search, against comparing every pair, with exact touches and near misses across the
+  whole plane.
+- That damage is reported: changed bytes, wrong links, an old page, an old journal, and files that
+  mix the pages of two states.
 - That an edit is whole or absent after a kill, a power cut or a disk failure. Each is simulated at
-  every file operation, and the built program is also killed for real.
+  every file operation. The built program is also killed for real, at each stage of a commit and of
+  a recovery, and that test fails unless the kills land there.
 - That commands which run at once act as if they took turns.
