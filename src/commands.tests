@@ -247,3 +247,26 @@ test "a file that mixes two states is never sound, and prints nothing that's of 
     })
   }
 }
+
+fn create_in(folder: Path, corners: Str) {
+  var store = Store.create(folder)
+  _ = create(edit store, outlines.enclose(points(corners)))
+  _ = store.commit()
+}
+
+fn areas_in(folder: Path) -> Text {
+  var store = Store.open(folder, :read_only)
+  run_line(edit store, "areas")
+}
+
+test "an edit stays with its folder, even if another map takes that name" {
+  create_in("map", "0,0 10,0 10,10 0,10")
+  create_in("other", "0,0 4,0 0,4")
+  var store = Store.open("map", :read_write)
+  _ = run_line(edit store, "move 3 20,20")
+  io.rename("map", "archive")
+  io.rename("other", "map")
+  _ = store.commit()
+  expect areas_in("map") == "area 1 size 8\ntotal size 8\n"
+  expect areas_in("archive") == "area 1 size 200\ntotal size 200\n"
+}
