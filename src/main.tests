@@ -1,5 +1,7 @@
 // These tests run the real main on a simulated machine.
 import codec
+import io
+import sim
 import server/scenarios { CommandResult, check_all_or_nothing, check_concurrent, run_command }
 
 fn with_tool(scene: fn()) { scenarios.run(main, autostart: false, scene) }
@@ -351,6 +353,51 @@ test "of two runs that create a map at once, one is refused" with scenarios {
   with_tool(() => check_concurrent("map create 0,0 4,0 0,4", "map create 0,0 6,0 0,6", reads: [
     "map areas",
   ]))
+}
+
+// What's printed about the map in this folder.
+fn state_of(folder: Str) -> CommandResult {
+  run_command("{folder} batch", "check\nareas\noutline 1\n")
+}
+
+// Leaves the edit in the journal, as a kill would just after that was saved.
+fn edit_only_journal(command: Str) {
+  earlier = saved_pages()
+  _ = output(command)
+  scenarios.write_file("map/journal", journal_of(saved_pages()))
+  scenarios.write_file("map/pages", earlier)
+}
+
+const most_operations = 90
+
+// Pauses a command before each of its file operations in turn, and calls `meddle`. In the last
+// turn the command ends first, so no operation is left out, and the second result is false.
+fn run_with_meddling(arguments: Str, meddle: concurrent fn()) -> (CommandResult, Bool) {
+  operation = each(1..=most_operations)
+  (result, meddled) =
+    sim.pause_at_file_operation(operation, 1m, () => run_command(arguments), _ => meddle())
+  if operation == most_operations { expect meddled is none }
+  (result, meddled is not none)
+}
+
+test "whenever two maps trade names, an edit is made to one and the other is left alone"
+    with scenarios {
+  set_time_limit(120s)
+  with_square(() => {
+    if each(false, true) { edit_only_journal("move 4 0,20") }
+    expect run_command("other create 0,0 4,0 4,4 0,4 -1,2").exit_code == 0
+    (first, second) = (state_of("map"), state_of("other"))
+    (result, _) = run_with_meddling("map move 1 -1,-1", () => {
+      io.rename("map", "archive")
+      io.rename("other", "map")
+    })
+
+    expect result == CommandResult { stdout: "moved marker 1 from 0,0 to -1,-1\n" }
+    folders = if io.exists("archive") { ["archive", "map"] } else { ["map", "other"] }
+    edited = folders.filter(folder => state_of(folder).stdout.contains("marker 1 at -1,-1"))
+    expect edited.size == 1 and run_command("{edited[0]} move 1 0,0").exit_code == 0
+    expect folders.map(folder => state_of(folder)) == [first, second]
+  })
 }
 
 // The square, as the version that had no index saved it: each page's first bytes, and its checksum.
