@@ -30,6 +30,8 @@
 - If the journal is saved but the pages can't be written, the edit counts as done: it exits with 0
   and prints a warning, every command sees it, and the next edit writes it to the pages.
 - A command waits for as long as another has the map. Only readers run together.
+- A command stays with the folder that it opened, even if that's renamed, or a link to it is pointed
+  elsewhere. MAP may be a link, but the files in it may not.
 - Damage is reported with exit code 3 when a command reads the damaged page. Nothing repairs it.
 - A page or a journal from another state of the map is damage. `check` reads every page that's in
   use. A whole folder that's put back as it was is that earlier map, and isn't damaged.

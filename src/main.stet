@@ -17,7 +17,13 @@ import ./store { Store }
 
 // Only a commit changes a map's files, so the journal covers every edit, even one that's added
 // later.
-claim never uses files except [files.read, io.lock, io.make_folders, pager.Pager.commit]
+claim never uses files except [
+  files.read,
+  io.make_folders,
+  io.Folder.open_to_edit,
+  io.Folder.lock,
+  pager.Pager.commit,
+]
 
 // Only the commands change records, so their claims cover every edit too.
 claim never uses pager.Pager.write except [commands.create, commands.run, Store.commit]
@@ -83,12 +89,12 @@ fn transact<E>(folder: Path, access: pager.Access, work: fn(edit Store) -> Text 
 fn run(folder: Path, command: Command, edit line_number: Int?) -> Text {
   // Rule 5: an edit is in the journal before it's reported.
   claim if succeeds {
-    after commands.create(_, _) returned _ { io.save returned _ }
+    after commands.create(_, _) returned _ { io.Folder.save returned _ }
   }
 
   claim if succeeds {
     after commands.run(_, done) returned _ {
-      commands.access(done) is :read_only or io.save returned _
+      commands.access(done) is :read_only or io.Folder.save returned _
     }
   }
 

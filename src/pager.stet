@@ -10,7 +10,7 @@ import ./pages { Damaged, Journal, PageNumber, Payload, header_page, page_size, 
 pub type Access = read_only | read_write
 
 pub type Pager {
-  folder: Path,
+  folder: io.Folder,  // It's held open, since its name may be given to another map at any time.
   lock: io.Lock,
   file: io.File?,
   journal: Journal,  // Until the commit, it's whatever an earlier run left behind.
@@ -26,14 +26,20 @@ pub data NotSaved { cause: io.Error }
 pub type Saved = in_pages | only_in_journal(io.Error)
 
 // Waits for its turn. Readers share the folder, and a writer has it alone until it's dropped.
-pub fn Pager.open(folder: Path, access: Access) -> Pager {
-  lock = io.lock("{folder}/", shared: access is :read_only)
-  file: io.File? = io.open("{folder}/pages") catch io.Error { reason: :missing, .. } { none }
-  Pager { folder, lock, file, journal: read_journal(folder) }
+pub fn Pager.open(path: Path, access: Access) -> Pager {
+  folder = match access {
+    :read_only => io.Folder.open_to_read(path)
+    :read_write => io.Folder.open_to_edit(path)
+  }
+
+  lock = folder.lock(shared: access is :read_only)
+  file: io.File? = folder.open("pages") catch io.Error { reason: :missing, .. } { none }
+  journal = read_journal(folder)
+  Pager { folder, lock, file, journal }
 }
 
-fn read_journal(folder: Path) -> Journal {
-  saved = io.read("{folder}/journal") catch io.Error { reason: :missing, .. } {
+fn read_journal(folder: io.Folder) -> Journal {
+  saved = folder.read("journal") catch io.Error { reason: :missing, .. } {
     return Journal { pages: Map() }
   }
 
@@ -165,18 +171,18 @@ fn Pager.entry_for(edit self, page: PageNumber) -> Entry {
 }
 
 pub fn Pager.commit(take self) -> Saved {
-  claim before io.File.write_at(_, _, _) { io.save returned _ }
-  claim before io.save_with(_, _, _) { io.save returned _ }
-  claim before io.remove(_, _) {
+  claim before io.File.write_at(_, _, _) { io.Folder.save returned _ }
+  claim before io.Folder.save_with(_, _) { io.Folder.save returned _ }
+  claim before io.Folder.remove(_, _) {
     after io.File.write_at(_, _, _) returned _ { io.File.sync returned _ }
   }
 
-  claim before io.remove(_, _) { io.File.sync returned _ or io.save_with returned _ }
-  claim if succeeds { io.save returned _ }
+  claim before io.Folder.remove(_, _) { io.File.sync returned _ or io.Folder.save_with returned _ }
+  claim if succeeds { io.Folder.save returned _ }
 
   is_recovery = not @journal.pages.is_empty()
   for number, page in replace(edit @changed, Map()) { @journal.pages[number] = page }
-  io.save("{@folder}/journal", @journal.encode()) catch cause { fail NotSaved { cause } }
+  @folder.save("journal", @journal.encode()) catch cause { fail NotSaved { cause } }
   @apply_journal(is_recovery) catch cause { return :only_in_journal(cause) }
   :in_pages
 }
@@ -186,11 +192,11 @@ fn Pager.apply_journal(self, is_recovery: Bool) {
 
   // If a power cut brings the journal back, it only repeats what the pages say, since the next
   // commit replaces it before it changes any.
-  io.remove("{@folder}/journal", durable: false)
+  @folder.remove("journal", durable: false)
 }
 
 fn Pager.overwrite_pages(self) {
-  file = io.open_to_write("{@folder}/pages")
+  file = @folder.open_to_write("pages")
   for number, payload in @journal.pages {
     file.write_at(Int(number) * page_size, pages.seal(payload, number))
   }
@@ -203,7 +209,7 @@ fn Pager.overwrite_pages(self) {
 fn Pager.replace_file(self) {
   last = @journal.pages.keys().max() else panic("a journal was left behind")
   count = max(@pages_in_file(), Int(last) + 1)
-  io.save_with("{@folder}/pages", fill: add => {
+  @folder.save_with("pages", fill: add => {
     for number in 0..count {
       if @journal.pages.get(u32(number)) is some(payload) {
         add(pages.seal(payload, u32(number)))

@@ -115,14 +115,14 @@ test "the index finds an old page in any of its branches, and an old page of its
   io.make_folders("map")
   var page_count: u32 = 1000
   first = stamp_indexed(none, scattered, 1, edit page_count)
-  earlier = read_journal("map")
+  earlier = read_journal(io.Folder.open_to_read("map"))
   target = each(scattered)
   second = stamp_indexed(first, [target], 2, edit page_count)
   expect indexed_stamps(second) == scattered.map(number => u8(if number == target { 2 } else { 1 }))
   expect indexed_stamps(first) fails Damaged { .. }
   expect page_count == 1000 + 1 + 3 + 5  // The index's pages, at each level.
 
-  var journal = read_journal("map")
+  var journal = read_journal(io.Folder.open_to_read("map"))
   rewritten =
     journal.pages.keys().filter(page => journal.pages.get(page) != earlier.pages.get(page))
   expect rewritten.size == 4
