@@ -1,5 +1,6 @@
 // These tests run the real main on a simulated machine.
 import codec
+import file_details
 import io
 import sim
 import server/scenarios { CommandResult, check_all_or_nothing, check_concurrent, run_command }
@@ -113,6 +114,28 @@ test "a journal from an earlier edit is reported, and doesn't undo the later one
     expect run_command("map {each("areas", "check", "move 3 5,6")}") == CommandResult {
       exit_code: 3,
       stderr: "boundary: the map is damaged: the journal is older than the pages\n",
+    }
+  })
+}
+
+// Runs an edit that can't write the pages, and returns the journal that it leaves.
+fn edit_only_journal(command: Str) -> List<u8> {
+  file_details.chmod("map/pages", 0o444)
+  result = run_command("map {command}")
+  file_details.chmod("map/pages", 0o644)
+  expect result.exit_code == 0 and result.stderr.contains("saved in the journal")
+  scenarios.read_file_bytes("map/journal") else panic("it was left")
+}
+
+test "a journal from a copy of the map is reported, and doesn't replace an edit" with scenarios {
+  with_square(() => {
+    from_copy = edit_only_journal("move 3 5,6")
+    scenarios.remove_file("map/journal")
+    _ = output("move 3 20,20")
+    scenarios.write_file("map/journal", from_copy)
+    expect run_command("map {each("areas", "check", "move 1 1,1")}") == CommandResult {
+      exit_code: 3,
+      stderr: "boundary: the map is damaged: the journal wasn't saved for these pages\n",
     }
   })
 }
@@ -360,14 +383,6 @@ fn state_of(folder: Str) -> CommandResult {
   run_command("{folder} batch", "check\nareas\noutline 1\n")
 }
 
-// Leaves the edit in the journal, as a kill would just after that was saved.
-fn edit_only_journal(command: Str) {
-  earlier = saved_pages()
-  _ = output(command)
-  scenarios.write_file("map/journal", journal_of(saved_pages()))
-  scenarios.write_file("map/pages", earlier)
-}
-
 const most_operations = 90
 
 // Pauses a command before each of its file operations in turn, and calls `meddle`. In the last
@@ -384,7 +399,7 @@ test "whenever two maps trade names, an edit is made to one and the other is lef
     with scenarios {
   set_time_limit(120s)
   with_square(() => {
-    if each(false, true) { edit_only_journal("move 4 0,20") }
+    if each(false, true) { _ = edit_only_journal("move 4 0,20") }
     expect run_command("other create 0,0 4,0 4,4 0,4 -1,2").exit_code == 0
     (first, second) = (state_of("map"), state_of("other"))
     (result, _) = run_with_meddling("map move 1 -1,-1", () => {
