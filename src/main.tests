@@ -2,6 +2,7 @@
 import codec
 import file_details
 import io
+import random { Rng }
 import sim
 import server/scenarios { CommandResult, check_all_or_nothing, check_concurrent, run_command }
 
@@ -136,6 +137,53 @@ test "a journal from a copy of the map is reported, and doesn't replace an edit"
     expect run_command("map {each("areas", "check", "move 1 1,1")}") == CommandResult {
       exit_code: 3,
       stderr: "boundary: the map is damaged: the journal wasn't saved for these pages\n",
+    }
+  })
+}
+
+// Few enough that two histories often share a start, or the same length.
+const edits_to_draw: List<Text> = ["move 3 20,20", "move 3 5,6", "move 1 -1,-1", "move 3 10,10"]
+
+// Starts again with one of two maps, and makes up to three edits.
+fn draw_history(edit rng: Rng) {
+  io.remove_tree("map")
+  _ = output("create 0,0 10,0 10,10 0,{if rng.chance(0.8) { 10 } else { 12 }}")
+  for _ in 0..rng.below(4) { _ = output(draw_edit(edit rng)) }
+}
+
+fn draw_edit(edit rng: Rng) -> Text { edits_to_draw[rng.below(edits_to_draw.size)] }
+
+test "a journal is read over the pages that its own edits started from or made, and no others"
+    with scenarios {
+  set_time_limit(120s)
+  with_tool(() => {
+    var rng = random.new(each(0..12))
+    draw_history(edit rng)
+    pending = List.filled_by(rng.between(1, 3), _ => draw_edit(edit rng))
+    var own: List<List<u8>> = [saved_pages()], journal = List<u8>()
+    for command in pending {
+      _ = output(command)
+      own.push(saved_pages())
+    }
+
+    latest = state_of("map")
+    scenarios.write_file("map/pages", own[0])
+    for command in pending { journal = edit_only_journal(command) }
+
+    others = List.filled_by(6, _ => {
+      draw_history(edit rng)
+      saved_pages()
+    })
+
+    for saved in own + others {
+      scenarios.write_file("map/pages", saved)
+      scenarios.write_file("map/journal", journal)
+      if own.has(saved) {
+        expect state_of("map") == latest
+      } else {
+        expect state_of("map").exit_code == 3 and run_command("map move 2 11,0").exit_code == 3
+        expect saved_pages() == saved and scenarios.read_file_bytes("map/journal") == journal
+      }
     }
   })
 }
