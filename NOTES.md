@@ -35,5 +35,8 @@
 - Damage is reported with exit code 3 when a command reads the damaged page. Nothing repairs it.
 - A page or a journal from another state of the map is damage. `check` reads every page that's in
   use. A whole folder that's put back as it was is that earlier map, and isn't damaged.
+- A journal is tied to the pages by their header. So it's taken on trust if that header is torn or
+  missing, and one that an earlier version left is only checked for being older than the pages. Those
+  versions report a journal that this one leaves as damaged.
 - A map that was saved before there was an index is read as it is, and its next edit adds one. Until
   then an old page in it can go unnoticed. The versions without an index report a newer map as damaged.

@@ -13,6 +13,7 @@ pub type Pager {
   folder: io.Folder,  // It's held open, since its name may be given to another map at any time.
   lock: io.Lock,
   file: io.File?,
+  file_header: Payload?,
   journal: Journal,  // Until the commit, it's whatever an earlier run left behind.
   index: Entry? = none,
   unchanged: Map<PageNumber, Payload> = Map(),
@@ -35,16 +36,22 @@ pub fn Pager.open(path: Path, access: Access) -> Pager {
   lock = folder.lock(shared: access is :read_only)
   file: io.File? = folder.open("pages") catch io.Error { reason: :missing, .. } { none }
   journal = read_journal(folder)
-  Pager { folder, lock, file, journal }
+  file_header = read_header(file)
+  Pager { folder, lock, file, file_header, journal }
 }
 
 fn read_journal(folder: io.Folder) -> Journal {
   saved = folder.read("journal") catch io.Error { reason: :missing, .. } {
-    return Journal { pages: Map() }
+    return Journal { pages: Map(), earlier_headers: some([]) }
   }
 
   // A journal appears by a rename, so no crash can leave half of one.
   Journal.decode(saved) else fail Damaged { detail: "the journal can't be read" }
+}
+
+// It's none if there's no such page, or if a crash has torn it, which a journal makes up for.
+fn read_header(file: io.File?) -> Payload? {
+  read_page(file, header_page) catch Damaged(_) { none }
 }
 
 pub fn Pager.is_empty(self) -> Bool { @file is none and @journal.pages.is_empty() }
@@ -54,12 +61,12 @@ pub fn Pager.pages_in_file(self) -> Int {
   file.size().ceil_div(page_size)
 }
 
-// The file's copy of a page that's also in the journal. It's none if there's no such page, or if a
-// crash has torn it, which is no harm.
-pub fn Pager.page_under_journal(self, number: PageNumber) -> Payload? {
-  if not @journal.pages.has(number) { return none }
-  read_page(@file, number) catch Damaged(_) { none }
+// The file's copy of the header, if the journal has one too.
+pub fn Pager.header_under_journal(self) -> Payload? {
+  if @journal.pages.has(header_page) { @file_header } else { none }
 }
+
+pub fn Pager.journal_fits(self, header: Payload) -> Bool { @journal.fits(header) }
 
 // Has each page that's loaded from now on compared with the index that starts at `top`.
 pub fn Pager.use_index(edit self, top: Entry) { @index = top }
@@ -181,10 +188,19 @@ pub fn Pager.commit(take self) -> Saved {
   claim if succeeds { io.Folder.save returned _ }
 
   is_recovery = not @journal.pages.is_empty()
-  for number, page in replace(edit @changed, Map()) { @journal.pages[number] = page }
+  @move_changes_to_journal()
   @folder.save("journal", @journal.encode()) catch cause { fail NotSaved { cause } }
   @apply_journal(is_recovery) catch cause { return :only_in_journal(cause) }
   :in_pages
+}
+
+fn Pager.move_changes_to_journal(edit self) {
+  header: Payload? = @journal.pages.get(header_page) else @file_header
+  if header is some(page) and edit @journal.earlier_headers is some(earlier) {
+    earlier.push(pages.checksum(page, header_page))
+  }
+
+  for number, page in replace(edit @changed, Map()) { @journal.pages[number] = page }
 }
 
 fn Pager.apply_journal(self, is_recovery: Bool) {

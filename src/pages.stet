@@ -33,9 +33,21 @@ pub fn unseal(sealed: [u8], seed: u32) -> [u8]? {
 }
 
 // The new contents of every page that an edit changes.
-pub data Journal { pages: Map<PageNumber, Payload> }
+pub data Journal {
+  pages: Map<PageNumber, Payload>,
+
+  // The checksum of the header before each of the journal's edits, since the file may be at any of
+  // those. A journal that an earlier version started doesn't say.
+  earlier_headers: List<u32>? = none,
+}
 
 Journal is Bytes { is_saved = true }
+
+// Whether the journal may be laid over a file that has this header.
+pub fn Journal.fits(self, header: Payload) -> Bool {
+  earlier = @earlier_headers else return true
+  earlier.has(checksum(header, header_page)) or @pages.get(header_page) == header
+}
 
 pub fn Journal.encode(self) -> List<u8> { seal(bytes.encode(self), 0) }
 

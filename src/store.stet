@@ -39,11 +39,15 @@ pub fn Store.open(folder: Path, access: Access) -> Store {
   header = pager.read(header_page, page => Header.decode(page))
     else fail Damaged { detail: "the header can't be read" }
 
-  // A journal that was copied in from an earlier edit would undo the later ones.
-  if pager.page_under_journal(header_page) is some(page)
-      and Header.decode(page) is some(covered)
-      and covered.commit_count > header.commit_count {
-    fail Damaged { detail: "the journal is older than the pages" }
+  // A journal from another state of the map would replace the edits that the pages have.
+  if pager.header_under_journal() is some(page) {
+    if Header.decode(page) is some(covered) and covered.commit_count > header.commit_count {
+      fail Damaged { detail: "the journal is older than the pages" }
+    }
+
+    if not pager.journal_fits(page) {
+      fail Damaged { detail: "the journal wasn't saved for these pages" }
+    }
   }
 
   if header.index is some(top) {
