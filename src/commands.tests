@@ -270,3 +270,14 @@ test "an edit stays with its folder, even if another map takes that name" {
   expect areas_in("map") == "area 1 size 8\ntotal size 8\n"
   expect areas_in("archive") == "area 1 size 200\ntotal size 200\n"
 }
+
+test "pages that are restored during an edit aren't written to" {
+  create_in("map", "0,0 10,0 10,10 0,10")
+  backup = io.read("map/pages")
+  expect is_accepted("divide 1 1 3")
+  var store = Store.open("map", :read_write)
+  _ = run_line(edit store, "move 3 20,20")
+  io.save("map/pages", backup)
+  expect store.commit() fails _
+  expect areas_in("map") == "area 1 size 100\ntotal size 100\n"
+}
