@@ -32,6 +32,9 @@
 - A command waits for as long as another has the map. Only readers run together.
 - A command stays with the folder that it opened, even if that's renamed, or a link to it is pointed
   elsewhere. MAP may be a link, but the files in it may not.
+- If something else replaces `pages` or `journal` during an edit, the edit stops with exit code 4 and
+  leaves the pages alone. It may leave its journal, which is then damage until it's removed. A restore
+  that comes once the edit is writing pages may be too late to be seen.
 - Damage is reported with exit code 3 when a command reads the damaged page. Nothing repairs it.
 - A page or a journal from another state of the map is damage. `check` reads every page that's in
   use. A whole folder that's put back as it was is that earlier map, and isn't damaged.

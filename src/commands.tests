@@ -1,4 +1,5 @@
 // Random surveys, on grids so small that most edits touch or cross something.
+import file_details
 import io
 import random { Rng }
 import system { FakeDisk }
@@ -278,6 +279,21 @@ test "pages that are restored during an edit aren't written to" {
   var store = Store.open("map", :read_write)
   _ = run_line(edit store, "move 3 20,20")
   io.save("map/pages", backup)
-  expect store.commit() fails _
+  expect store.commit() fails io.Error { reason: :changed, .. }
   expect areas_in("map") == "area 1 size 100\ntotal size 100\n"
+}
+
+test "a journal that's restored during an edit isn't replaced" {
+  create_in("map", "0,0 10,0 10,10 0,10")
+  file_details.chmod("map/pages", 0o444)
+  var earlier = Store.open("map", :read_write)
+  _ = run_line(edit earlier, "move 3 5,6")
+  expect earlier.commit() is :only_in_journal(_)
+  io.rename("map/journal", "backup")
+
+  var store = Store.open("map", :read_write)
+  _ = run_line(edit store, "move 3 20,20")
+  io.rename("backup", "map/journal")
+  expect store.commit() fails io.Error { reason: :changed, .. }
+  expect areas_in("map") == "area 1 size 55\ntotal size 55\n"
 }

@@ -20,7 +20,8 @@ pub type Pager {
   changed: Map<PageNumber, Payload> = Map(),
 }
 
-// The journal couldn't be saved. A failure late in the save may still have left it in place.
+// The journal couldn't be saved, or the files are no longer the ones that were read. A late failure
+// may still have left the journal in place.
 pub data NotSaved { cause: io.Error }
 
 // Either way, the change is durable.
@@ -34,10 +35,14 @@ pub fn Pager.open(path: Path, access: Access) -> Pager {
   }
 
   lock = folder.lock(shared: access is :read_only)
-  file: io.File? = folder.open("pages") catch io.Error { reason: :missing, .. } { none }
+  file = open_pages(folder)
   journal = read_journal(folder)
   file_header = read_header(file)
   Pager { folder, lock, file, file_header, journal }
+}
+
+fn open_pages(folder: io.Folder) -> io.File? {
+  folder.open("pages") catch io.Error { reason: :missing, .. } { none }
 }
 
 fn read_journal(folder: io.Folder) -> Journal {
@@ -187,11 +192,28 @@ pub fn Pager.commit(take self) -> Saved {
   claim before io.Folder.remove(_, _) { io.File.sync returned _ or io.Folder.save_with returned _ }
   claim if succeeds { io.Folder.save returned _ }
 
+  @expect_files_unchanged()
   is_recovery = not @journal.pages.is_empty()
   @move_changes_to_journal()
   @folder.save("journal", @journal.encode()) catch cause { fail NotSaved { cause } }
-  @apply_journal(is_recovery) catch cause { return :only_in_journal(cause) }
+  @apply_journal(is_recovery) catch cause {
+    // The sync of a file that has been replaced fails with :missing.
+    if cause.reason is :changed | :missing { fail NotSaved { cause } }
+    return :only_in_journal(cause)
+  }
+
   :in_pages
+}
+
+// The lock doesn't keep out a restore from a backup, which this edit's pages would ruin.
+fn Pager.expect_files_unchanged(self) {
+  @expect_same_header()
+  if read_journal(@folder) != @journal { fail @folder.error("journal", :changed) }
+}
+
+// Saving takes a while, so this is asked again at the last moment.
+fn Pager.expect_same_header(self) {
+  if read_header(open_pages(@folder)) != @file_header { fail @folder.error("pages", :changed) }
 }
 
 fn Pager.move_changes_to_journal(edit self) {
@@ -213,6 +235,7 @@ fn Pager.apply_journal(self, is_recovery: Bool) {
 
 fn Pager.overwrite_pages(self) {
   file = @folder.open_to_write("pages")
+  @expect_same_header()
   for number, payload in @journal.pages {
     file.write_at(Int(number) * page_size, pages.seal(payload, number))
   }
@@ -235,5 +258,7 @@ fn Pager.replace_file(self) {
         add(page)
       }
     }
+
+    @expect_same_header()
   })
 }
