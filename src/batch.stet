@@ -38,3 +38,8 @@ test "a line that isn't a command is named" {
     "areas\n" + each("area", "move 1", "move 1 2", "join -1 2", "batch", "create", "--help")
   ) fails BadLine { line_number: 2, .. }
 }
+
+test "a comment ends at a carriage return" {
+  expect parse("areas\r# and then\rcheck\r")
+    == [Entry { line_number: 1, command: :areas }, Entry { line_number: 3, command: :check }]
+}
