@@ -24,6 +24,7 @@
 - A join removes the markers along the line, but keeps the two at its ends.
 - A join is also refused if the two areas touch at a marker away from their line, since the joined
   area would close around another there.
+- A batch's lines may end in LF, CR LF or CR.
 - Areas that only touch at a marker aren't neighbors.
 - The number of a removed marker or area is never given out again.
 - An outline starts at its lowest marker number. Area 0's runs clockwise.

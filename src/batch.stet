@@ -6,10 +6,10 @@ pub data Entry { line_number: Int, command: Command }
 
 pub data BadLine { line_number: Int, reason: Text }
 
-// Skips blank lines, and anything from a # to the end of its line.
+// Skips blank lines, and anything from a # to the end of its line, which is LF, CR LF or CR.
 pub fn parse(text: Str) -> List<Entry> {
   var entries = List<Entry>()
-  for index, line in text.lines() {
+  for index, line in text.replace("\r\n", "\n").replace("\r", "\n").lines() {
     line_number = index + 1
     words = line.cut('#').0.words().list()
     if words.is_empty() { continue }
