@@ -192,6 +192,10 @@ pub fn Pager.commit(take self) -> Saved {
   claim before io.Folder.remove(_, _) { io.File.sync returned _ or io.Folder.save_with returned _ }
   claim if succeeds { io.Folder.save returned _ }
 
+  // Those saves are of the right files, and are synced.
+  claim before io.Folder.save(path: name, durable: is_synced) { name == "journal" and is_synced }
+  claim before io.Folder.save_with(path: name, durable: is_synced) { name == "pages" and is_synced }
+
   @expect_files_unchanged()
   is_recovery = not @journal.pages.is_empty()
   @move_changes_to_journal()
