@@ -5,6 +5,16 @@
   here as one loop for each area. So a join is refused if the joined area would surround another.
 - **May the territory change?** A map starts as one area, and the spec has no edit that adds land
   beside it. So its outer border can be moved and bent, but never removed.
+- **Must a long batch on a long border be quick?** Each line walks the whole outlines that it changes,
+  so moving 2,000 markers of a border that has 100,000 took 26 seconds. The alternative is to store
+  an index of the stretches by place.
+- **Should an edit go ahead of readers that came later?** Readers that keep overlapping hold an edit
+  off until they stop. The alternative is a second lock, which needs a file in the folder.
+- **Should a map from before the index be refused?** It's read as it is. An old page in it can print
+  wrong sizes and pass `check`, and its next edit then indexes that page as good. Nothing in such a
+  file can show this, so the alternative is to have someone confirm each one.
+- **Must a whole folder that's put back be noticed?** It's taken as that earlier map, so numbers that
+  were given out since will be given out again. Noticing would need a record outside the folder.
 
 ## Rules that must always hold
 1. No two stretches of border cross, overlap or touch, except at a marker that ends both.
@@ -38,9 +48,9 @@
   that comes once the edit is writing pages may be too late to be seen.
 - Damage is reported with exit code 3 when a command reads the damaged page. Nothing repairs it.
 - A page or a journal from another state of the map is damage. `check` reads every page that's in
-  use. A whole folder that's put back as it was is that earlier map, and isn't damaged.
+  use.
 - A journal is tied to the pages by their header. So it's taken on trust if that header is torn or
   missing, and one that an earlier version left is only checked for being older than the pages. Those
   versions report a journal that this one leaves as damaged.
-- A map that was saved before there was an index is read as it is, and its next edit adds one. Until
-  then an old page in it can go unnoticed. The versions without an index report a newer map as damaged.
+- A map that was saved before there was an index gets one at its next edit. The versions without an
+  index report a newer map as damaged.

@@ -58,14 +58,22 @@ a kill, an edit was saved whole or not at all, so look before you repeat it.
 `pages` holds a header, three tables of records and an index, in 4 KB pages with checksums. The index
 says what each page's checksum should be now, so a page from before an edit is reported as damage.
 An edit first saves the pages that it changes in `journal`, then overwrites them in `pages`, and then
-removes the journal. One that's left by a crash is part of the map, so copy the whole folder, while
-no edit is running. The next edit then writes a new copy of `pages`, and needs room for that.
+removes the journal. One that's left by a crash is part of the map. The next edit then writes a new
+copy of `pages`, and needs room for that.
+
+To back a map up, copy the whole folder while no edit is running. Don't use hard links, since `pages`
+is changed in place. To restore it, replace the whole folder. If you put back only `pages`, remove any
+`journal` that's there, or the map is reported as damaged.
 
 An edit reads only the areas that it changes, and takes time in proportion to their outlines: a few
-milliseconds for small areas in a map of 90,000, and up to half a second for one with a million
-corners. A command keeps the pages that it has read in memory, which came to 130 MB at that size.
+milliseconds for small areas in a map of 90,000, and up to a second for one with a million corners.
+Each line of a batch takes that time again. A command keeps the pages that it has read in memory,
+which came to 130 MB at that size.
 
 ## How sure it is
+
+An edit first *plans* each outline that it would leave, which means working it out and checking it.
+The proofs are about edits that are accepted. None says that a good edit will be.
 
 **Proved of the shapes**
 - The two sizes that `divide` works out are both positive, and add up exactly to the whole. The size
@@ -86,14 +94,15 @@ proved of one record's bytes, but finding them again in the pages is only tested
   walk from any edge stays with one area and returns to its start. That an area has just one loop,
   and that its record and its markers' records lead to the right edges, is only tested.
 - `insert` plans the outline of every area that it changes, and `divide` changes only its two parts.
+  That `insert` keeps the other corners, and that `join` leaves other areas alone, is only tested.
 - `move` puts the marker where it was asked to and changes nothing else. It plans the outline of
   every area that it changes, and those are the outlines that result. This supposes that turning
   around the marker passes each of its areas exactly once, which is only tested.
 
 **Proved of saving**
-- A run saves at most once, and only after all of its commands have succeeded. It doesn't report an
-  edit until a journal is saved, and a command that isn't saved writes no record. That the journal
-  has the right pages is only tested.
+- A run saves at most once, and only after all of its commands have succeeded. An edit only
+  succeeds once its journal is saved and synced, and a command that isn't saved writes no record.
+  That the journal has the right pages, and that nothing is printed before then, is only tested.
 - Only a commit writes a map's files. It overwrites no page until the journal is saved, and doesn't
   remove the journal until the pages are synced.
 
@@ -111,9 +120,12 @@ proved of one record's bytes, but finding them again in the pages is only tested
   coordinates.
 - The faster search, against comparing every pair, with exact touches and near misses across the
   whole plane.
-- That damage is reported: changed bytes, wrong links, an old page, an old journal, and files that
-  mix the pages of two states.
+- That damage is reported: changed bytes, wrong links, an old page, a journal from another state or
+  another map, and files that mix the pages of two states.
 - That an edit is whole or absent after a kill, a power cut or a disk failure. Each is simulated at
   every file operation. The built program is also killed for real, at each stage of a commit and of
   a recovery, and that test fails unless the kills land there.
 - That commands which run at once act as if they took turns.
+- That an edit doesn't write into another map, if its folder is renamed or its pages are restored
+  while it runs. Each is simulated at every file operation. A restore that comes once the edit is
+  writing pages can still be spoiled or overwritten.
