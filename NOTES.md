@@ -45,10 +45,9 @@
   elsewhere. MAP may be a link, but the files in it may not.
 - If something else replaces `pages` or `journal` during an edit, the edit stops with exit code 4 and
   leaves the pages alone. It may leave its journal, which is then damage until it's removed. A restore
-  that comes once the edit is writing pages may be too late to be seen.
+  that comes once the edit is being saved may be too late to be seen.
 - Damage is reported with exit code 3 when a command reads the damaged page. Nothing repairs it.
-- A page or a journal from another state of the map is damage. `check` reads every page that's in
-  use.
+- A page or a journal from another state of the map is damage. `check` reads every page in use.
 - A journal is tied to the pages by their header. So it's taken on trust if that header is torn or
   missing, and one that an earlier version left is only checked for being older than the pages. Those
   versions report a journal that this one leaves as damaged.
