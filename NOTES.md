@@ -51,3 +51,4 @@ None.
   versions report a journal that this one leaves as damaged.
 - A map that was saved before there was an index gets one at its next edit. The versions without an
   index report a newer map as damaged.
+- The versions without enclaves report a map that this one has saved as damaged, even if it has none.

@@ -9,6 +9,7 @@ pub spec data Chart {
   edges: Edges,
   markers: SpecMap<MarkerId, Marker>,
   areas: SpecMap<AreaId, Area>,
+  holes: SpecMap<AreaId, List<EdgeId>>,
 }
 
 pub spec fn Chart.empty() -> Chart {
@@ -16,6 +17,7 @@ pub spec fn Chart.empty() -> Chart {
     edges: SpecMap<EdgeId, Edge>(),
     markers: SpecMap<MarkerId, Marker>(),
     areas: SpecMap<AreaId, Area>(),
+    holes: SpecMap<AreaId, List<EdgeId>>(),
   }
 }
 
@@ -44,6 +46,13 @@ pub spec fn Chart.with_area(self, id: AreaId, area: Area) -> Chart {
     areas: if area.edge == no_edge { @areas.without(id) } else { @areas.with_entry(id, area) },
   }
 }
+
+pub spec fn Chart.with_holes(self, id: AreaId, edges: List<EdgeId>) -> Chart {
+  Chart { ..self, holes: @holes.with_entry(id, edges) }
+}
+
+// An edge of each of the area's inner loops.
+pub spec fn Chart.holes_of(self, id: AreaId) -> [EdgeId] { @holes.get(id) else [] }
 
 pub spec fn Chart.with_point(self, id: MarkerId, point: Point) -> Chart {
   marker = @markers.get(id) else return self

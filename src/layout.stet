@@ -1,15 +1,17 @@
 // Where each record is in the file. Page 0 holds the header. The rest belong to the index or to
-// three tables, each of which grows by extents of 1, 2, 4 … pages, so the header alone locates any
+// the tables, each of which grows by extents of 1, 2, 4 … pages, so the header alone locates any
 // record.
 import bytes { Bytes }
 import ./index
 import ./pages { Damaged, PageNumber, payload_size }
-import ./records { EdgeId }
+import ./records { EdgeId, HoleId }
 
 pub table Table | record_size: Int {
   markers       | records.marker_size
   edges         | records.edge_size
   areas         | records.area_size
+  holes         | records.hole_size
+  first_holes   | records.first_hole_size  // By area, as far as the last that has had a hole.
 }
 
 data Extents { slot_count: u32 = 0, first_pages: List<PageNumber> = [] }
@@ -22,6 +24,9 @@ pub type Header {
   pub first_free_edge: EdgeId = records.no_edge,
   pub index: index.Entry? = none,  // A map that an earlier version saved has none.
   pub commit_count: Int = 0,
+  holes: Extents = Extents {},
+  first_holes: Extents = Extents {},
+  pub first_free_hole: HoleId = records.no_hole,
 }
 
 Header is Bytes { is_saved = true }
@@ -47,6 +52,8 @@ fn Header.extents(self, table: Table) -> edit Extents {
     :markers => @markers
     :edges => @edges
     :areas => @areas
+    :holes => @holes
+    :first_holes => @first_holes
   }
 }
 

@@ -15,7 +15,7 @@ test "tables that grow in turns never share a byte" (turns: List<(Table, u8)>) {
 
 test "a full table is refused, and its header still fits in a page" {
   full = Extents { slot_count: u32.max_value(), first_pages: List.filled(25, u32.max_value()) }
-  var header = Header { markers: full, edges: full, areas: full }
+  var header = Header { markers: full, edges: full, areas: full, holes: full, first_holes: full }
   header.commit_count = Int.max_value()
   header.index = index.Entry { page: u32.max_value(), checksum: u32.max_value() }
   table = each(Table.all)
@@ -27,5 +27,6 @@ test "a full table is refused, and its header still fits in a page" {
 
 test "the index has room for full tables, and for its own pages between them" {
   table_pages = Table.all.sum(table => 2 << position(table, u32.max_value()).extent)
-  expect 2 * table_pages <= index.spans[0] * index.entries_per_page
+  whole_index = index.spans.sum()  // Each level has as many pages as one of the spans.
+  expect 1 + table_pages + whole_index <= index.spans[0] * index.entries_per_page
 }

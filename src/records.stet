@@ -1,12 +1,14 @@
-// The three kinds of record, and their bytes in a page. A slot of zeros holds no record.
+// The kinds of record, and their bytes in a page. A slot of zeros holds no record.
 import ./geometry { Point }
 
 pub type MarkerId = distinct u32
 pub type EdgeId = distinct u32
 pub type AreaId = distinct u32
+pub type HoleId = distinct u32
 
 pub const no_marker = MarkerId(0)
 pub const no_edge = EdgeId(0)
+pub const no_hole = HoleId(0)
 
 // All that lies beyond the map's border. It has a record and a loop of edges, as any area does.
 pub const outside = AreaId(0)
@@ -18,8 +20,13 @@ pub data Marker { point: Point, edge: EdgeId }
 // left, and `next` and `previous` are its neighbors in the loop around that area.
 pub data Edge { origin: MarkerId, area: AreaId, next: EdgeId, previous: EdgeId }
 
-// `edge` is any one of the edges in the area's loop.
+// `edge` is any one of the edges in the area's outer loop.
 pub data Area { edge: EdgeId }
+
+// `edge` is any one of the edges in an inner loop, and `next` is the same area's next hole. An
+// area's first hole is in a table of its own, since the areas of saved maps have no room for that
+// link.
+pub data Hole { edge: EdgeId, next: HoleId }
 
 // The other side of the same stretch. The two share a pair of slots, so no link joins them that
 // could go wrong, and neither stores where it ends.
@@ -32,6 +39,8 @@ pub proof fn sides_come_in_pairs(edge: EdgeId) {
 pub const marker_size = 12
 pub const edge_size = 16
 pub const area_size = 4
+pub const hole_size = 8
+pub const first_hole_size = 4
 
 pub fn Marker.encode(self) -> [u8; marker_size] {
   claim Marker.decode(result) == if @edge == no_edge { none } else { some(self) }
@@ -91,4 +100,34 @@ pub fn Area.decode(slot: [u8]) -> Area? {
 
   edge = EdgeId(slot.load_le32(0))
   if edge == no_edge { none } else { Area { edge } }
+}
+
+pub fn Hole.encode(self) -> [u8; hole_size] {
+  claim Hole.decode(result) == self
+
+  var slot = [u8(0); hole_size]
+  slot.store_le32(0, u32(@edge))
+  slot.store_le32(4, u32(@next))
+  slot
+}
+
+// A free hole is read too, since its `next` links the list of free ones.
+pub fn Hole.decode(slot: [u8]) -> Hole {
+  require slot.size == hole_size
+
+  Hole { edge: EdgeId(slot.load_le32(0)), next: HoleId(slot.load_le32(4)) }
+}
+
+pub fn Hole.is_free(self) -> Bool { @edge == no_edge }
+
+pub fn HoleId.encode(self) -> [u8; first_hole_size] {
+  claim HoleId.decode(result) == self
+
+  u32(self).le_bytes()
+}
+
+pub fn HoleId.decode(slot: [u8]) -> HoleId {
+  require slot.size == first_hole_size
+
+  HoleId(slot.load_le32(0))
 }

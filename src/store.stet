@@ -6,7 +6,7 @@ import ./geometry { Point }
 import ./layout { Header, Table }
 import ./pager { Access, Pager, Saved }
 import ./pages { Damaged, header_page }
-import ./records { Area, AreaId, Edge, EdgeId, Marker, MarkerId, no_edge }
+import ./records { Area, AreaId, Edge, EdgeId, Hole, HoleId, Marker, MarkerId, no_edge, no_hole }
 
 // `chart` is the map that claims speak of. Each write changes it, and `is_charted` stays true while
 // each read agrees with it. Neither can affect what the code does, and a claim is proved for every
@@ -249,4 +249,86 @@ pub fn Store.count_free_stretches(edit self) -> Int {
   }
 
   count
+}
+
+// An edge of each of the area's inner loops.
+pub fn Store.holes(edit self, area: AreaId) -> List<EdgeId> {
+  claim only_read(old self, self)
+  claim if succeeds and @is_charted { @chart.holes_of(area) == result }
+
+  holes = @hole_list(@first_hole(area))
+  if holes.any(hole => hole.is_free()) {
+    fail Damaged { detail: "a hole of area {area} is missing" }
+  }
+
+  edges = holes.map(hole => hole.edge)
+  @is_charted = proof_only(@is_charted and @chart.holes_of(area) == edges)
+  edges
+}
+
+// Replaces all of the area's holes.
+pub fn Store.put_holes(edit self, area: AreaId, edges: List<EdgeId>) {
+  require not edges.has(no_edge)
+  claim if succeeds {
+    identical(@chart, (old @chart).with_holes(area, edges)) and @is_charted == old @is_charted
+  }
+
+  was_first = @first_hole(area)
+  var id = was_first
+  for hole in @hole_list(was_first) {
+    @write(:holes, u32(id), Hole { edge: no_edge, next: @header.first_free_hole }.encode())
+    @header.first_free_hole = id
+    id = hole.next
+  }
+
+  var first = no_hole
+  for edge in reverse edges {
+    added = @new_hole()
+    @write(:holes, u32(added), Hole { edge, next: first }.encode())
+    first = added
+  }
+
+  if first != was_first {
+    while @slot_count(:first_holes) <= u32(area) { _ = @add_slot(:first_holes) }
+    @write(:first_holes, u32(area), first.encode())
+  }
+
+  @chart = proof_only(@chart.with_holes(area, edges))
+}
+
+fn Store.first_hole(edit self, area: AreaId) -> HoleId {
+  @read(:first_holes, u32(area), slot => some(HoleId.decode(slot))) else no_hole
+}
+
+fn Store.hole(edit self, id: HoleId) -> Hole {
+  @read(:holes, u32(id), slot => some(Hole.decode(slot)))
+    else fail Damaged { detail: "a link leads to hole {id}, which is missing" }
+}
+
+fn Store.hole_list(edit self, first: HoleId) -> List<Hole> {
+  var holes = List<Hole>(), id = first
+  while id != no_hole {
+    hole = @hole(id)
+    holes.push(hole)
+    if holes.size > @slot_count(:holes) { fail Damaged { detail: "a list of holes never ends" } }
+    id = hole.next
+  }
+
+  holes
+}
+
+fn Store.new_hole(edit self) -> HoleId {
+  reused = @header.first_free_hole
+  if reused != no_hole {
+    hole = @hole(reused)
+    if not hole.is_free() {
+      fail Damaged { detail: "hole {reused} is listed as free, but isn't" }
+    }
+
+    @header.first_free_hole = hole.next
+    return reused
+  }
+
+  if @slot_count(:holes) == 0 { _ = @add_slot(:holes) }  // no_hole
+  HoleId(@add_slot(:holes))
 }

@@ -97,3 +97,30 @@ test "a read gives what was last written there, and a new slot is empty" {
     }
   }
 }
+
+test "an area's holes read back as they were last put, and their slots are used again" {
+  var rng = random.new(each(0..6)), store = Store.create("map")
+  var expected = Map<AreaId, List<EdgeId>>(), most = 0
+  areas = [1, 2, 1022, 1023, 3000].map(number => AreaId(u32(number)))
+  for _ in 0..40 {
+    area = areas[rng.below(areas.size)]
+    count = [0, 1, 2, 600][rng.below(4)]
+    expected[area] = List.filled_by(count, _ => EdgeId(u32(rng.between(1, u32.max_value()))))
+    store.put_holes(area, expected[area])
+    if rng.chance(0.3) {
+      _ = store.commit()
+      store = Store.open("map", :read_write)
+    }
+
+    for id in areas { expect store.holes(id) == (expected.get(id) else []) }
+    most = max(most, expected.values().sum(edges => edges.size))
+    expect store.slot_count(:holes) == if most == 0 { 0 } else { most + 1 }
+  }
+}
+
+test "a list of holes that loops, or leads to none, is damage" {
+  var store = Store.create("map")
+  store.put_holes(AreaId(1), [EdgeId(2), EdgeId(4)])
+  store.write(:holes, 1, Hole { edge: EdgeId(4), next: HoleId(each(1, 2, 3)) }.encode())
+  expect store.holes(AreaId(1)) fails Damaged { .. }
+}
