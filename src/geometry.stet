@@ -70,6 +70,13 @@ fn Segment.passes_through(self, point: Point) -> Bool {
     and (@from.rank() < point.rank() < @to.rank() or @to.rank() < point.rank() < @from.rank())
 }
 
+// Whether a ray that runs south from the point meets the segment. Going by rank tilts the ray a
+// little, so that it never meets a corner.
+pub fn Segment.passes_below(self, point: Point) -> Bool {
+  if @from.rank() < point.rank() < @to.rank() { return turn(@from, @to, point) > 0 }
+  @to.rank() < point.rank() < @from.rank() and turn(@from, @to, point) < 0
+}
+
 // No crossing is missed. Suppose that the point `along / whole` of the way along one segment is
 // also `across / whole` of the way along the other. Unless it's an end of both, they cross.
 pub proof fn a_common_point_is_a_crossing(

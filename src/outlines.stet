@@ -6,6 +6,7 @@
 part proofs/outlines
 
 import ./geometry { Point, Segment }
+import ./pages { Damaged }
 import ./sweep { Crossing }
 
 pub type Flaw =
@@ -80,6 +81,44 @@ pub fn side(outline: [Point], index: Int) -> Segment {
   }
 }
 
+pub fn sides(outline: [Point]) -> List<Segment> {
+  List.filled_by(outline.size, index => side(outline, index))
+}
+
+// A ray from a point that's inside a loop, and not on it, meets an odd number of its sides.
+pub spec fn is_inside(outline: [Point], point: Point) -> Bool {
+  range_list(0, outline.size).count(index => side(outline, index).passes_below(point)) % 2 == 1
+}
+
+pub fn surrounds(outline: [Point], point: Point) -> Bool {
+  claim result == is_inside(outline, point)
+
+  var below = 0
+  for index in 0..outline.size {
+    invariant below == range_list(0, index).count(i => side(outline, i).passes_below(point))
+
+    if side(outline, index).passes_below(point) { below += 1 }
+  }
+
+  below % 2 == 1
+}
+
+// Whether a loop surrounds each of the points.
+pub fn surrounds_each(outline: [Point], points: [Point]) -> List<Bool> {
+  claim if succeeds { result.size == points.size }
+  claim if succeeds and min(outline.size, points.size) <= 100 {
+    every i in 0..points.size { result[i] == is_inside(outline, points[i]) }
+  }
+
+  if min(outline.size, points.size) <= max_compared_sides {
+    return points.map(point => surrounds(outline, point))
+  }
+
+  counts = sweep.count_below(sides(outline), points)
+    else fail Damaged { detail: "the loop through {outline[0]} crosses itself" }
+  counts.map(count => count % 2 == 1)
+}
+
 // No corner from index `first` on is where an earlier one is.
 spec fn corners_differ(outline: [Point], first: Int) -> Bool {
   every j in max(first, 0)..outline.size {
@@ -148,7 +187,7 @@ fn close(kept: [Point], bends: [Point]) -> List<Point> {
   found = if bends.size < max_compared_sides {
     compare_sides(outline, kept.size - 1)
   } else {
-    sweep.find_crossing(List.filled_by(outline.size, index => side(outline, index)))
+    sweep.find_crossing(sides(outline))
   }
 
   if found is some(crossing) { fail Flaw.crossing(crossing) }

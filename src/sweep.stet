@@ -3,7 +3,7 @@
 // The sweep stops at each end point in order of rank, and keeps the segments that it's partway
 // along in order from south to north. Up to the first crossing that order can't change, and the
 // segments that make that crossing have to be next to each other first. So it's enough to compare
-// segments as they become neighbors.
+// segments as they become neighbors. The same order says how many segments pass below a point.
 import ./geometry { Point, Segment, turn }
 
 pub data Crossing { first: Segment, second: Segment }
@@ -12,11 +12,36 @@ pub data Crossing { first: Segment, second: Segment }
 pub fn find_crossing(segments: [Segment], block_size: Int = 128) -> Crossing? {
   require block_size > 0, segments.all(segment => segment.from != segment.to)
 
+  sweep(segments, [], block_size, (_, _) => {})
+}
+
+// For each point, how many of the segments pass below it. Returns none if two of them cross.
+pub fn count_below(segments: [Segment], points: [Point], block_size: Int = 128) -> List<Int>? {
+  require block_size > 0, segments.all(segment => segment.from != segment.to)
+  claim if result is some(found) { found.size == points.size }
+
+  var counts = Map.of(points, point => (point, 0))
+  crossing = sweep(segments, points, block_size, (stop, front) => {
+    if edit counts.get(stop) is some(count) { count = front.count_below(stop) }
+  })
+
+  if crossing is none { points.map(point => counts[point]) } else { none }
+}
+
+// Calls `visit` as it comes to each end of a segment and each of `points`, up to the first
+// crossing.
+fn sweep(
+  segments: [Segment],
+  points: [Point],
+  block_size: Int,
+  visit: fn(Point, Front),
+) -> Crossing? {
   var waiting = segments.map(segment => forward(segment))
   waiting.sort_by_int(segment => segment.from.rank())
 
   var front = Front { block_size }, started = 0
-  for stop in stops(segments) {
+  for stop in stops(segments, points) {
+    visit(stop, front)
     first = started
     while started < waiting.size and waiting[started].from == stop { started += 1 }
     waiting[first..started].sort_with((a, b) => turn(stop, a.to, b.to) > 0)
@@ -30,6 +55,12 @@ pub fn find_crossing(segments: [Segment], block_size: Int = 128) -> Crossing? {
 // The segments that the sweep is partway along, from south to north. They're kept in blocks, none
 // of them empty, so that adding or removing one only shifts the rest of its block.
 type Front { block_size: Int, blocks: List<List<Segment>> = [] }
+
+fn Front.count_below(self, stop: Point) -> Int {
+  index = @blocks.partition_point(block => is_south_of(northmost(block), stop))
+  partly = @blocks.get(index)?.partition_point(segment => is_south_of(segment, stop)) else 0
+  @blocks[..index].sum(block => block.size) + partly
+}
 
 // Swaps the segments that end at `stop` for those that start there, and compares new neighbors.
 fn Front.pass(edit self, stop: Point, starting: [Segment]) -> Crossing? {
@@ -84,8 +115,9 @@ fn forward(segment: Segment) -> Segment {
   if segment.from.rank() < segment.to.rank() { segment } else { segment.reversed() }
 }
 
-fn stops(segments: [Segment]) -> List<Point> {
+fn stops(segments: [Segment], points: [Point]) -> List<Point> {
   var ends = segments.map(segment => segment.from) + segments.map(segment => segment.to)
+  ends.extend(points)
   ends.sort_by_int(point => point.rank())
   ends.dedup()
   ends

@@ -85,3 +85,18 @@ test "the sweep finds one bad segment among hundreds that it's partway along" {
 
   expect verdicts.size == 2
 }
+
+test "the sweep counts the segments below each point, even one that's on a segment" (seed: u64) {
+  var rng = random.new(seed), drawing = List<Segment>()
+  (shear, block_size, is_far) = (rng.below(3), [1, 2, 128][rng.below(3)], rng.chance(0.5))
+  points = List.filled_by(160, _ => if is_far { draw_far(edit rng, shear) } else { draw(edit rng) })
+  for ends in points[..120].chunks(2) {
+    segment = Segment { from: ends[0], to: ends[1] }
+    if segment.from != segment.to and not drawing.any(other => other.crosses(segment)) {
+      drawing.push(segment)
+    }
+  }
+
+  expect count_below(drawing, points, block_size)
+    == points.map(point => drawing.count(segment => segment.passes_below(point)))
+}
