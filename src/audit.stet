@@ -32,20 +32,23 @@ pub fn check(edit store: Store) -> Counts {
 
 // Returns how many edges the area has. Of a stretch's two edges, the lower adds it to the list.
 fn check_area(edit store: Store, area: AreaId, edit stretches: List<Segment>) -> Int {
-  ring = rings.of_area(edit store, area) catch rings.Unknown(_) {
+  border = rings.of_area(edit store, area) catch rings.Unknown(_) {
     fail Damaged { detail: "area {area} is missing" }
   }
 
-  _ = ring.doubled_size()
-  if outlines.repeated_corner(ring.outline, 0) is some(point) {
+  _ = rings.doubled_size(border)
+  corners = border.flat_map(ring => ring.outline)
+  if outlines.repeated_corner(corners, 0) is some(point) {
     fail Damaged { detail: "the border of area {area} passes {point} twice" }
   }
 
-  for index, step in ring.steps {
-    if step.edge < step.edge.twin() { stretches.push(outlines.side(ring.outline, index)) }
+  for ring in border {
+    for index, step in ring.steps {
+      if step.edge < step.edge.twin() { stretches.push(outlines.side(ring.outline, index)) }
+    }
   }
 
-  ring.steps.size
+  corners.size
 }
 
 // Returns how many markers there are.

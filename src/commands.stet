@@ -16,9 +16,10 @@ pub type Command =
   | move(marker: MarkerId, point: Point)                  // move a marker
   // divide an area along a line between two of its markers
   | divide(area: AreaId, from: MarkerId, to: MarkerId, bends: List<Point>)
+  | enclose(area: AreaId, corners: List<Point>)  // make an enclave of the land inside a ring
   | join(kept: AreaId, absorbed: AreaId)  // remove the line between two areas
   | batch  // run standard input's commands, one to a line, as a single step
-  | outline(area: AreaId)  // list an area's markers, counterclockwise
+  | outline(area: AreaId)  // list an area's markers, counterclockwise, and then its holes
   | neighbors(area: AreaId)  // list who shares each part of an area's border
   | areas  // list every area and its size
   | check  // check every record and link, and that no borders cross
@@ -28,8 +29,9 @@ type Points = List<Point> where it.size > 0
 pub Command is cli.Cli
 
 pub table access(command: Command) -> Access {
-  :create(_) or :insert(_, _, _) or :move(_, _) or :divide(_, _, _, _) or :join(_, _) or :batch => :read_write
-  :outline(_) or :neighbors(_) or :areas or :check => :read_only
+  :create(_) or :insert(_, _, _) or :move(_, _) or :batch => :read_write
+  :divide(_, _, _, _) or :enclose(_, _) or :join(_, _)    => :read_write
+  :outline(_) or :neighbors(_) or :areas or :check        => :read_only
 }
 
 // Returns the lines to print, as `run` does.
@@ -57,6 +59,7 @@ pub fn run(edit store: Store, command: Command) -> Text {
     }
     :divide(area, from, to, bends) =>
       reports.division(edits.divide(edit store, area, from, to, bends))
+    :enclose(area, corners) => reports.division(edits.enclose(edit store, area, corners))
     :join(kept, absorbed) => reports.union(edits.join(edit store, kept, absorbed))
     :neighbors(area) => reports.neighbors(edit store, area)
     :outline(area) => reports.outline(edit store, area)

@@ -8,6 +8,7 @@ import ./outlines
 import ./pages { Damaged }
 import ./records { AreaId, Edge, EdgeId, Marker, MarkerId, outside }
 import ./rings { Ring, is_ring }
+import ./shapes { Loop }
 import ./store { Store, keeps_links, only_read }
 import ./wiring { Gap, has_edge, is_gap_at, is_open_at, is_reassigned }
 
@@ -66,6 +67,16 @@ fn confirm(edit store: Store, start: EdgeId, area: AreaId, planned: [Point]) {
   if ring.area != area or ring.outline != planned {
     panic("the rewired edges don't match the plan")
   }
+}
+
+fn confirm_loops(edit store: Store, area: AreaId, planned: [Loop]) -> Measured {
+  border = rings.of_area(edit store, area)
+  if border.size != planned.size
+      or (any i in 0..border.size { border[i].outline != planned[i].outline }) {
+    panic("the rewired edges don't match the plan")
+  }
+
+  Measured { area, doubled_size: rings.doubled_size(border) }
 }
 
 pub data Created { area: AreaId, markers: List<MarkerId> }
@@ -177,7 +188,7 @@ fn land(edit store: Store, area: AreaId) -> Ring {
   claim if succeeds and store.is_charted { is_ring(store.chart, result) and result.area == area }
 
   if area == outside { fail Refusal.is_outside }
-  rings.of_area(edit store, area)
+  rings.of_area(edit store, area)[0]
 }
 
 fn corner_index(ring: Ring, marker: MarkerId) -> Int {
@@ -192,6 +203,42 @@ fn measure(area: AreaId, outline: [Point]) -> Measured {
 }
 
 pub data Divided { whole: Measured, left: Measured, right: Measured, markers: List<MarkerId> }
+
+// Makes a new area of the right part of one whose new lines have been drawn.
+fn separate(
+  edit store: Store,
+  whole: Measured,
+  parts: shapes.Parts,
+  take markers: List<MarkerId>,
+) -> Divided {
+  added = store.new_area()
+  for moved in parts.right { wiring.hand_over(edit store, moved.start, whole.area, added) }
+  wiring.record(edit store, whole.area, parts.left)
+  wiring.record(edit store, added, parts.right)
+  left = confirm_loops(edit store, whole.area, parts.left)
+  right = confirm_loops(edit store, added, parts.right)
+  Divided { whole, left, right, markers }
+}
+
+// Makes a new area of the land inside a ring of new markers.
+pub fn enclose(edit store: Store, area: AreaId, corners: [Point]) -> Divided {
+  if area == outside { fail Refusal.is_outside }
+  border = rings.of_area(edit store, area)
+  whole = Measured { area, doubled_size: rings.doubled_size(border) }
+  others = rings.loops(border)
+  shapes.place_ring(others, corners)
+
+  line = wiring.add_loop(edit store, corners, area, area)
+  forward = Loop { start: line.first, outline: corners }
+  backward = Loop { start: line.last.twin(), outline: corners[..1] + corners[1..].reversed() }
+  parts = if outlines.doubled_size(corners) > 0 {
+    shapes.share(backward, forward, others)
+  } else {
+    shapes.share(forward, backward, others)
+  }
+
+  separate(edit store, whole, parts, line.markers)
+}
 
 // Draws a line between two of an area's markers. The part on its left keeps the area's number.
 pub fn divide(

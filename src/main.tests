@@ -368,6 +368,97 @@ test "check counts a sound map" with scenarios {
   with_lens(() => expect output("check") == "sound: 8 markers, 10 stretches, 3 areas\n")
 }
 
+// A square of size 10000, with a square town and a triangular one.
+fn with_valley(scene: fn()) {
+  with_tool(() => {
+    expect output("create 0,0 100,0 100,100 0,100") == "created area 1 with markers 1 to 4\n"
+    expect output("batch", input: "enclose 1 20,40 40,40 40,60 20,60\nenclose 1 70,70 70,80 81,70")
+      == """
+        divided area 1 (size 10000) into area 1 (size 9600) and area 2 (size 400), adding markers 5 to 8
+        divided area 1 (size 9600) into area 1 (size 9545) and area 3 (size 55), adding markers 9 to 11
+
+        """
+    scene()
+  })
+}
+
+test "an enclave is a hole in the area around it, whichever way its ring runs" with scenarios {
+  with_valley(() => {
+    expect output("batch", input: "outline 1\nneighbors 1\noutline 3\nneighbors 2\nareas\n") == """
+      marker 1 at 0,0
+      marker 2 at 100,0
+      marker 3 at 100,100
+      marker 4 at 0,100
+      hole
+      marker 5 at 20,40
+      marker 8 at 20,60
+      marker 7 at 40,60
+      marker 6 at 40,40
+      hole
+      marker 9 at 70,70
+      marker 10 at 70,80
+      marker 11 at 81,70
+      outside along markers 1 2 3 4 1
+      area 2 along markers 5 8 7 6 5
+      area 3 along markers 9 10 11 9
+      marker 9 at 70,70
+      marker 11 at 81,70
+      marker 10 at 70,80
+      area 1 along markers 5 6 7 8 5
+      area 1 size 9545
+      area 2 size 400
+      area 3 size 55
+      total size 10000
+
+      """
+  })
+}
+
+test "the holes inside a ring go to the new area" with scenarios {
+  with_valley(() => {
+    expect output("enclose 1 60,60 90,60 90,90 60,90")
+      == "divided area 1 (size 9545) into area 1 (size 8700) and area 4 (size 845), adding markers 12 to 15\n"
+    expect output("neighbors 3") == "area 4 along markers 9 11 10 9\n"
+    expect output("neighbors 2") == "area 1 along markers 5 6 7 8 5\n"
+    expect output("check") == "sound: 15 markers, 15 stretches, 4 areas\n"
+  })
+}
+
+test "a ring has to lie on the area's own land, and touch nothing" with scenarios {
+  with_valley(() => {
+    expect_refusal(
+      "enclose 0 1,1 2,1 1,2",
+      "area 0 is the outside, which can't be divided or joined",
+    )
+    expect_failure("enclose 4 1,1 2,1 1,2", 1, "there's no area 4")
+    for corners in ["", "1,1", "1,1 2,1"] {
+      expect_refusal("enclose 1 {corners}", "an area needs at least three corners")
+    }
+
+    // These are in a town, beside the map and around it.
+    for corners in ["25,45 30,45 25,50", "-9,0 -1,0 -1,9", "-1,-1 300,-1 -1,300"] {
+      expect_refusal("enclose 1 {corners}", "the line doesn't run inside the area")
+    }
+
+    expect_refusal("enclose 1 40,40 50,40 50,30", "two markers would be at 40,40")
+    expect_refusal("enclose 1 1,1 5,1 1,5 1,1", "two markers would be at 1,1")
+    expect_refusal(
+      "enclose 1 40,50 50,45 50,55",
+      "the border from 40,50 to 50,45 would meet the one from 40,60 to 40,40",
+    )
+    expect_refusal(
+      "enclose 1 1,1 5,5 5,1 1,5",
+      "the border from 5,1 to 1,5 would meet the one from 1,1 to 5,5",
+    )
+  })
+}
+
+test "whatever fails, an enclave is made whole or not at all" with scenarios {
+  with_valley(() => check_all_or_nothing("map enclose 1 60,60 90,60 90,90 60,90", reads: [
+    "map outline 1", "map neighbors 3", "map check",
+  ]))
+}
+
 const survey = "insert 1 2 5,0\ninsert 3 4 5,10\ndivide 1 5 6\n"
 
 test "a batch's lines build on each other" with scenarios {
@@ -567,4 +658,17 @@ test "whatever fails, an index is added with its edit or not at all" with scenar
   with_unindexed_square(() => check_all_or_nothing("map move 3 20,20", reads: [
     "map areas", "map check",
   ]))
+}
+
+test "whatever fails, a map from before enclaves takes its first whole or not at all"
+    with scenarios {
+  with_unindexed_square(() => {
+    command = "enclose 1 2,2 4,2 2,4"
+    if each(false, true) {
+      check_all_or_nothing("map {command}", reads: ["map outline 1", "map check"])
+    } else {
+      _ = output(command)
+      expect output("areas") == "area 1 size 98\narea 2 size 2\ntotal size 100\n"
+    }
+  })
 }

@@ -31,7 +31,7 @@ pub Flaw is Shown {
 }
 
 // With more new sides than this, a sweep is quicker than comparing each with every other side.
-const max_compared_sides = 100
+pub const max_compared_sides = 100
 
 // Twice the signed size of the triangle that a and b make with the origin.
 spec fn wedge(a: Point, b: Point) -> Int { a.x * b.y - a.y * b.x }

@@ -40,16 +40,21 @@ pub fn counts(found: audit.Counts) -> Text {
 }
 
 pub fn outline(edit store: Store, area: AreaId) -> Text {
-  var ring = rings.of_area(edit store, area), text = ""
-  ring.start_at_lowest_marker()
-  for index, step in ring.steps { text.add("marker {step.marker} at {ring.outline[index]}\n") }
+  var border = rings.of_area(edit store, area), text = ""
+  for edit ring in border { ring.start_at_lowest_marker() }
+  border[1..].sort_by(hole => hole.steps[0].marker)
+  for number, ring in border {
+    if number > 0 { text.add("hole\n") }
+    for index, step in ring.steps { text.add("marker {step.marker} at {ring.outline[index]}\n") }
+  }
+
   text
 }
 
 pub fn areas(edit store: Store) -> Text {
   var text = "", total = i128(0)
   for area in rings.area_ids(edit store) {
-    size = rings.of_area(edit store, area).doubled_size()
+    size = rings.doubled_size(rings.of_area(edit store, area))
     text.add("area {area} size {size_text(size)}\n")
     total += size
   }
@@ -59,15 +64,17 @@ pub fn areas(edit store: Store) -> Text {
 
 // One line for each unbroken line of border, in order of the neighbors' numbers.
 pub fn neighbors(edit store: Store, area: AreaId) -> Text {
-  var ring = rings.of_area(edit store, area)
-  ring.start_at_lowest_marker()
-  _ = ring.start_along(ring.steps[0].neighbor)  // So that no line wraps around the end.
+  var border = rings.of_area(edit store, area), lines = List<(AreaId, List<MarkerId>)>()
+  for edit ring in border {
+    ring.start_at_lowest_marker()
+    _ = ring.start_along(ring.steps[0].neighbor)  // So that no line wraps around the end.
 
-  var lines = List<(AreaId, List<MarkerId>)>(), done = 0
-  for line in ring.steps.chunks_by(step => step.neighbor) {
-    done += line.size
-    end = ring.steps[done % ring.steps.size].marker
-    lines.push((line[0].neighbor, line.map(step => step.marker) + [end]))
+    var done = 0
+    for line in ring.steps.chunks_by(step => step.neighbor) {
+      done += line.size
+      end = ring.steps[done % ring.steps.size].marker
+      lines.push((line[0].neighbor, line.map(step => step.marker) + [end]))
+    }
   }
 
   lines.sort()

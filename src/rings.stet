@@ -1,9 +1,10 @@
-// Walks the loop of edges around an area.
+// Walks the loops of edges around an area and its holes.
 import ./chart { Chart, is_fan, is_link, next_of, start_of }
 import ./geometry { Point }
 import ./outlines
 import ./pages { Damaged }
 import ./records { AreaId, EdgeId, MarkerId }
+import ./shapes { Loop }
 import ./store { Store, only_read }
 
 // A number that the user gave doesn't name anything.
@@ -21,7 +22,7 @@ pub Unknown is Shown {
 // An edge of a ring, with the marker that it leaves and the area on its other side.
 pub data Step { edge: EdgeId, marker: MarkerId, neighbor: AreaId }
 
-// An area's edges in order, and where each begins.
+// The edges of one of an area's loops in order, and where each begins.
 pub data Ring { area: AreaId, steps: List<Step>, outline: List<Point> }
 
 // The step at `index` is what the chart has, and leads to the edge `next`.
@@ -90,17 +91,40 @@ pub fn walk(edit store: Store, start: EdgeId) -> Ring {
   }
 }
 
-pub fn of_area(edit store: Store, id: AreaId) -> Ring {
+// These are all the loops that the area's records list, with the outer one first.
+pub spec fn is_border(chart: Chart, area: AreaId, rings: [Ring]) -> Bool {
+  rings.size == 1 + chart.holes_of(area).size
+    and (every ring in rings { is_ring(chart, ring) and ring.area == area })
+    and chart.areas.get(area)?.edge == rings[0].steps[0].edge
+    and every i in 1..rings.size { rings[i].steps[0].edge == chart.holes_of(area)[i - 1] }
+}
+
+pub fn of_area(edit store: Store, id: AreaId) -> List<Ring> {
   claim only_read(old store, store)
-  claim if succeeds and store.is_charted { is_ring(store.chart, result) and result.area == id }
+  claim if succeeds and store.is_charted { is_border(store.chart, id, result) }
 
   area = store.find_area(id) else fail Unknown.area(id)
-  ring = walk(edit store, area.edge)
-  if ring.area != id {
-    fail Damaged { detail: "area {id} links to another area's border" }
+  starts = [area.edge] + store.holes(id)
+  var rings = List<Ring>()
+  for start in starts {
+    ring = walk(edit store, start)
+    if ring.area != id {
+      fail Damaged { detail: "area {id} links to another area's border" }
+    }
+
+    rings.push(ring)
   }
 
-  ring
+  rings
+}
+
+pub fn loops(take rings: List<Ring>) -> List<Loop> {
+  var found = List<Loop>()
+  for ring in take rings {
+    found.push(Loop { start: ring.steps[0].edge, outline: ring.outline })
+  }
+
+  found
 }
 
 // The areas on the map in order, without the outside.
@@ -113,14 +137,31 @@ pub fn area_ids(edit store: Store) -> List<AreaId> {
   ids
 }
 
-// It's negative for the outside.
-pub fn Ring.doubled_size(self) -> i128 {
-  size = outlines.doubled_size(@outline)
-  if size.sign() != if @area == records.outside { -1 } else { 1 } {
-    fail Damaged { detail: "area {@area} is inside out" }
+pub spec fn net_size(rings: [Ring]) -> Int { rings.sum(ring => outlines.shoelace(ring.outline)) }
+
+// Twice the size of the area that has these rings. It's negative for the outside.
+pub fn doubled_size(rings: [Ring]) -> i128 {
+  require rings.size > 0
+  claim if succeeds { result == net_size(rings) }
+  claim if succeeds and rings[0].area != records.outside { result > 0 }
+
+  area = rings[0].area
+  sign = if area == records.outside { -1 } else { 1 }
+  var total = i128(0)
+  for index, ring in rings {
+    size = outlines.doubled_size(ring.outline)
+    if size.sign() != if index == 0 { sign } else { -1 } {
+      fail Damaged { detail: "area {area} is inside out" }
+    }
+
+    total += size
   }
 
-  size
+  if total.sign() != sign {
+    fail Damaged { detail: "the holes of area {area} leave it no land" }
+  }
+
+  total
 }
 
 // Makes the step with this index the first.

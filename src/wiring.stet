@@ -3,8 +3,10 @@ part proofs/wiring
 
 import ./chart { Chart, Edges, is_link, is_linked, keeps_points }
 import ./geometry { Point }
+import ./pages { Damaged }
 import ./records { Area, AreaId, Edge, EdgeId, Marker, MarkerId, no_edge, no_marker }
 import ./rings { Step }
+import ./shapes { Loop }
 import ./store { Store, only_read }
 
 // Makes `after` follow `before` around their area.
@@ -270,6 +272,29 @@ pub fn reassign(edit store: Store, steps: [Step], area: AreaId) {
   for step in steps {
     store.put_edge(step.edge, Edge { ..store.edge(step.edge), area })
   }
+}
+
+// Hands the whole loop that has this edge from one area to another.
+pub fn hand_over(edit store: Store, start: EdgeId, from: AreaId, to: AreaId) {
+  var id = start
+  loop {
+    edge = store.edge(id)
+    if edge.area != from {
+      fail Damaged { detail: "the border of area {from} is broken at marker {edge.origin}" }
+    }
+
+    store.put_edge(id, Edge { ..edge, area: to })
+    if edge.next == start { return }
+    id = edge.next
+  }
+}
+
+// Points an area's records at its loops.
+pub fn record(edit store: Store, area: AreaId, loops: [Loop]) {
+  require loops.size > 0
+
+  store.put_area(area, Area { edge: loops[0].start })
+  store.put_holes(area, loops[1..].map(hole => hole.start))
 }
 
 // Removes a line and the markers along it, and closes up the loops at both of its ends.

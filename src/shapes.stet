@@ -1,0 +1,124 @@
+// Plans what an edit does to all of an area's loops, where `outlines` plans one at a time. A list
+// of them has the outer loop first, and then the holes, which run clockwise so that the area's land
+// is on the left of every side.
+import ./geometry { Point, Segment }
+import ./outlines { Flaw, is_inside, shoelace, side }
+import ./records { EdgeId }
+import ./sweep { Crossing }
+
+// `start` is the edge that leaves the outline's first corner.
+pub data Loop { start: EdgeId, outline: List<Point> }
+
+// Twice an area's size. The sizes of its holes are negative.
+pub spec fn net_size(loops: [Loop]) -> Int { loops.sum(each => shoelace(each.outline)) }
+
+// No side of the line that runs through `stops` crosses a side of the outline.
+spec fn passes_by(stops: [Point], outline: [Point]) -> Bool {
+  every j in 1..stops.size {
+    every i in 0..outline.size {
+      not side(outline, i).crosses(Segment { from: stops[j - 1], to: stops[j] })
+    }
+  }
+}
+
+// The line touches none of the loops. The sides of a longer one are left to the sweep.
+pub spec fn is_clear_of(stops: [Point], loops: [Loop]) -> Bool {
+  every other in loops {
+    (every corner in other.outline { not stops.has(corner) })
+      and (stops.size > 101 or passes_by(stops, other.outline))
+  }
+}
+
+fn compare_line(line: [Segment], outline: [Point]) -> Crossing? {
+  for added in line {
+    for index in 0..outline.size {
+      if side(outline, index).crosses(added) {
+        return Crossing { first: added, second: side(outline, index) }
+      }
+    }
+  }
+
+  none
+}
+
+// Fails if a new line through `stops` would touch any of the loops.
+pub fn keep_clear(stops: [Point], loops: [Loop]) {
+  require stops.size >= 2
+  claim if succeeds { is_clear_of(stops, loops) }
+
+  if loops.is_empty() { return }
+  taken = Set.of(stops)
+  line = List.filled_by(stops.size - 1, i => Segment { from: stops[i], to: stops[i + 1] })
+  for other in loops {
+    if other.outline.first_where(corner => taken.has(corner)) is some(point) {
+      fail Flaw.point_taken(point)
+    }
+  }
+
+  if line.size > outlines.max_compared_sides {
+    sides = loops.flat_map(other => outlines.sides(other.outline))
+    if sweep.find_crossing(line + sides) is some(crossing) { fail Flaw.crossing(crossing) }
+    return
+  }
+
+  for other in loops {
+    if compare_line(line, other.outline) is some(crossing) { fail Flaw.crossing(crossing) }
+  }
+}
+
+// Checks a ring that's to be drawn in an area. As it touches nothing, one corner says where it is.
+pub fn place_ring(loops: [Loop], corners: [Point]) {
+  claim if succeeds { is_clear_of(corners + corners[..1], loops) }
+  claim if succeeds {
+    every i in 0..loops.size { is_inside(loops[i].outline, corners[0]) == (i == 0) }
+  }
+
+  _ = outlines.enclose(corners)
+  keep_clear(corners + corners[..1], loops)
+  for index, other in loops {
+    if outlines.surrounds(other.outline, corners[0]) != (index == 0) { fail Flaw.leaves_area }
+  }
+}
+
+// Moves the one loop that runs counterclockwise to the front.
+pub fn outer_first(take loops: List<Loop>) -> List<Loop> {
+  claim if succeeds {
+    is_permutation(result, loops) and net_size(result) == net_size(loops)
+  }
+
+  claim if succeeds { result.size > 0 and shoelace(result[0].outline) > 0 }
+
+  outer =
+    loops.find_where(each => outlines.doubled_size(each.outline) > 0) else fail Flaw.inside_out
+  loops.swap(0, outer)
+  loops
+}
+
+// The loops of the two parts of an area.
+pub data Parts { left: List<Loop>, right: List<Loop> }
+
+// Shares out the loops that a division doesn't touch. Of the two that it makes, at least one is the
+// outer loop of its part. That takes the loops inside it, and the other part has the rest.
+pub fn share(take left: Loop, take right: Loop, take others: List<Loop>) -> Parts {
+  claim if succeeds {
+    net_size(result.left) + net_size(result.right)
+      == shoelace(left.outline) + shoelace(right.outline) + net_size(others)
+  }
+
+  is_right_outer = outlines.doubled_size(right.outline) > 0
+  is_surrounded = outlines.surrounds_each(
+    if is_right_outer { right.outline } else { left.outline },
+    others.map(other => other.outline[0]),
+  )
+
+  var parts = Parts { left: [left], right: [right] }
+  for index, other in take others {
+    if is_surrounded[index] == is_right_outer {
+      parts.right.push(other)
+    } else {
+      parts.left.push(other)
+    }
+  }
+
+  Parts { left: outer_first(parts.left), right: outer_first(parts.right) }
+}
