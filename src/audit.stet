@@ -4,7 +4,8 @@ import ./geometry { Point, Segment }
 import ./outlines
 import ./pages { Damaged }
 import ./records { AreaId, EdgeId, MarkerId, outside }
-import ./rings
+import ./rings { Ring }
+import ./shapes { Loop }
 import ./store { Store }
 import ./sweep
 
@@ -13,8 +14,12 @@ pub data Counts { markers: Int, stretches: Int, areas: Int }
 pub fn check(edit store: Store) -> Counts {
   store.check_pages()
   areas = rings.area_ids(edit store)
-  var stretches = List<Segment>(), walked = 0
-  for area in [outside] + areas { walked += check_area(edit store, area, edit stretches) }
+  var stretches = List<Segment>(), walked = 0, holed = Map<AreaId, List<Loop>>()
+  for area in [outside] + areas {
+    border = check_area(edit store, area, edit stretches)
+    walked += border.sum(ring => ring.steps.size)
+    if border.size > 1 { holed[area] = rings.loops(border) }
+  }
 
   // Slots 0 and 1 are never used.
   if walked + 2 * store.count_free_stretches() + 2 != store.slot_count(:edges)
@@ -27,18 +32,19 @@ pub fn check(edit store: Store) -> Counts {
     fail Damaged { detail: "the border from {crossing.first} meets the one from {crossing.second}" }
   }
 
+  store.check_holes(holed.values().sum(loops => loops.size - 1))
+  for area, loops in holed { check_holes(area, loops) }
   Counts { markers, stretches: stretches.size, areas: areas.size }
 }
 
-// Returns how many edges the area has. Of a stretch's two edges, the lower adds it to the list.
-fn check_area(edit store: Store, area: AreaId, edit stretches: List<Segment>) -> Int {
+// Returns the area's rings. Of a stretch's two edges, the lower adds it to the list.
+fn check_area(edit store: Store, area: AreaId, edit stretches: List<Segment>) -> List<Ring> {
   border = rings.of_area(edit store, area) catch rings.Unknown(_) {
     fail Damaged { detail: "area {area} is missing" }
   }
 
   _ = rings.doubled_size(border)
-  corners = border.flat_map(ring => ring.outline)
-  if outlines.repeated_corner(corners, 0) is some(point) {
+  if outlines.repeated_corner(border.flat_map(ring => ring.outline), 0) is some(point) {
     fail Damaged { detail: "the border of area {area} passes {point} twice" }
   }
 
@@ -48,7 +54,22 @@ fn check_area(edit store: Store, area: AreaId, edit stretches: List<Segment>) ->
     }
   }
 
-  corners.size
+  border
+}
+
+// No side of a hole passes below its westmost corner, so the sides that do are those of the other
+// loops. If that's an odd number for every hole, each is inside the outer loop and no other.
+fn check_holes(area: AreaId, loops: [Loop]) {
+  if area == outside { fail Damaged { detail: "the outside has a hole" } }
+  corners = loops[1..].map(hole => {
+    hole.outline.min_by(corner => corner.rank()) else panic("a loop has a corner")
+  })
+
+  counts = sweep.count_below(loops.flat_map(each => outlines.sides(each.outline)), corners)
+    else panic("the whole map has no crossing")
+  if counts.find_where(count => count % 2 == 0) is some(index) {
+    fail Damaged { detail: "the hole at {corners[index]} isn't in the land of area {area}" }
+  }
 }
 
 // Returns how many markers there are.

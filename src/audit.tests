@@ -64,6 +64,59 @@ test "a stray or missing record is found" {
   expect check(edit store) fails Damaged { .. }
 }
 
+// Area 1 has the towns 2 and 3, whose markers are 5 to 7 and 8 to 10, and town 2 has the park 4.
+fn with_towns() -> Store {
+  var store = Store.create("map")
+  _ = edits.create(edit store, outlines.enclose(points("0,0 100,0 100,100 0,100")))
+  _ = edits.enclose(edit store, AreaId(1), points("10,10 50,10 10,50"))
+  _ = edits.enclose(edit store, AreaId(1), points("70,70 72,70 70,72"))
+  _ = edits.enclose(edit store, AreaId(2), points("12,12 20,12 12,20"))
+  expect check(edit store) == Counts { markers: 13, stretches: 13, areas: 4 }
+  store
+}
+
+test "a hole that's beside its area, or in another of its holes, is found" {
+  var store = with_towns()
+  corner = at(each("170,70", "-9,0", "22,22", "13,13"))
+  for index, (east, north) in [(0, 0), (2, 0), (0, 2)] {
+    id = MarkerId(u32(8 + index))
+    point = Point { x: corner.x + i32(east), y: corner.y + i32(north) }
+    store.put_marker(id, Marker { ..store.marker(id), point })
+  }
+
+  expect check(edit store) fails Damaged {
+    detail: "the hole at {corner} isn't in the land of area 1",
+  }
+}
+
+test "a hole that's recorded in an area that doesn't surround it is found" {
+  var store = with_towns()
+  (park, wrong) = (store.holes(AreaId(2))[0], AreaId(each(0, 1, 3, 4)))
+  wiring.hand_over(edit store, park, AreaId(2), wrong)
+  store.put_holes(AreaId(2), [])
+  store.put_holes(wrong, store.holes(wrong) + [park])
+  expect check(edit store) fails Damaged { .. }
+}
+
+test "a hole that's lost, repeated or taken for an outer loop is found" {
+  var store = with_towns()
+  (area, holes) = (AreaId(1), store.holes(AreaId(1)))
+  outer = rings.of_area(edit store, area)[0].steps[0].edge
+  match each(0..6) {
+    0 => store.put_holes(area, holes[1..])
+    1 => store.put_holes(area, [holes[0], holes[0]])
+    2 => store.put_holes(area, [holes[0], holes[1].twin()])
+    3 => store.put_holes(area, holes + [outer])
+    4 => store.put_holes(store.new_area(), holes)
+    else => {
+      store.put_area(area, Area { edge: holes[0] })
+      store.put_holes(area, [outer, holes[1]])
+    }
+  }
+
+  expect check(edit store) fails Damaged { .. }
+}
+
 test "a join reports two areas that disagree about their line" {
   // Four triangles meet at marker 5. The one to the south then poses as area 2, which is the east.
   var store = Store.create("map")

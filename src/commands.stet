@@ -22,7 +22,7 @@ pub type Command =
   | outline(area: AreaId)  // list an area's markers, counterclockwise, and then its holes
   | neighbors(area: AreaId)  // list who shares each part of an area's border
   | areas  // list every area and its size
-  | check  // check every record and link, and that no borders cross
+  | check  // check every record and link, that no borders cross, and where each hole lies
 
 type Points = List<Point> where it.size > 0
 

@@ -332,3 +332,14 @@ fn Store.new_hole(edit self) -> HoleId {
   if @slot_count(:holes) == 0 { _ = @add_slot(:holes) }  // no_hole
   HoleId(@add_slot(:holes))
 }
+
+// Fails unless the areas list just this many holes, and all the other slots are listed as free.
+pub fn Store.check_holes(edit self, count: Int) {
+  var listed = 0
+  for area in 0..@slot_count(:first_holes) { listed += @holes(AreaId(area)).size }
+  free = @hole_list(@header.first_free_hole)
+  slots = max(Int(@slot_count(:holes)) - 1, 0)  // Slot 0 comes with the first hole, and isn't used.
+  if listed != count or count + free.size != slots or not free.all(hole => hole.is_free()) {
+    fail Damaged { detail: "some holes belong to no area" }
+  }
+}

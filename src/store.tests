@@ -124,3 +124,12 @@ test "a list of holes that loops, or leads to none, is damage" {
   store.write(:holes, 1, Hole { edge: EdgeId(4), next: HoleId(each(1, 2, 3)) }.encode())
   expect store.holes(AreaId(1)) fails Damaged { .. }
 }
+
+test "a hole that's in no list, or in two, is damage" {
+  var store = Store.create("map")
+  store.put_holes(AreaId(1), [EdgeId(2), EdgeId(4)])
+  store.put_holes(AreaId(1), [EdgeId(2)])
+  store.check_holes(1)
+  store.header.first_free_hole = each(no_hole, store.first_hole(AreaId(1)))
+  expect store.check_holes(1) fails Damaged { .. }
+}
