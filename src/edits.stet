@@ -98,6 +98,22 @@ pub fn create(edit store: Store, border: outlines.Border) -> Created {
   Created { area, markers: line.markers }
 }
 
+// Plans all the loops of a ring's area, if the ring is kept from the step `first` on, and then
+// closed through `bends`.
+fn redraw(edit store: Store, ring: Ring, first: Size, bends: [Point]) -> List<Loop> {
+  is_outer = rings.is_outer(edit store, ring)
+  kept = ring.outline[first..]
+  outline = outlines.redraw(kept, bends, is_clockwise: ring.area == outside or not is_outer)
+  var loops = rings.others(edit store, ring)
+  shapes.place_loop(outline, kept[kept.size - 1..] + bends + kept[..1], is_outer, loops)
+  loops.insert(if is_outer { 0 } else { loops.size }, Loop {
+    start: ring.steps[first].edge,
+    outline,
+  })
+
+  loops
+}
+
 // Reroutes the stretch between two markers through new ones, which needn't lie on it.
 pub fn insert(edit store: Store, from: MarkerId, to: MarkerId, bends: [Point]) -> List<MarkerId> {
   claim if succeeds { keeps_links(old store, store) }
@@ -117,13 +133,8 @@ pub fn insert(edit store: Store, from: MarkerId, to: MarkerId, bends: [Point]) -
 
   left = wiring.gap_at(edit store, stretch)
   right = wiring.gap_at(edit store, stretch.twin())
-  left_plan =
-    outlines.redraw(rings.walk(edit store, left.after).outline, bends, left.area == outside)
-  right_plan = outlines.redraw(
-    rings.walk(edit store, right.after).outline,
-    bends.reversed(),
-    right.area == outside,
-  )
+  left_plan = redraw(edit store, rings.walk(edit store, left.after), 0, bends)
+  right_plan = redraw(edit store, rings.walk(edit store, right.after), 0, bends.reversed())
 
   proof if store.is_charted and is_linked(store.chart.edges) {
     removing_a_stretch_opens_gaps(store.chart.edges, stretch, left, right)
@@ -131,8 +142,10 @@ pub fn insert(edit store: Store, from: MarkerId, to: MarkerId, bends: [Point]) -
 
   store.remove_stretch(stretch)
   line = wiring.add_line(edit store, bends, left, right)
-  confirm(edit store, left.after, left.area, left_plan)
-  confirm(edit store, right.after, right.area, right_plan)
+  wiring.record(edit store, left.area, left_plan)
+  wiring.record(edit store, right.area, right_plan)
+  _ = confirm_loops(edit store, left.area, left_plan)
+  _ = confirm_loops(edit store, right.area, right_plan)
   prove if store.is_charted and is_linked(old store.chart.edges) {
     every area: AreaId {
       area == left.area or area == right.area or keeps_border(old store.chart, store.chart, area)
@@ -171,7 +184,7 @@ pub fn move(edit store: Store, id: MarkerId, point: Point) -> Point {
     }
 
     ring = rings.walk(edit store, edge)
-    _ = outlines.redraw(ring.outline[1..], [point], ring.area == outside)
+    _ = redraw(edit store, ring, 1, [point])
     proof if store.is_charted and is_junction(store.chart.edges, id) {
       a_move_gives_its_plan(store.chart, ring, id, point)
     }

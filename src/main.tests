@@ -453,6 +453,50 @@ test "a ring has to lie on the area's own land, and touch nothing" with scenario
   })
 }
 
+test "a hole's border is bent and moved from either side" with scenarios {
+  with_valley(() => {
+    for index, route in ["5 6 30,30", "7 6 50,50", "7 8 30,55", "5 8 20,50"] {
+      expect output("insert {route}") == "inserted marker {12 + index}\n"
+    }
+
+    _ = output("batch", input: "move 10 70,90\ninsert 1 2 50,-10\nmove 3 120,100")
+    expect output("areas")
+      == "area 1 size 10840\narea 2 size 550\narea 3 size 110\ntotal size 11500\n"
+    expect output("neighbors 1") == """
+      outside along markers 1 16 2 3 4 1
+      area 2 along markers 5 15 8 14 7 13 6 12 5
+      area 3 along markers 9 10 11 9
+
+      """
+    expect output("check") == "sound: 16 markers, 16 stretches, 3 areas\n"
+  })
+}
+
+test "a border can't touch a hole or pass over one, even if nothing would cross" with scenarios {
+  with_valley(() => {
+    stranded = "would no longer be in its area's land"
+    expect_refusal("move 3 10,10", "the hole at 70,70 {stranded}")
+    expect_refusal("insert 2 3 60,60 60,90", "the hole at 70,70 {stranded}")
+    expect_refusal("insert 6 7 95,60 70,95", "the hole at 70,70 {stranded}")
+    expect_refusal("move 7 70,70", "two markers would be at 70,70")
+    expect_refusal("move 9 90,90", "an area would be turned inside out")
+    expect_refusal(
+      "move 11 100,70",
+      "the border from 70,80 to 100,70 would meet the one from 100,0 to 100,100",
+    )
+
+    // A town can't leave its own park behind, either.
+    _ = output("enclose 2 37,57 39,57 39,59")
+    expect_refusal("move 7 25,45", "the hole at 37,57 {stranded}")
+  })
+}
+
+test "whatever fails, a hole is bent or left as it was" with scenarios {
+  with_valley(() => check_all_or_nothing("map insert 9 10 65,75", reads: [
+    "map outline 1", "map check",
+  ]))
+}
+
 test "whatever fails, an enclave is made whole or not at all" with scenarios {
   with_valley(() => check_all_or_nothing("map enclose 1 60,60 90,60 90,90 60,90", reads: [
     "map outline 1", "map neighbors 3", "map check",

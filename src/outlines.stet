@@ -1,8 +1,9 @@
-// Works out the outlines that an edit would leave, or why it can't be made. An outline lists an
-// area's corners, each once, counterclockwise. The outside's runs clockwise.
+// Works out the outlines that an edit would leave, or why it can't be made. An outline lists the
+// corners of one loop, each once, counterclockwise. A hole's and the outside's run clockwise.
 //
 // Areas that share their borders can't overlap as long as each outline stays a simple loop and
-// keeps its direction. So an edit only has to be checked against the outlines that it changes.
+// keeps its direction, and `shapes` keeps each hole in its area's land. So an edit only has to be
+// checked against the areas that it changes.
 part proofs/outlines
 
 import ./geometry { Point, Segment }
@@ -16,6 +17,7 @@ pub type Flaw =
   | inside_out
   | leaves_area
   | enclave
+  | strands_hole(Point)
 
 pub Flaw is Shown {
   fn text(self) -> Text {
@@ -26,6 +28,7 @@ pub Flaw is Shown {
       :inside_out => "an area would be turned inside out"
       :leaves_area => "the line doesn't run inside the area"
       :enclave => "the joined area would surround another"
+      :strands_hole(corner) => "the hole at {corner} would no longer be in its area's land"
     }
   }
 }
@@ -207,28 +210,28 @@ pub fn enclose(corners: [Point]) -> Border {
 
 // The outline ends with `bends`, and keeps rule 1 as far as they and their sides go. The sides of a
 // longer line are left to the sweep, which isn't proved.
-pub spec fn is_redrawn(outline: [Point], bends: [Point], is_outside: Bool) -> Bool {
+pub spec fn is_redrawn(outline: [Point], bends: [Point], is_clockwise: Bool) -> Bool {
   kept = outline.size - bends.size
   kept >= 2
     and outline[kept..] == bends
     and corners_differ(outline, kept)
     and (bends.size >= 100 or sides_are_clear(outline, kept - 1))
-    and if is_outside { shoelace(outline) < 0 } else { shoelace(outline) > 0 }
+    and if is_clockwise { shoelace(outline) < 0 } else { shoelace(outline) > 0 }
 }
 
-// Plans an area's outline after an insert or a move. `kept` is the part that stays as it is.
-pub fn redraw(kept: [Point], bends: [Point], is_outside: Bool) -> List<Point> {
+// Plans a loop's outline after an insert or a move. `kept` is the part that stays as it is.
+pub fn redraw(kept: [Point], bends: [Point], is_clockwise: Bool) -> List<Point> {
   require kept.size >= 2
   claim if succeeds { result == kept + bends and corners_differ(result, kept.size) }
   claim if succeeds and bends.size < 100 { sides_are_clear(result, kept.size - 1) }
   claim if succeeds {
-    if is_outside { shoelace(result) < 0 } else { shoelace(result) > 0 }
+    if is_clockwise { shoelace(result) < 0 } else { shoelace(result) > 0 }
   }
 
-  claim if succeeds { is_redrawn(result, bends, is_outside) }
+  claim if succeeds { is_redrawn(result, bends, is_clockwise) }
 
   outline = close(kept, bends)
-  if doubled_size(outline).sign() != if is_outside { -1 } else { 1 } { fail Flaw.inside_out }
+  if doubled_size(outline).sign() != if is_clockwise { -1 } else { 1 } { fail Flaw.inside_out }
   outline
 }
 

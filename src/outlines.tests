@@ -20,15 +20,15 @@ test "a border has to be a simple loop" {
 test "a long line is refused if any one of its bends strays" {
   var bends = List.filled_by(each(99, 100, 150), i => Point { x: i32(200 - i), y: i32(5 + i % 2) })
   kept = points("0,0 300,0")
-  expect redraw(kept, bends, is_outside: false).size == bends.size + 2
+  expect redraw(kept, bends, is_clockwise: false).size == bends.size + 2
   bends[each(0, 50, 98)].y = each(0, -1)
-  expect redraw(kept, bends, is_outside: false) fails :crossing(_)
+  expect redraw(kept, bends, is_clockwise: false) fails :crossing(_)
 }
 
 test "an outline keeps its direction" {
-  expect redraw(points("0,0 4,0"), points("2,-2"), is_outside: false) fails :inside_out
-  expect redraw(points("0,0 4,0"), points("2,2"), is_outside: true) fails :inside_out
-  expect redraw(points("0,0 4,0"), points("2,-2"), is_outside: true) == points("0,0 4,0 2,-2")
+  expect redraw(points("0,0 4,0"), points("2,-2"), is_clockwise: false) fails :inside_out
+  expect redraw(points("0,0 4,0"), points("2,2"), is_clockwise: true) fails :inside_out
+  expect redraw(points("0,0 4,0"), points("2,-2"), is_clockwise: true) == points("0,0 4,0 2,-2")
 }
 
 test "a loop surrounds the points inside it, even in line with its corners and sides" {

@@ -80,6 +80,22 @@ pub fn place_ring(loops: [Loop], corners: [Point]) {
   }
 }
 
+// Checks the loop that an insert or a move would leave, whose new line is `stops`, against the
+// area's others. An outer loop has to surround them all, and a hole none of them.
+pub fn place_loop(outline: [Point], stops: [Point], is_outer: Bool, others: [Loop]) {
+  require stops.size >= 2
+  claim if succeeds { is_clear_of(stops, others) }
+  claim if succeeds and min(outline.size, others.size) <= 100 {
+    every other in others { is_inside(outline, other.outline[0]) == is_outer }
+  }
+
+  keep_clear(stops, others)
+  corners = others.map(other => other.outline[0])
+  if outlines.surrounds_each(outline, corners).find(not is_outer) is some(index) {
+    fail Flaw.strands_hole(corners[index])
+  }
+}
+
 // Moves the one loop that runs counterclockwise to the front.
 pub fn outer_first(take loops: List<Loop>) -> List<Loop> {
   claim if succeeds {
