@@ -17,6 +17,7 @@ pub type Refusal =
   | no_stretch(MarkerId, MarkerId)
   | not_on_border(MarkerId, AreaId)
   | same_marker
+  | different_loops(MarkerId, MarkerId)
   | is_outside
   | not_neighbors(AreaId, AreaId)
 
@@ -27,6 +28,8 @@ pub Refusal is Shown {
         "no stretch of border runs straight from marker {from} to marker {to}"
       :not_on_border(marker, area) => "marker {marker} isn't on the border of area {area}"
       :same_marker => "a line needs two different markers for its ends"
+      :different_loops(from, to) =>
+        "markers {from} and {to} are on different loops, so one line between them divides nothing"
       :not_neighbors(first, second) => "areas {first} and {second} have no line between them"
       :is_outside => "area 0 is the outside, which can't be divided or joined"
     }
@@ -195,13 +198,26 @@ pub fn move(edit store: Store, id: MarkerId, point: Point) -> Point {
   marker.point
 }
 
-// Reads the ring of an area that may be divided or joined.
-fn land(edit store: Store, area: AreaId) -> Ring {
+// Reads the rings of an area that may be divided or joined.
+fn land(edit store: Store, area: AreaId) -> List<Ring> {
   claim only_read(old store, store)
-  claim if succeeds and store.is_charted { is_ring(store.chart, result) and result.area == area }
+  claim if succeeds and store.is_charted { rings.is_border(store.chart, area, result) }
 
   if area == outside { fail Refusal.is_outside }
-  rings.of_area(edit store, area)[0]
+  rings.of_area(edit store, area)
+}
+
+// Which of an area's rings has the marker. The outer one is 0.
+fn ring_index(border: [Ring], marker: MarkerId) -> Int {
+  border.find_where(ring => ring.steps.any(step => step.marker == marker))
+    else fail Refusal.not_on_border(marker, border[0].area)
+}
+
+// Removes the ring that has the marker, and starts it there.
+fn take_ring(edit border: List<Ring>, marker: MarkerId) -> Ring {
+  var ring = border.remove(ring_index(border, marker))
+  ring.start_at(corner_index(ring, marker))
+  ring
 }
 
 fn corner_index(ring: Ring, marker: MarkerId) -> Int {
@@ -235,8 +251,7 @@ fn separate(
 
 // Makes a new area of the land inside a ring of new markers.
 pub fn enclose(edit store: Store, area: AreaId, corners: [Point]) -> Divided {
-  if area == outside { fail Refusal.is_outside }
-  border = rings.of_area(edit store, area)
+  border = land(edit store, area)
   whole = Measured { area, doubled_size: rings.doubled_size(border) }
   others = rings.loops(border)
   shapes.place_ring(others, corners)
@@ -253,7 +268,8 @@ pub fn enclose(edit store: Store, area: AreaId, corners: [Point]) -> Divided {
   separate(edit store, whole, parts, line.markers)
 }
 
-// Draws a line between two of an area's markers. The part on its left keeps the area's number.
+// Draws a line between two markers on one of an area's loops. The part on its left keeps the
+// number.
 pub fn divide(
   edit store: Store,
   area: AreaId,
@@ -286,31 +302,22 @@ pub fn divide(
     }
   }
 
-  var ring = land(edit store, area)
-  ring.start_at(corner_index(ring, from))
+  var border = land(edit store, area)
+  whole = Measured { area, doubled_size: rings.doubled_size(border) }
+  index = ring_index(border, from)
+  if ring_index(border, to) != index { fail Refusal.different_loops(from, to) }
+  ring = take_ring(edit border, from)
   end = corner_index(ring, to)
   if end == 0 { fail Refusal.same_marker }
-  plan = outlines.divide(ring.outline, bends, end)
 
-  added = store.new_area()
-  left = Gap { area, before: ring.steps[ring.steps.size - 1].edge, after: ring.steps[end].edge }
+  plan = outlines.divide(ring.outline, bends, end, is_outer: index == 0)
+  others = rings.loops(border)
+  shapes.keep_clear(ring.outline[..1] + bends + [ring.outline[end]], others)
+  left = Loop { start: ring.steps[end].edge, outline: plan.left }
+  right = Loop { start: ring.steps[0].edge, outline: plan.right }
 
-  right = Gap { area: added, before: ring.steps[end - 1].edge, after: ring.steps[0].edge }
-  wiring.reassign(edit store, ring.steps[..end], added)
-  proof if store.is_charted and is_linked(old store.chart.edges) {
-    reassigning_opens_gaps(old store.chart, store.chart.edges, ring, end, left, right)
-  }
-
-  line = wiring.add_line(edit store, bends, left, right)
-  confirm(edit store, left.after, area, plan.left)
-  confirm(edit store, right.after, added, plan.right)
-
-  Divided {
-    whole: measure(area, ring.outline),
-    left: measure(area, plan.left),
-    right: measure(added, plan.right),
-    markers: line.markers,
-  }
+  line = wiring.draw(edit store, right.start, bends, left.start)
+  separate(edit store, whole, shapes.share(left, right, others), line.markers)
 }
 
 pub data Joined { kept: Measured, absorbed: Measured, whole: Measured }
@@ -336,7 +343,7 @@ pub fn join(edit store: Store, kept: AreaId, absorbed: AreaId) -> Joined {
       and has_size(store.chart, result.whole)
   }
 
-  var first = land(edit store, kept), second = land(edit store, absorbed)
+  var first = copy land(edit store, kept)[0], second = copy land(edit store, absorbed)[0]
   if kept == absorbed { fail Refusal.not_neighbors(kept, absorbed) }
   shared = first.start_along(absorbed) else fail Refusal.not_neighbors(kept, absorbed)
   second.start_at(corner_index(second, first.steps[shared].marker))

@@ -497,6 +497,46 @@ test "whatever fails, a hole is bent or left as it was" with scenarios {
   ]))
 }
 
+test "each hole goes to the part that it lies in" with scenarios {
+  with_valley(() => {
+    expect output("divide 1 2 4 55,55")
+      == "divided area 1 (size 9545) into area 1 (size 5100) and area 4 (size 4445), adding marker 12\n"
+    expect output("neighbors 2") == "area 1 along markers 5 6 7 8 5\n"
+    expect output("neighbors 3") == "area 4 along markers 9 11 10 9\n"
+  })
+}
+
+test "a line from a hole back to it cuts off a part, on either side" with scenarios {
+  with_valley(() => {
+    (route, sizes, pocket, rest) = each(
+      ("6 7 95,60 70,95", "1 (size 1457.5) and area 4 (size 8087.5)", 1, 4),
+      ("7 6 70,95 95,60", "1 (size 8087.5) and area 4 (size 1457.5)", 4, 1),
+    )
+
+    expect output("divide 1 {route}")
+      == "divided area 1 (size 9545) into area {sizes}, adding markers 12 to 13\n"
+    expect output("neighbors 0") == "area {rest} along markers 1 4 3 2 1\n"
+    expect output("neighbors 3") == "area {pocket} along markers 9 11 10 9\n"
+    expect output("check") == "sound: 13 markers, 14 stretches, 4 areas\n"
+  })
+}
+
+test "one line stays on one loop, and on the area's land" with scenarios {
+  with_valley(() => {
+    expect_refusal(
+      "divide 1 1 5",
+      "markers 1 and 5 are on different loops, so one line between them divides nothing",
+    )
+    expect_refusal("divide 1 5 7", "the line doesn't run inside the area")
+    expect_refusal("divide 1 2 4 70,70", "two markers would be at 70,70")
+    expect_refusal(
+      "divide 1 5 6 30,0",
+      "the border from 20,40 to 30,0 would meet the one from 0,0 to 100,0",
+    )
+    expect_refusal("divide 2 5 9", "marker 9 isn't on the border of area 2")
+  })
+}
+
 test "whatever fails, an enclave is made whole or not at all" with scenarios {
   with_valley(() => check_all_or_nothing("map enclose 1 60,60 90,60 90,90 60,90", reads: [
     "map outline 1", "map neighbors 3", "map check",

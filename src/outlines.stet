@@ -239,15 +239,32 @@ pub fn redraw(kept: [Point], bends: [Point], is_clockwise: Bool) -> List<Point> 
 // start.
 pub data Parts { left: List<Point>, right: List<Point> }
 
+// Dividing an outer loop leaves two, neither of which is empty. Dividing from a hole cuts off one
+// part with an outer loop of its own, and leaves the other with a larger hole.
+spec fn is_on_land(parts: Parts, is_outer: Bool) -> Bool {
+  (left, right) = (shoelace(parts.left), shoelace(parts.right))
+  if is_outer { left > 0 and right > 0 } else { left < 0 < right or right < 0 < left }
+}
+
+// A line that touches nothing is either all on the area's land or all off it. If it's off, it
+// encloses land that isn't the area's, and that loop runs clockwise.
+fn Parts.keep_on_land(self, is_outer: Bool) {
+  claim succeeds == is_on_land(self, is_outer)
+
+  (left, right) = (doubled_size(@left).sign(), doubled_size(@right).sign())
+  if max(left, right) != 1 or min(left, right) != (if is_outer { 1 } else { -1 }) {
+    fail Flaw.leaves_area
+  }
+}
+
 // Divides an outline along a line from its first corner, through `bends`, to the corner at `end`.
-pub fn divide(outline: [Point], bends: [Point], end: Int) -> Parts {
+pub fn divide(outline: [Point], bends: [Point], end: Int, is_outer: Bool) -> Parts {
   require 0 < end < outline.size
   claim if succeeds {
     shoelace(result.left) + shoelace(result.right) == shoelace(outline)
   }
 
-  // Neither part is empty, so neither is as large as the whole.
-  claim if succeeds { shoelace(result.left) > 0 and shoelace(result.right) > 0 }
+  claim if succeeds { is_on_land(result, is_outer) }
   claim if succeeds {
     result.left == outline[end..] + outline[..1] + bends
       and result.right == outline[..end + 1] + bends.reversed()
@@ -263,14 +280,10 @@ pub fn divide(outline: [Point], bends: [Point], end: Int) -> Parts {
 
   left_path = outline[end..] + outline[..1]
   right_path = outline[..end + 1]
-  left = close(left_path, bends)
-  right = close(right_path, bends.reversed())
-
-  // A line that touches nothing is either all inside or all outside. If it's outside, it encloses
-  // land that isn't the area's, and that loop runs clockwise.
-  if doubled_size(left) <= 0 or doubled_size(right) <= 0 { fail Flaw.leaves_area }
+  parts = Parts { left: close(left_path, bends), right: close(right_path, bends.reversed()) }
+  parts.keep_on_land(is_outer)
   proof parts_add_up(outline, bends, end)
-  Parts { left, right }
+  parts
 }
 
 // Joins two outlines that both start with the line between them, which has `shared` sides.

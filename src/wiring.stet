@@ -232,6 +232,17 @@ pub fn add_line(edit store: Store, bends: [Point], left: Gap, right: Gap) -> Lin
   line
 }
 
+// Adds a line from where one of an area's edges starts to where another does. Both of its sides are
+// that area's. Its left side leads on to the edge `to`, and its right side to `from`.
+pub fn draw(edit store: Store, from: EdgeId, bends: [Point], to: EdgeId) -> Line {
+  require from != to
+
+  (start, end) = (store.edge(from), store.edge(to))
+  left = Gap { area: start.area, before: start.previous, after: to }
+  right = Gap { area: end.area, before: end.previous, after: from }
+  add_line(edit store, bends, left, right)
+}
+
 pub spec fn is_gap_at(edges: Edges, id: EdgeId, gap: Gap) -> Bool {
   edges.get(id) is some(edge)
     and gap == Gap { area: edge.area, before: edge.previous, after: edge.next }

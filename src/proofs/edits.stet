@@ -10,41 +10,6 @@ proof fn removing_a_stretch_opens_gaps(edges: Edges, stretch: EdgeId, left: Gap,
   prove every id: EdgeId { id.twin().twin() == id and id.twin() != id }
 }
 
-proof fn reassigning_opens_gaps(
-  chart: Chart,
-  now: Edges,
-  ring: Ring,
-  end: Int,
-  left: Gap,
-  right: Gap,
-) {
-  require is_linked(chart.edges), is_ring(chart, ring), 0 < end < ring.steps.size
-  require is_reassigned(chart.edges, now, ring.steps[..end], right.area)
-  require left == Gap {
-    area: ring.area,
-    before: ring.steps[ring.steps.size - 1].edge,
-    after: ring.steps[end].edge,
-  }
-
-  require right.before == ring.steps[end - 1].edge, right.after == ring.steps[0].edge
-  claim is_open_at(now, left, right)
-  claim wiring.changes_only(chart.edges, now, left.area, right.area)
-
-  prove every i in 0..ring.steps.size {
-    has_edge(ring.steps[..end], ring.steps[i].edge) == (i < end)
-  }
-
-  prove is_link(chart.edges, left.before, right.after)
-    and is_link(chart.edges, right.before, left.after)
-  prove every id: EdgeId {
-    if chart.edges.get(id) is some(edge) and id != left.before and id != right.before {
-      has_edge(ring.steps[..end], id) == has_edge(ring.steps[..end], edge.next)
-    }
-  } by {
-    if chart.edges.get(id) is some(edge) { links_stay_in_run(chart, ring, 0, end, id, edge.next) }
-  }
-}
-
 // A link only enters a run of a ring's steps at its first, and only leaves it at its last.
 proof fn links_stay_in_run(
   chart: Chart,
