@@ -124,7 +124,7 @@ test "a join reports two areas that disagree about their line" {
   _ = edits.divide(edit store, AreaId(1), MarkerId(1), MarkerId(3), points("5,5"))
   _ = edits.divide(edit store, AreaId(1), MarkerId(5), MarkerId(4), [])
   south = edits.divide(edit store, AreaId(2), MarkerId(5), MarkerId(2), []).right.area
-  wiring.reassign(edit store, rings.of_area(edit store, south)[0].steps, AreaId(2))
+  wiring.hand_over(edit store, rings.of_area(edit store, south)[0].steps[0].edge, south, AreaId(2))
   expect edits.join(edit store, AreaId(1), AreaId(2)) fails Damaged {
     detail: "areas 1 and 2 disagree about the line between them",
   }

@@ -17,7 +17,7 @@ pub type Command =
   // divide an area along a line between two of its markers
   | divide(area: AreaId, from: MarkerId, to: MarkerId, bends: List<Point>)
   | enclose(area: AreaId, corners: List<Point>)  // make an enclave of the land inside a ring
-  | join(kept: AreaId, absorbed: AreaId)  // remove the line between two areas
+  | join(kept: AreaId, absorbed: AreaId)  // remove every line between two areas
   | batch  // run standard input's commands, one to a line, as a single step
   | outline(area: AreaId)  // list an area's markers, counterclockwise, and then its holes
   | neighbors(area: AreaId)  // list who shares each part of an area's border

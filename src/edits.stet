@@ -10,7 +10,7 @@ import ./records { AreaId, Edge, EdgeId, Marker, MarkerId, outside }
 import ./rings { Ring, is_ring }
 import ./shapes { Loop }
 import ./store { Store, keeps_links, only_read }
-import ./wiring { Gap, has_edge, is_gap_at, is_open_at, is_reassigned }
+import ./wiring { Gap, is_gap_at, is_open_at }
 
 // An edit that names the wrong markers or areas. For a bad shape, see `outlines.Flaw`.
 pub type Refusal =
@@ -62,24 +62,23 @@ spec fn has_size(chart: Chart, measured: Measured) -> Bool {
 }
 
 // Only a bug can make this panic, and it does so before anything is saved.
-fn confirm(edit store: Store, start: EdgeId, area: AreaId, planned: [Point]) {
-  claim only_read(old store, store)
-  claim if succeeds and store.is_charted { has_outline(store.chart, area, planned) }
-
-  ring = rings.walk(edit store, start)
-  if ring.area != area or ring.outline != planned {
-    panic("the rewired edges don't match the plan")
-  }
-}
-
-fn confirm_loops(edit store: Store, area: AreaId, planned: [Loop]) -> Measured {
+fn confirm(edit store: Store, area: AreaId, planned: [Loop]) -> Measured {
   border = rings.of_area(edit store, area)
   if border.size != planned.size
       or (any i in 0..border.size { border[i].outline != planned[i].outline }) {
     panic("the rewired edges don't match the plan")
   }
 
-  Measured { area, doubled_size: rings.doubled_size(border) }
+  measure(border)
+}
+
+// The loops on the left and right of a line that returns to its start.
+fn sides_of_loop(line: wiring.Line, corners: [Point]) -> (Loop, Loop) {
+  backward = corners[..1] + corners[1..].reversed()
+  (
+    Loop { start: line.first, outline: corners },
+    Loop { start: line.last.twin(), outline: backward },
+  )
 }
 
 pub data Created { area: AreaId, markers: List<MarkerId> }
@@ -96,8 +95,12 @@ pub fn create(edit store: Store, border: outlines.Border) -> Created {
   }
 
   line = wiring.add_loop(edit store, border.corners, left, right)
-  confirm(edit store, line.first, left, border.corners)
-  confirm(edit store, line.last.twin(), right, border.corners[..1] + border.corners[1..].reversed())
+  (forward, backward) = sides_of_loop(line, border.corners)
+  for (side, loops) in [(left, [forward]), (right, [backward])] {
+    wiring.record(edit store, side, loops)
+    _ = confirm(edit store, side, loops)
+  }
+
   Created { area, markers: line.markers }
 }
 
@@ -147,8 +150,8 @@ pub fn insert(edit store: Store, from: MarkerId, to: MarkerId, bends: [Point]) -
   line = wiring.add_line(edit store, bends, left, right)
   wiring.record(edit store, left.area, left_plan)
   wiring.record(edit store, right.area, right_plan)
-  _ = confirm_loops(edit store, left.area, left_plan)
-  _ = confirm_loops(edit store, right.area, right_plan)
+  _ = confirm(edit store, left.area, left_plan)
+  _ = confirm(edit store, right.area, right_plan)
   prove if store.is_charted and is_linked(old store.chart.edges) {
     every area: AreaId {
       area == left.area or area == right.area or keeps_border(old store.chart, store.chart, area)
@@ -227,8 +230,8 @@ fn corner_index(ring: Ring, marker: MarkerId) -> Int {
 
 pub data Measured { area: AreaId, doubled_size: i128 }
 
-fn measure(area: AreaId, outline: [Point]) -> Measured {
-  Measured { area, doubled_size: outlines.doubled_size(outline) }
+fn measure(border: [Ring]) -> Measured {
+  Measured { area: border[0].area, doubled_size: rings.doubled_size(border) }
 }
 
 pub data Divided { whole: Measured, left: Measured, right: Measured, markers: List<MarkerId> }
@@ -244,21 +247,20 @@ fn separate(
   for moved in parts.right { wiring.hand_over(edit store, moved.start, whole.area, added) }
   wiring.record(edit store, whole.area, parts.left)
   wiring.record(edit store, added, parts.right)
-  left = confirm_loops(edit store, whole.area, parts.left)
-  right = confirm_loops(edit store, added, parts.right)
+  left = confirm(edit store, whole.area, parts.left)
+  right = confirm(edit store, added, parts.right)
   Divided { whole, left, right, markers }
 }
 
 // Makes a new area of the land inside a ring of new markers.
 pub fn enclose(edit store: Store, area: AreaId, corners: [Point]) -> Divided {
   border = land(edit store, area)
-  whole = Measured { area, doubled_size: rings.doubled_size(border) }
+  whole = measure(border)
   others = rings.loops(border)
   shapes.place_ring(others, corners)
 
   line = wiring.add_loop(edit store, corners, area, area)
-  forward = Loop { start: line.first, outline: corners }
-  backward = Loop { start: line.last.twin(), outline: corners[..1] + corners[1..].reversed() }
+  (forward, backward) = sides_of_loop(line, corners)
   parts = if outlines.doubled_size(corners) > 0 {
     shapes.share(backward, forward, others)
   } else {
@@ -303,7 +305,7 @@ pub fn divide(
   }
 
   var border = land(edit store, area)
-  whole = Measured { area, doubled_size: rings.doubled_size(border) }
+  whole = measure(border)
   index = ring_index(border, from)
   if ring_index(border, to) != index { fail Refusal.different_loops(from, to) }
   ring = take_ring(edit border, from)
@@ -322,14 +324,48 @@ pub fn divide(
 
 pub data Joined { kept: Measured, absorbed: Measured, whole: Measured }
 
-// Whether the rings start with the two sides of one line, which has `shared` stretches.
-fn start_together(first: Ring, second: Ring, shared: Int) -> Bool {
-  0 < shared < min(first.steps.size, second.steps.size) and every i in 0..shared {
-    second.steps[i].edge == first.steps[shared - 1 - i].edge.twin()
-  }
+// Removes the ring that runs along `neighbor`, and starts it where a line along it begins. As the
+// neighbor is in one piece, no other ring touches it.
+fn take_ring_along(edit border: List<Ring>, neighbor: AreaId) -> Ring? {
+  index = try border.find_where(ring => ring.steps.any(step => step.neighbor == neighbor))
+  var ring = border.remove(index)
+  ring.start_along(neighbor)
+  ring
 }
 
-// Removes the line between two areas. The joined area has the number `kept`.
+fn disagreement(first: AreaId, second: AreaId) -> Damaged {
+  Damaged { detail: "areas {first} and {second} disagree about the line between them" }
+}
+
+// Plans the loops that are left of two rings without the lines that they share. Both start at the
+// same marker, and it follows the first forward and the second backward, to meet the same lines in
+// turn.
+fn merge(first: Ring, second: Ring) -> List<Loop> {
+  ahead = first.outline + first.outline[..1]
+  behind = second.outline + second.outline[..1]
+  var loops = List<Loop>(), i = 0, j = second.steps.size
+  while i < first.steps.size and j > 0 and ahead[i] == behind[j] {
+    if first.steps[i].neighbor == second.area {
+      if second.steps[j - 1].edge != first.steps[i].edge.twin() { break }
+      (i, j) = (i + 1, j - 1)
+      continue
+    }
+
+    end = i
+      + (first.steps[i..].find_where(step => step.neighbor == second.area)
+        else first.steps.size - i)
+    start = 1 + (second.steps[..j].find_last_where(step => step.neighbor == first.area) else -1)
+    if start == j or ahead[end] != behind[start] { break }
+    outline = outlines.join(ahead[i..end + 1], behind[start..j + 1])
+    loops.push(Loop { start: first.steps[i].edge, outline })
+    (i, j) = (end, start)
+  }
+
+  if i < first.steps.size or j > 0 { fail disagreement(first.area, second.area) }
+  loops
+}
+
+// Removes every line between two areas. The joined area has the number `kept`.
 pub fn join(edit store: Store, kept: AreaId, absorbed: AreaId) -> Joined {
   claim if succeeds { keeps_links(old store, store) }
   claim if succeeds {
@@ -343,29 +379,25 @@ pub fn join(edit store: Store, kept: AreaId, absorbed: AreaId) -> Joined {
       and has_size(store.chart, result.whole)
   }
 
-  var first = copy land(edit store, kept)[0], second = copy land(edit store, absorbed)[0]
+  var staying = land(edit store, kept), moving = land(edit store, absorbed)
   if kept == absorbed { fail Refusal.not_neighbors(kept, absorbed) }
-  shared = first.start_along(absorbed) else fail Refusal.not_neighbors(kept, absorbed)
-  second.start_at(corner_index(second, first.steps[shared].marker))
-  if not start_together(first, second, shared) {
-    fail Damaged { detail: "areas {kept} and {absorbed} disagree about the line between them" }
+  (kept_size, absorbed_size) = (measure(staying), measure(moving))
+  first = take_ring_along(edit staying, absorbed) else fail Refusal.not_neighbors(kept, absorbed)
+  second = take_ring(edit moving, first.steps[0].marker) catch Refusal(_) {
+    fail disagreement(kept, absorbed)
   }
 
-  plan = outlines.join(first.outline, second.outline, shared)
+  moved = rings.loops(moving)
+  plan = shapes.outer_first(merge(first, second) + rings.loops(staying) + moved)
 
-  wiring.reassign(edit store, second.steps[shared..], kept)
-  spec reassigned = store.chart.edges
-  wiring.remove_line(edit store, first.steps[..shared])
-  proof if store.is_charted and is_linked(old store.chart.edges) {
-    joining_keeps_links(old store.chart, reassigned, store.chart.edges, first, second, shared)
+  wiring.hand_over(edit store, second.steps[0].edge, absorbed, kept)
+  for other in moved { wiring.hand_over(edit store, other.start, absorbed, kept) }
+  for line in first.steps.chunks_by(step => step.neighbor) {
+    if line[0].neighbor == absorbed { wiring.remove_line(edit store, line[0].edge) }
   }
 
   store.remove_area(absorbed)
-  confirm(edit store, first.steps[shared].edge, kept, plan)
-
-  Joined {
-    kept: measure(kept, first.outline),
-    absorbed: measure(absorbed, second.outline),
-    whole: measure(kept, plan),
-  }
+  store.put_holes(absorbed, [])
+  wiring.record(edit store, kept, plan)
+  Joined { kept: kept_size, absorbed: absorbed_size, whole: confirm(edit store, kept, plan) }
 }

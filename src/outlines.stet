@@ -16,7 +16,7 @@ pub type Flaw =
   | crossing(Crossing)
   | inside_out
   | leaves_area
-  | enclave
+  | pinched(Point)
   | strands_hole(Point)
 
 pub Flaw is Shown {
@@ -27,7 +27,7 @@ pub Flaw is Shown {
       :crossing(pair) => "the border from {pair.first} would meet the one from {pair.second}"
       :inside_out => "an area would be turned inside out"
       :leaves_area => "the line doesn't run inside the area"
-      :enclave => "the joined area would surround another"
+      :pinched(point) => "the joined area would surround another, and touch itself at {point}"
       :strands_hole(corner) => "the hole at {corner} would no longer be in its area's land"
     }
   }
@@ -39,7 +39,7 @@ pub const max_compared_sides = 100
 // Twice the signed size of the triangle that a and b make with the origin.
 spec fn wedge(a: Point, b: Point) -> Int { a.x * b.y - a.y * b.x }
 
-spec fn swept(path: [Point]) -> Int {
+pub spec fn swept(path: [Point]) -> Int {
   if path.size < 2 { return 0 }
   swept(path[..path.size - 1]) + wedge(path[path.size - 2], path[path.size - 1])
 }
@@ -286,16 +286,15 @@ pub fn divide(outline: [Point], bends: [Point], end: Int, is_outer: Bool) -> Par
   parts
 }
 
-// Joins two outlines that both start with the line between them, which has `shared` sides.
-pub fn join(first: [Point], second: [Point], shared: Int) -> List<Point> {
-  require 0 < shared < first.size, shared < second.size
-  require second[..shared + 1] == first[..shared + 1].reversed()
-  claim if succeeds { shoelace(result) == shoelace(first) + shoelace(second) }
-  claim fails == not corners_differ(first[shared..] + second[shared..], 0)
+// Makes a loop of what two joined areas keep between one of their lines and the next. Each path
+// starts where the other ends.
+pub fn join(first: [Point], second: [Point]) -> List<Point> {
+  require first.size >= 2, second.size >= 2
+  require first[0] == second[second.size - 1], second[0] == first[first.size - 1]
+  claim if succeeds { shoelace(result) == swept(first) + swept(second) }
+  claim fails == not corners_differ(first[..first.size - 1] + second[..second.size - 1], 0)
 
-  // If the two also touch somewhere else, then there's other land between there and the line.
-  joined = first[shared..] + second[shared..]
-  if repeated_corner(joined, 0) is not none { fail Flaw.enclave }
-  proof join_adds_up(first, second, shared)
+  joined = first[..first.size - 1] + second[..second.size - 1]
+  if repeated_corner(joined, 0) is some(point) { fail Flaw.pinched(point) }
   joined
 }

@@ -67,7 +67,7 @@ pub fn neighbors(edit store: Store, area: AreaId) -> Text {
   var border = rings.of_area(edit store, area), lines = List<(AreaId, List<MarkerId>)>()
   for edit ring in border {
     ring.start_at_lowest_marker()
-    _ = ring.start_along(ring.steps[0].neighbor)  // So that no line wraps around the end.
+    ring.start_along(ring.steps[0].neighbor)  // So that no line wraps around the end.
 
     var done = 0
     for line in ring.steps.chunks_by(step => step.neighbor) {

@@ -226,15 +226,13 @@ pub fn edges_from(edit store: Store, id: MarkerId) -> List<EdgeId> {
   }
 }
 
-// Starts the ring where a line along `neighbor` begins, and returns how many edges that line has.
-// Returns none if there's no such line, or if it goes all the way around.
-pub fn Ring.start_along(edit self, neighbor: AreaId) -> Int? {
+// Starts the ring where a line along `neighbor` begins, unless that line goes all the way around.
+pub fn Ring.start_along(edit self, neighbor: AreaId) {
   claim @area == old @area
   claim every chart: Chart {
     if is_ring(chart, old self) { is_ring(chart, self) }
   }
 
-  @start_at(try @steps.find_where(step => step.neighbor != neighbor))
-  @start_at(try @steps.find_where(step => step.neighbor == neighbor))
-  @steps.find_where(step => step.neighbor != neighbor)
+  @start_at(@steps.find_where(step => step.neighbor != neighbor) else return)
+  @start_at(@steps.find_where(step => step.neighbor == neighbor) else return)
 }

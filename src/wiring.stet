@@ -5,7 +5,6 @@ import ./chart { Chart, Edges, is_link, is_linked, keeps_points }
 import ./geometry { Point }
 import ./pages { Damaged }
 import ./records { Area, AreaId, Edge, EdgeId, Marker, MarkerId, no_edge, no_marker }
-import ./rings { Step }
 import ./shapes { Loop }
 import ./store { Store, only_read }
 
@@ -25,7 +24,7 @@ fn link(edit store: Store, before: EdgeId, after: EdgeId) {
   store.put_edge(after, Edge { ..store.edge(after), previous: before })
 }
 
-// Points an edge's marker and area at it, in case the edges that they had are gone.
+// Points an edge's marker at it, in case the edge that it had is gone.
 fn anchor(edit store: Store, id: EdgeId) {
   require id != no_edge
   claim if succeeds and store.is_charted {
@@ -36,7 +35,6 @@ fn anchor(edit store: Store, id: EdgeId) {
 
   edge = store.edge(id)
   store.put_marker(edge.origin, Marker { ..store.marker(edge.origin), edge: id })
-  store.put_area(edge.area, Area { edge: id })
 }
 
 // Adds both sides of a stretch, which aren't linked to anything yet. Returns the left one.
@@ -162,8 +160,6 @@ pub fn add_loop(edit store: Store, corners: [Point], left: AreaId, right: AreaId
   store.put_marker(start, Marker { point: corners[0], edge: line.first })
   link(edit store, line.last, line.first)
   link(edit store, line.first.twin(), line.last.twin())
-  anchor(edit store, line.first)
-  anchor(edit store, line.last.twin())
   Line { ..line, markers: [start] + line.markers }
 }
 
@@ -257,34 +253,6 @@ pub fn gap_at(edit store: Store, id: EdgeId) -> Gap {
   Gap { area: edge.area, before: edge.previous, after: edge.next }
 }
 
-pub spec fn has_edge(steps: [Step], id: EdgeId) -> Bool {
-  any step in steps { step.edge == id }
-}
-
-pub spec fn is_reassigned(before: Edges, now: Edges, steps: [Step], area: AreaId) -> Bool {
-  every id: EdgeId {
-    now.get(id)
-      == if before.get(id) is some(edge) and has_edge(steps, id) {
-        some(Edge { ..edge, area })
-      } else {
-        before.get(id)
-      }
-  }
-}
-
-// Hands some edges to another area.
-pub fn reassign(edit store: Store, steps: [Step], area: AreaId) {
-  claim if succeeds and store.is_charted {
-    old store.is_charted
-      and is_reassigned(old store.chart.edges, store.chart.edges, steps, area)
-      and identical(store.chart.markers, old store.chart.markers)
-  }
-
-  for step in steps {
-    store.put_edge(step.edge, Edge { ..store.edge(step.edge), area })
-  }
-}
-
 // Hands the whole loop that has this edge from one area to another.
 pub fn hand_over(edit store: Store, start: EdgeId, from: AreaId, to: AreaId) {
   var id = start
@@ -308,48 +276,30 @@ pub fn record(edit store: Store, area: AreaId, loops: [Loop]) {
   store.put_holes(area, loops[1..].map(hole => hole.start))
 }
 
-// Removes a line and the markers along it, and closes up the loops at both of its ends.
-pub fn remove_line(edit store: Store, line: [Step]) {
-  require line.size > 0
-  claim if succeeds and store.is_charted {
-    old store.is_charted
-      and lacks_line(bypassed_line(old store.chart.edges, line), store.chart.edges, line)
-  }
+// Removes a line that has one area on both sides, from the edge `first` to the next junction, with
+// the markers along it. A line that's a whole loop has no junction, and loses every marker.
+pub fn remove_line(edit store: Store, first: EdgeId) {
+  (start, other_side) = (store.edge(first), store.edge(first.twin()))
+  if start.area != other_side.area { panic("the line still lies between two areas") }
+  link(edit store, start.previous, other_side.next)
+  anchor(edit store, other_side.next)
 
-  first = line[0].edge
-  last = line[line.size - 1].edge
-  bypass(edit store, first)
-  bypass(edit store, last.twin())
+  var id = first
+  loop {
+    (edge, twin) = (store.edge(id), store.edge(id.twin()))
+    store.remove_stretch(id)
+    if edge.next == id.twin() {
+      store.remove_marker(twin.origin)
+      return
+    }
 
-  spec closed = store.chart.edges
-  for done, step in line {
-    invariant lacks_line(closed, store.chart.edges, line[..done])
+    if edge.next.twin() != twin.previous {
+      link(edit store, twin.previous, edge.next)
+      anchor(edit store, edge.next)
+      return
+    }
 
-    store.remove_stretch(step.edge)
-  }
-
-  for step in line[1..] { store.remove_marker(step.marker) }
-}
-
-// At the marker where an edge starts, links the loops on its two sides to each other, past it.
-fn bypass(edit store: Store, id: EdgeId) {
-  claim if succeeds and store.is_charted {
-    old store.is_charted and identical(store.chart.edges, bypassed(old store.chart.edges, id))
-  }
-
-  after = store.edge(id.twin()).next
-  link(edit store, store.edge(id).previous, after)
-  anchor(edit store, after)
-}
-
-pub spec fn bypassed_line(edges: Edges, line: [Step]) -> Edges {
-  if line.size == 0 { return edges }
-  bypassed(bypassed(edges, line[0].edge), line[line.size - 1].edge.twin())
-}
-
-pub spec fn lacks_line(before: Edges, now: Edges, line: [Step]) -> Bool {
-  every id: EdgeId {
-    now.get(id)
-      == if has_edge(line, id) or has_edge(line, id.twin()) { none } else { before.get(id) }
+    store.remove_marker(twin.origin)
+    id = edge.next
   }
 }

@@ -47,16 +47,6 @@ pub proof fn size_ignores_start(outline: [Point], start: Int) {
   if start > 0 { swept_joins(outline[..start], outline[start..]) }
 }
 
-proof fn join_adds_up(first: [Point], second: [Point], shared: Int) {
-  require 0 < shared < first.size, shared < second.size
-  require second[..shared + 1] == first[..shared + 1].reversed()
-  claim shoelace(first[shared..] + second[shared..]) == shoelace(first) + shoelace(second)
-
-  swept_splits(first, shared)
-  swept_backward(first[..shared + 1])
-  prove second[..shared + 1][0] == first[shared] and second[..shared + 1][shared] == first[0]
-}
-
 proof fn swept_splits(path: [Point], at: Int) {
   require 0 < at < path.size
   claim swept(path) == swept(path[..at + 1]) + swept(path[at..])

@@ -30,10 +30,6 @@ spec fn linked(edges: Edges, before: EdgeId, after: EdgeId) -> Edges {
   }
 }
 
-spec fn bypassed(edges: Edges, id: EdgeId) -> Edges {
-  linked(edges, edges.get(id)?.previous else no_edge, edges.get(id.twin())?.next else no_edge)
-}
-
 spec fn with_stretch(
   edges: Edges,
   id: EdgeId,
