@@ -14,17 +14,55 @@ pub type Command =
   | create(corners: List<Point>)
   | insert(from: MarkerId, to: MarkerId, points: Points)  // add markers between two adjacent ones
   | move(marker: MarkerId, point: Point)                  // move a marker
-  // divide an area along a line between two of its markers
-  | divide(area: AreaId, from: MarkerId, to: MarkerId, bends: List<Point>)
+  // divide an area along a line, or two with `and FROM TO [BENDS...]`
+  | divide(area: AreaId, from: MarkerId, to: MarkerId, bends: Words)
   | enclose(area: AreaId, corners: List<Point>)  // make an enclave of the land inside a ring
   | join(kept: AreaId, absorbed: AreaId)  // remove every line between two areas
   | batch  // run standard input's commands, one to a line, as a single step
   | outline(area: AreaId)  // list an area's markers, counterclockwise, and then its holes
   | neighbors(area: AreaId)  // list who shares each part of an area's border
   | areas  // list every area and its size
-  | check  // check every record and link, that no borders cross, and where each hole lies
+  | check  // check every record, link and hole, and that no borders cross
 
 type Points = List<Point> where it.size > 0
+
+// What follows the ends of the first dividing line.
+type Words = List<Word>
+  where split_lines(it) is not none, "must be points X,Y, and then perhaps `and FROM TO [X,Y ...]`"
+
+type Word = bend(Point) | separator | end(MarkerId)
+
+Word is Shown {
+  fn text(self) -> Text {
+    match self {
+      :bend(point) => "{point}"
+      :separator => "and"
+      :end(marker) => "{marker}"
+    }
+  }
+}
+
+Word is FromText {
+  misfit = "must be X,Y, with whole numbers from -2147483648 to 2147483647"
+
+  fn read(text: Str) -> Word? {
+    if text == "and" { return :separator }
+    if Point.read(text) is some(point) { return :bend(point) }
+    :end(MarkerId(try u32.of(try text.to_int())))
+  }
+}
+
+// Returns the first line's bends and any second line, or none if the words aren't in that form.
+fn split_lines(words: [Word]) -> (List<Point>, edits.Route?)? {
+  at = words.find(:separator) else return (try bends_of(words), none)
+  [:end(from), :end(to), ..] = words[at + 1..] else return none
+  (try bends_of(words[..at]), edits.Route { from, to, bends: try bends_of(words[at + 3..]) })
+}
+
+fn bends_of(words: [Word]) -> List<Point>? {
+  bends = words.filter_map(word => if word is :bend(point) { some(point) } else { none })
+  if bends.size == words.size { bends } else { none }
+}
 
 pub Command is cli.Cli
 
@@ -57,8 +95,13 @@ pub fn run(edit store: Store, command: Command) -> Text {
     :move(marker, point) => {
       "moved marker {marker} from {edits.move(edit store, marker, point)} to {point}\n"
     }
-    :divide(area, from, to, bends) =>
-      reports.division(edits.divide(edit store, area, from, to, bends))
+    :divide(area, from, to, words) => {
+      (bends, second) = split_lines(words) else panic("Words are in that form")
+      reports.division(match second {
+        none => edits.divide(edit store, area, from, to, bends)
+        some(route) => edits.divide_twice(edit store, area, edits.Route { from, to, bends }, route)
+      })
+    }
     :enclose(area, corners) => reports.division(edits.enclose(edit store, area, corners))
     :join(kept, absorbed) => reports.union(edits.join(edit store, kept, absorbed))
     :neighbors(area) => reports.neighbors(edit store, area)

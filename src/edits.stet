@@ -18,6 +18,8 @@ pub type Refusal =
   | not_on_border(MarkerId, AreaId)
   | same_marker
   | different_loops(MarkerId, MarkerId)
+  | unmatched_loops
+  | shared_end
   | is_outside
   | not_neighbors(AreaId, AreaId)
 
@@ -30,6 +32,8 @@ pub Refusal is Shown {
       :same_marker => "a line needs two different markers for its ends"
       :different_loops(from, to) =>
         "markers {from} and {to} are on different loops, so one line between them divides nothing"
+      :unmatched_loops => "two lines both have to run between the same two loops of the area"
+      :shared_end => "two lines need four different markers for their ends"
       :not_neighbors(first, second) => "areas {first} and {second} have no line between them"
       :is_outside => "area 0 is the outside, which can't be divided or joined"
     }
@@ -320,6 +324,55 @@ pub fn divide(
 
   line = wiring.draw(edit store, right.start, bends, left.start)
   separate(edit store, whole, shapes.share(left, right, others), line.markers)
+}
+
+// A dividing line, as it was given.
+pub data Route { from: MarkerId, to: MarkerId, bends: List<Point> }
+
+fn Route.reversed(self) -> Route { Route { from: @to, to: @from, bends: @bends.reversed() } }
+
+// Draws two lines between two of an area's loops. The part on the first one's left keeps the
+// number.
+pub fn divide_twice(edit store: Store, area: AreaId, first: Route, second: Route) -> Divided {
+  var border = land(edit store, area)
+  whole = measure(border)
+  ends = [first.from, first.to, second.from, second.to]
+  [near_index, far_index, second_from, second_to] =
+    ends.map(marker => ring_index(border, marker)) else panic("two lines have four ends")
+  if Set.of(ends).size < 4 { fail Refusal.shared_end }
+  is_alongside = (second_from, second_to) == (near_index, far_index)
+  is_opposite = (second_to, second_from) == (near_index, far_index)
+  if is_alongside == is_opposite { fail Refusal.unmatched_loops }
+
+  back = if is_opposite { second } else { second.reversed() }
+  near = take_ring(edit border, first.from)
+  far = take_ring(edit border, first.to)
+  (near_end, far_end) = (corner_index(near, back.to), corner_index(far, back.from))
+  plan = outlines.divide_between(
+    outlines.Cut { outline: near.outline, end: near_end },
+    outlines.Cut { outline: far.outline, end: far_end },
+    first.bends,
+    back.bends,
+    is_outer: near_index == 0 or far_index == 0,
+  )
+
+  others = rings.loops(border)
+  shapes.keep_clear(near.outline[..1] + first.bends + far.outline[..1], others)
+  shapes.keep_clear([far.outline[far_end]] + back.bends + [near.outline[near_end]], others)
+  left = Loop { start: far.steps[0].edge, outline: plan.left }
+  right = Loop { start: near.steps[0].edge, outline: plan.right }
+
+  // The second line is drawn the way that it was given, so that its bends are numbered that way.
+  (near_edge, far_edge) = (near.steps[near_end].edge, far.steps[far_end].edge)
+  (from, to) = if is_opposite { (far_edge, near_edge) } else { (near_edge, far_edge) }
+  first_line = wiring.draw(edit store, right.start, first.bends, left.start)
+  second_line = wiring.draw(edit store, from, second.bends, to)
+  separate(
+    edit store,
+    whole,
+    shapes.share(left, right, others),
+    first_line.markers + second_line.markers,
+  )
 }
 
 pub data Joined { kept: Measured, absorbed: Measured, whole: Measured }

@@ -550,6 +550,112 @@ test "one line stays on one loop, and on the area's land" with scenarios {
   })
 }
 
+test "two lines give both parts a way to a town, and a join takes both away" with scenarios {
+  with_valley(() => {
+    lines = "divide 1 1 5 and {each("4 8", "8 4")} 10,70\nneighbors 4\nneighbors 2\njoin 4 1\nneighbors 4\ncheck\n"
+    expect output("batch", input: lines) == """
+      divided area 1 (size 9545) into area 1 (size 1100) and area 4 (size 8445), adding marker 12
+      outside along markers 1 2 3 4
+      area 1 along markers 4 12 8
+      area 1 along markers 5 1
+      area 2 along markers 8 7 6 5
+      area 3 along markers 9 10 11 9
+      area 1 along markers 8 5
+      area 4 along markers 5 6 7 8
+      joined area 4 (size 8445) and area 1 (size 1100) into area 4 (size 9545)
+      outside along markers 1 2 3 4 1
+      area 2 along markers 5 8 7 6 5
+      area 3 along markers 9 10 11 9
+      sound: 11 markers, 11 stretches, 3 areas
+
+      """
+
+    lines_after = """
+      enclose 4 60,60 90,60 90,90 60,90
+      divide 4 2 4 55,55
+      divide 4 6 7 45,50
+      outline 4
+      neighbors 6
+      join 3 5
+      neighbors 3
+      areas
+      check
+      """
+    expect output("batch", input: lines_after) == """
+      divided area 4 (size 9545) into area 4 (size 8700) and area 5 (size 845), adding markers 13 to 16
+      divided area 4 (size 8700) into area 4 (size 5100) and area 6 (size 3600), adding marker 17
+      divided area 4 (size 5100) into area 4 (size 50) and area 7 (size 5050), adding marker 18
+      marker 6 at 40,40
+      marker 18 at 45,50
+      marker 7 at 40,60
+      outside along markers 2 3 4
+      area 5 along markers 13 16 15 14 13
+      area 7 along markers 4 17 2
+      joined area 3 (size 55) and area 5 (size 845) into area 3 (size 900)
+      area 6 along markers 13 14 15 16 13
+      area 2 size 400
+      area 3 size 900
+      area 4 size 50
+      area 6 size 3600
+      area 7 size 5050
+      total size 10000
+      sound: 14 markers, 16 stretches, 5 areas
+
+      """
+
+    expect_failure(
+      "batch",
+      1,
+      "line 3: refused: the joined area would surround another, and touch itself at 0,0",
+      input: "divide 7 1 5 and 8 4\ndivide 7 1 8\njoin 7 8\n",
+    )
+  })
+}
+
+test "two lines may run between two holes, and their bends are numbered as given" with scenarios {
+  with_valley(() => {
+    expect output("divide 1 7 10 50,70 and 6 9 50,40 70,60")
+      == "divided area 1 (size 9545) into area 1 (size 8795) and area 4 (size 750), adding markers 12 to 14\n"
+    expect output("neighbors 4") == """
+      area 1 along markers 6 13 14 9
+      area 1 along markers 10 12 7
+      area 2 along markers 7 6
+      area 3 along markers 9 10
+
+      """
+    expect output("outline 1").count("hole") == 1
+  })
+}
+
+test "two lines need the same two loops, four ends and a clear way" with scenarios {
+  with_valley(() => {
+    for lines in ["1 3 and 2 4", "1 5 and 3 10", "1 5 and 6 7", "1 2 50,5 and 6 7 45,50"] {
+      expect_refusal(
+        "divide 1 {lines}",
+        "two lines both have to run between the same two loops of the area",
+      )
+    }
+
+    expect_refusal("divide 1 1 5 and 1 6", "two lines need four different markers for their ends")
+    expect_refusal("divide 1 1 5 and 4 12", "marker 12 isn't on the border of area 1")
+    expect_refusal("divide 1 1 5 9,50 and 4 8 9,50", "two markers would be at 9,50")
+    expect_refusal("divide 1 1 5 and 3 7 70,80", "two markers would be at 70,80")
+    expect_refusal(
+      "divide 1 1 8 and 4 5",
+      "the border from 0,0 to 20,60 would meet the one from 20,40 to 0,100",
+    )
+    for rest in ["and", "and 4", "and 4 1,1", "4 8", "and 4 8 9", "and 4 8 and 2 6", "or 4 8"] {
+      expect run_command("map divide 1 1 5 {rest}").exit_code == 2
+    }
+  })
+}
+
+test "whatever fails, both of two lines are drawn or neither" with scenarios {
+  with_valley(() => check_all_or_nothing("map divide 1 1 5 and 4 8 10,70", reads: [
+    "map neighbors 1", "map check",
+  ]))
+}
+
 test "an enclave that's joined loses its whole ring, and its holes stay" with scenarios {
   with_valley(() => {
     valley = output("outline 1")

@@ -286,6 +286,32 @@ pub fn divide(outline: [Point], bends: [Point], end: Int, is_outer: Bool) -> Par
   parts
 }
 
+// One of two loops that are divided together. It starts where the first line meets it, and the
+// second meets it at the corner `end`.
+pub data Cut { outline: List<Point>, end: Int } where 0 < end < outline.size
+
+// Divides along a line from `near` to `far` through the bends `out`, and another through `back`.
+// `is_outer` says whether one of those two is the outer loop.
+pub fn divide_between(near: Cut, far: Cut, out: [Point], back: [Point], is_outer: Bool) -> Parts {
+  claim if succeeds {
+    shoelace(result.left) + shoelace(result.right) == shoelace(near.outline) + shoelace(far.outline)
+  }
+
+  claim if succeeds { is_on_land(result, is_outer) }
+
+  parts = Parts {
+    left: close(far.first_path(), back + near.second_path() + out),
+    right: close(near.first_path(), back.reversed() + far.second_path() + out.reversed()),
+  }
+
+  parts.keep_on_land(is_outer)
+  parts
+}
+
+fn Cut.first_path(self) -> List<Point> { @outline[..@end + 1] }
+
+fn Cut.second_path(self) -> List<Point> { @outline[@end..] + @outline[..1] }
+
 // Makes a loop of what two joined areas keep between one of their lines and the next. Each path
 // starts where the other ends.
 pub fn join(first: [Point], second: [Point]) -> List<Point> {
