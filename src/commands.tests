@@ -4,7 +4,7 @@ import io
 import random { Rng }
 import system { FakeDisk }
 import ./helpers { points }
-import ./model { Model, Spot, sides, starting_at }
+import ./model { Line, Model, Spot, all_sides, sides, starting_at }
 import ./pages
 import ./rings
 
@@ -18,10 +18,19 @@ fn pick(edit rng: Rng, items: [Int]) -> Int { rng.choice(items) else panic("a ma
 
 fn spots_text(spots: [Spot]) -> Text { spots.map(spot => "{spot.x},{spot.y}").join(" ") }
 
+fn any_loop(edit rng: Rng, map: Model, area: Int) -> List<Int> {
+  rng.choice(map.areas[area]) else panic("an area has a loop")
+}
+
+fn division(before: Model, area: Int, lines: [Line]) -> (Text, Model?) {
+  words = lines.map(line => "{line.from} {line.to} {spots_text(line.spots)}")
+  ("divide {area} {words.join(" and ")}", before.divide(area, lines))
+}
+
 // Returns a command, and what the model makes of it.
 fn any_edit(edit rng: Rng, before: Model) -> (Text, Model?) {
   area = pick(edit rng, before.areas.keys())
-  markers = before.areas.get(area) else panic("it was just listed")
+  markers = any_loop(edit rng, before, area)
   index = rng.below(markers.size)
   from = markers[index]
   other = if rng.chance(0.9) { pick(edit rng, markers) } else { rng.below(before.next_marker + 1) }
@@ -33,8 +42,7 @@ fn any_edit(edit rng: Rng, before: Model) -> (Text, Model?) {
       ("insert {from} {to} {spots_text(bends + [spot])}", before.insert(from, to, bends + [spot]))
     }
     2..=4 => ("move {other} {spots_text([spot])}", before.move(other, spot))
-    5..=8 =>
-      ("divide {area} {from} {other} {spots_text(bends)}", before.divide(area, from, other, bends))
+    5..=8 => division(before, area, [Line { from, to: other, spots: bends }])
     else => {
       absorbed = if rng.chance(0.9) {
         pick(edit rng, before.areas.keys())
@@ -74,8 +82,8 @@ fn listed_sides(report: Str) -> List<(Text, Int, Int)> {
 }
 
 fn name_beyond(expected: Model, from: Int, to: Int) -> Text {
-  for area, markers in expected.areas {
-    if sides(markers).has((to, from)) { return "area {area}" }
+  for area, loops in expected.areas {
+    if all_sides(loops).has((to, from)) { return "area {area}" }
   }
 
   "outside"
@@ -83,16 +91,22 @@ fn name_beyond(expected: Model, from: Int, to: Int) -> Text {
 
 fn expect_same(expected: Model) {
   var store = Store.open("map", :read_only), sizes = "", total = i128(0)
-  for area, markers in expected.areas {
-    ordered = starting_at(markers, markers.min() else 0) else panic("an area has markers")
-    lines = ordered.map(marker => "marker {marker} at {spots_text([expected.spot(marker)])}\n")
-    expect run_line(edit store, "outline {area}") == lines.join("")
+  for area, loops in expected.areas {
+    ordered = loops
+      .filter_map(markers => starting_at(markers, markers.min() else 0))
+      .sorted_by(markers => (expected.doubled_size(markers) < 0, markers[0]))
+    listed = ordered.map(markers => {
+      markers.map(marker => "marker {marker} at {spots_text([expected.spot(marker)])}\n").join("")
+    })
 
-    beyond = sides(markers).map(((from, to)) => (name_beyond(expected, from, to), from, to))
+    expect run_line(edit store, "outline {area}") == listed.join("hole\n")
+
+    beyond = all_sides(loops).map(((from, to)) => (name_beyond(expected, from, to), from, to))
     expect listed_sides(run_line(edit store, "neighbors {area}")).sorted() == beyond.sorted()
 
-    sizes.add("area {area} size {halved(expected.doubled_size(markers))}\n")
-    total += expected.doubled_size(markers)
+    size = loops.sum(markers => expected.doubled_size(markers))
+    sizes.add("area {area} size {halved(size)}\n")
+    total += size
   }
 
   expect run_line(edit store, "areas") == "{sizes}total size {halved(total)}\n"
@@ -113,10 +127,166 @@ test "random edits agree with a plain model, and no land ever has two owners" {
     expected = after else continue
     accepted.add(line.cut(' ').0)
     expect_same(expected)
-    for _ in 0..10 { expect expected.owners(any_spot(edit rng)) <= 1 }
+    for _ in 0..10 { expect expected.owners(any_spot(edit rng)).size <= 1 }
   }
 
   expect accepted == Set.of(["insert", "move", "divide", "join"])
+}
+
+fn spots_near(edit rng: Rng, center: Spot, reach: Int, count: Int) -> List<Spot> {
+  List.filled_by(count, _ => Spot {
+    x: center.x + rng.between(-reach, reach),
+    y: center.y + rng.between(-reach, reach),
+  })
+}
+
+// Some corners of a rough box, in order. These go around a hole far more often than scattered ones.
+fn spots_around(edit rng: Rng, center: Spot, reach: Int, count: Int) -> List<Spot> {
+  (start, step) = (rng.below(4), [1, 3][rng.below(2)])
+  List.filled_by(count, i => {
+    (east, north) = [(1, 1), (-1, 1), (-1, -1), (1, -1)][(start + i * step) % 4]
+    Spot { x: center.x + east * rng.between(1, reach), y: center.y + north * rng.between(1, reach) }
+  })
+}
+
+fn any_bends(edit rng: Rng, map: Model, markers: [Int], reach: Int, count: Int) -> List<Spot> {
+  center = map.spot(pick(edit rng, markers))
+  if rng.chance(0.5) {
+    spots_near(edit rng, center, reach, count)
+  } else {
+    spots_around(edit rng, center, reach, count)
+  }
+}
+
+fn line_between(
+  edit rng: Rng,
+  map: Model,
+  first: [Int],
+  second: [Int],
+  near: [Int],
+  reach: Int,
+) -> Line {
+  (from, to) = (pick(edit rng, first), pick(edit rng, second))
+  spots = any_bends(edit rng, map, near, reach, rng.below(4))
+  if rng.chance(0.5) {
+    Line { from, to, spots }
+  } else {
+    Line { from: to, to: from, spots: spots.reversed() }
+  }
+}
+
+fn small_town(edit rng: Rng, before: Model) -> (Text, Model?) {
+  corners = spots_around(edit rng, Spot { x: rng.below(24), y: rng.below(24) }, 1, 3)
+  ("enclose 1 {spots_text(corners)}", before.enclose(1, corners))
+}
+
+// An edit that's likely to make a hole or to meet one, in a square that's 24 wide.
+fn enclave_edit(edit rng: Rng, before: Model) -> (Text, Model?) {
+  drawn = List.filled_by(2, _ => pick(edit rng, before.areas.keys()))
+  area = drawn.max_by(each => before.areas[each].size) else panic("two were drawn")
+  (first, second) = (any_loop(edit rng, before, area), any_loop(edit rng, before, area))
+  (from, to) = sides(first)[rng.below(first.size)]
+  reach = [1, 2, 6, 12][rng.below(4)]
+  match rng.below(20) {
+    0..=5 => {
+      center = Spot { x: rng.below(24), y: rng.below(24) }
+      corners = if rng.chance(0.5) {
+        spots_near(edit rng, center, reach, rng.between(2, 4))
+      } else {
+        spots_around(edit rng, center, reach, 4)
+      }
+
+      owner = if rng.chance(0.9) { before.owners(center).first() else area } else { area }
+      ("enclose {owner} {spots_text(corners)}", before.enclose(owner, corners))
+    }
+    6 | 7 => {
+      bends = any_bends(edit rng, before, second, reach, rng.between(1, 3))
+      ("insert {from} {to} {spots_text(bends)}", before.insert(from, to, bends))
+    }
+    8 | 9 => {
+      spots = any_bends(edit rng, before, second, reach, 1)
+      ("move {from} {spots_text(spots)}", before.move(from, spots[0]))
+    }
+    10..=12 => {
+      other = if rng.chance(0.9) { first } else { second }
+      division(before, area, [line_between(edit rng, before, first, other, second, reach)])
+    }
+    13..=18 => {
+      other = if rng.chance(0.9) { second } else { any_loop(edit rng, before, area) }
+      division(before, area, [
+        line_between(edit rng, before, first, second, first, reach),
+        line_between(edit rng, before, first, other, other, reach),
+      ])
+    }
+    else => {
+      neighbor = before.areas.keys()
+          .first_where(each => all_sides(before.areas[each]).has((to, from)))
+        else 0
+      (kept, absorbed) = if rng.chance(0.5) { (area, neighbor) } else { (neighbor, area) }
+      ("join {kept} {absorbed}", before.join(kept, absorbed))
+    }
+  }
+}
+
+// Names the kind of an edit that was accepted, with what it did to the holes.
+fn kind_of(line: Str, before: Model, after: Model) -> Text {
+  name = if line.contains("and") { "divide twice" } else { line.cut(' ').0 }
+  if after.areas.get(before.next_area) is some(added) and added.size > 1 {
+    return "{name} hands over a hole"
+  }
+
+  holes = [before, after].map(map => map.areas.values().sum(loops => loops.size - 1))
+  name + [" ends a hole", "", " makes a hole"][(holes[1] - holes[0]).sign() + 1]
+}
+
+test "random edits of enclaves agree with a plain model, and all land has just one owner" {
+  set_time_limit(120s)
+  var rng = random.new(each(0..4)), kinds = Set<Text>()
+  corners = points("0,0 24,0 24,24 0,24")
+  for _ in 0..30 {
+    io.remove_tree("map")
+    create_in("map", "0,0 24,0 24,24 0,24")
+    var expected = Model.new(corners.map(corner => Spot { x: corner.x, y: corner.y }))
+    for turn in 0..300 {
+      (line, after) = if turn < 5 {
+        small_town(edit rng, expected)
+      } else {
+        enclave_edit(edit rng, expected)
+      }
+
+      expect (line, is_accepted(line)) == (line, after is not none)
+      some(changed) = after else {
+        if refusal_of(line) is some(:strands_hole(_)) {
+          kinds.add("{line.cut(' ').0} strands a hole")
+        }
+
+        continue
+      }
+
+      kinds.add(kind_of(line, expected, changed))
+      expected = changed
+      expect_same(expected)
+      for spot in spots_near(edit rng, Spot { x: 12, y: 12 }, 13, 10) {
+        expect expected.owners(spot).size == if expected.is_in_territory(spot) { 1 } else { 0 }
+      }
+    }
+  }
+
+  expect kinds.keys().sorted() == [
+    "divide",
+    "divide hands over a hole",
+    "divide twice ends a hole",
+    "divide twice hands over a hole",
+    "enclose hands over a hole",
+    "enclose makes a hole",
+    "insert",
+    "insert strands a hole",
+    "join",
+    "join ends a hole",
+    "join makes a hole",
+    "move",
+    "move strands a hole",
+  ]
 }
 
 // A point of a grid that's centered on the origin, with `unit` between its lines.
@@ -139,7 +309,7 @@ fn long_line(edit rng: Rng, map: Model, from: Int, to: Int, unit: Int) -> List<S
 
   bends.truncate(if steps == 51 { 100 } else { bends.size - 1 })
   if rng.chance(0.5) {
-    stretches = map.areas.values().flat_map(markers => sides(markers))
+    stretches = map.areas.values().flat_map(loops => all_sides(loops))
     (a, b) = stretches[rng.below(stretches.size)]
     bends[rng.below(bends.size)] = Spot {
       x: (map.spot(a).x + map.spot(b).x) / 2 + rng.between(-1, 1),
@@ -152,7 +322,7 @@ fn long_line(edit rng: Rng, map: Model, from: Int, to: Int, unit: Int) -> List<S
 
 fn long_edit(edit rng: Rng, before: Model, unit: Int) -> (Text, Model?) {
   area = pick(edit rng, before.areas.keys())
-  markers = before.areas.get(area) else panic("it was just listed")
+  markers = any_loop(edit rng, before, area)
   (from, next) = sides(markers)[rng.below(markers.size)]
   is_insert = rng.chance(0.4)
   to = if is_insert { next } else { pick(edit rng, markers) }
@@ -160,8 +330,58 @@ fn long_edit(edit rng: Rng, before: Model, unit: Int) -> (Text, Model?) {
   if is_insert {
     ("insert {from} {to} {spots_text(bends)}", before.insert(from, to, bends))
   } else {
-    ("divide {area} {from} {to} {spots_text(bends)}", before.divide(area, from, to, bends))
+    division(before, area, [Line { from, to, spots: bends }])
   }
+}
+
+// With over 100 holes and a line of over 100 stretches, the sweep decides where each hole lies.
+test "long lines among many holes agree with a plain model" {
+  set_time_limit(120s)
+  unit = each(1020, 429_496_500)
+  var rng = random.new(each(0..2)), kinds = Set<Text>()
+  corners = [(-5, -5), (5, -5), (5, 5), (-5, 5)].map(((x, y)) => Spot { x: x * unit, y: y * unit })
+  create_in("map", spots_text(corners))
+  var start = Model.new(corners), store = Store.open("map", :read_write)
+  while start.next_area < 104 {
+    center = Spot { x: rng.between(-4 * unit, 4 * unit), y: rng.between(-4 * unit, 4 * unit) }
+    town = spots_around(edit rng, center, unit / 100, 3)
+    start = start.enclose(1, town) else continue
+    _ = run_line(edit store, "enclose 1 {spots_text(town)}")
+  }
+
+  _ = store.commit()
+  saved = io.read("map/pages")
+  for _ in 0..200 {
+    (first, second) = (any_loop(edit rng, start, 1), any_loop(edit rng, start, 1))
+    (from, to) = sides(if rng.chance(0.5) { start.areas[1][0] } else { first })[rng.below(3)]
+    bends = long_line(edit rng, start, from, to, unit)
+    (line, after) = match rng.below(4) {
+      0 => ("insert {from} {to} {spots_text(bends)}", start.insert(from, to, bends))
+      1 => ("enclose 1 {spots_text(bends)}", start.enclose(1, bends))
+      2 => division(start, 1, [Line { from, to, spots: bends }])
+      else => division(start, 1, [
+        Line { from, to: second[0], spots: long_line(edit rng, start, from, second[0], unit) },
+        Line { from: to, to: second[1], spots: [] },
+      ])
+    }
+
+    expect (line, is_accepted(line)) == (line, after is not none)
+    some(changed) = after else {
+      if refusal_of(line) is some(:strands_hole(_)) { kinds.add("stranded") }
+      continue
+    }
+
+    kinds.add(kind_of(line, start, changed))
+    expect_same(changed)
+    io.save("map/pages", saved)
+  }
+
+  expect kinds.has_all(Set.of([
+    "stranded",
+    "divide hands over a hole",
+    "enclose hands over a hole",
+    "divide twice hands over a hole",
+  ]))
 }
 
 test "long lines agree with a plain model, up to the edges of the plane" {
@@ -183,7 +403,7 @@ test "long lines agree with a plain model, up to the edges of the plane" {
       (line, after) = long_edit(edit rng, expected, unit)
       expect (line, is_accepted(line)) == (line, after is not none)
       expected = after else {
-        if refusal_is_crossing(line) { crossings += 1 }
+        if refusal_of(line) is some(:crossing(_)) { crossings += 1 }
         continue
       }
 
@@ -195,10 +415,13 @@ test "long lines agree with a plain model, up to the edges of the plane" {
   expect accepted == Set.of(["insert", "divide"]) and crossings >= 10
 }
 
-fn refusal_is_crossing(line: Str) -> Bool {
+fn refusal_of(line: Str) -> outlines.Flaw? {
   var store = Store.open("map", :read_only)
-  _ = run_line(edit store, line) catch e { return e is outlines.Flaw(:crossing(_)) }
-  false
+  _ = run_line(edit store, line) catch e {
+    return if e is outlines.Flaw(flaw) { some(flaw) } else { none }
+  }
+
+  none
 }
 
 // What each of the commands prints, or none where it reports damage.
