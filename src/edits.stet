@@ -111,16 +111,11 @@ pub fn create(edit store: Store, border: outlines.Border) -> Created {
 // Plans all the loops of a ring's area, if the ring is kept from the step `first` on, and then
 // closed through `bends`.
 fn redraw(edit store: Store, ring: Ring, first: Size, bends: [Point]) -> List<Loop> {
-  is_outer = rings.is_outer(edit store, ring)
+  var (index, loops) = rings.place(edit store, ring)
   kept = ring.outline[first..]
-  outline = outlines.redraw(kept, bends, is_clockwise: ring.area == outside or not is_outer)
-  var loops = rings.others(edit store, ring)
-  shapes.place_loop(outline, kept[kept.size - 1..] + bends + kept[..1], is_outer, loops)
-  loops.insert(if is_outer { 0 } else { loops.size }, Loop {
-    start: ring.steps[first].edge,
-    outline,
-  })
-
+  outline = outlines.redraw(kept, bends, is_clockwise: ring.area == outside or index > 0)
+  shapes.place_loop(outline, kept[kept.size - 1..] + bends + kept[..1], index == 0, loops)
+  loops.insert(index, Loop { start: ring.steps[first].edge, outline })
   loops
 }
 

@@ -139,9 +139,15 @@ pub fn Pager.mark_changed(edit self, number: PageNumber) {
 pub fn Pager.write(edit self, number: PageNumber, offset: Size, contents: [u8]) {
   require offset + contents.size <= payload_size
 
-  @mark_changed(number)
-  edit page = @changed.get(number) else panic("it was just marked")
-  page[offset..offset + contents.size].copy_from(contents)
+  // Most writes are to a page that's already changed, and this looks that up just once.
+  loop {
+    if edit @changed.get(number) is some(page) {
+      page[offset..offset + contents.size].copy_from(contents)
+      return
+    }
+
+    @mark_changed(number)
+  }
 }
 
 // Lists the changed pages in the index, and returns its new top, which the header has to be given.

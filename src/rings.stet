@@ -127,22 +127,17 @@ pub fn loops(take rings: List<Ring>) -> List<Loop> {
   found
 }
 
-pub fn Ring.has_edge(self, id: EdgeId) -> Bool { @steps.any(step => step.edge == id) }
+// Where a ring is among its area's loops, of which the outer one is 0, and the others in order.
+pub fn place(edit store: Store, ring: Ring) -> (Int, List<Loop>) {
+  if store.holes(ring.area).is_empty() { return (0, []) }
+  var border = of_area(edit store, ring.area) catch Unknown(_) {
+    fail Damaged { detail: "area {ring.area} is missing" }
+  }
 
-// Whether the ring is its area's outer loop.
-pub fn is_outer(edit store: Store, ring: Ring) -> Bool {
-  area = store.find_area(ring.area) else fail Damaged { detail: "area {ring.area} is missing" }
-  ring.has_edge(area.edge)
-}
-
-// The other loops of the ring's area, in their order.
-pub fn others(edit store: Store, ring: Ring) -> List<Loop> {
-  if store.holes(ring.area).is_empty() { return [] }
-  var border = of_area(edit store, ring.area)
-  index = border.find_where(each => each.has_edge(ring.steps[0].edge))
+  index = border.find_where(each => each.steps.any(step => step.edge == ring.steps[0].edge))
     else fail Damaged { detail: "area {ring.area} has a loop that it doesn't list" }
   _ = border.remove(index)
-  loops(border)
+  (index, loops(border))
 }
 
 // The areas on the map in order, without the outside.

@@ -3,6 +3,7 @@
 // is on the left of every side.
 import ./geometry { Point, Segment }
 import ./outlines { Flaw, is_inside, shoelace, side }
+import ./pages { Damaged }
 import ./records { EdgeId }
 import ./sweep { Crossing }
 
@@ -104,8 +105,8 @@ pub fn outer_first(take loops: List<Loop>) -> List<Loop> {
 
   claim if succeeds { result.size > 0 and shoelace(result[0].outline) > 0 }
 
-  outer =
-    loops.find_where(each => outlines.doubled_size(each.outline) > 0) else fail Flaw.inside_out
+  outer = loops.find_where(each => outlines.doubled_size(each.outline) > 0)
+    else fail Damaged { detail: "an area has no outer loop" }
   loops.swap(0, outer)
   loops
 }
