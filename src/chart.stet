@@ -68,16 +68,24 @@ pub spec fn keeps_points(before: Chart, now: Chart) -> Bool {
   }
 }
 
-// The area has the same edges as before, with the same links, and none of its corners has moved.
+// Every area's records lead to the same edges as before.
+pub spec fn keeps_areas(before: Chart, now: Chart) -> Bool {
+  identical(now.areas, before.areas) and identical(now.holes, before.holes)
+}
+
+// The area has the same records and edges as before, with the same links, and none of its corners
+// has moved.
 pub spec fn keeps_border(before: Chart, now: Chart, area: AreaId) -> Bool {
-  every id: EdgeId {
-    if before.edges.get(id)?.area == area or now.edges.get(id)?.area == area {
-      now.edges.get(id) == before.edges.get(id)
-        and now.edges.get(id) is some(edge)
-        and (not before.markers.has(edge.origin)
-          or now.point(edge.origin) == before.point(edge.origin))
+  now.areas.get(area) == before.areas.get(area)
+    and now.holes_of(area) == before.holes_of(area)
+    and every id: EdgeId {
+      if before.edges.get(id)?.area == area or now.edges.get(id)?.area == area {
+        now.edges.get(id) == before.edges.get(id)
+          and now.edges.get(id) is some(edge)
+          and (not before.markers.has(edge.origin)
+            or now.point(edge.origin) == before.point(edge.origin))
+      }
     }
-  }
 }
 
 // `second` follows `first` around one area, and starts at the marker where the other side of

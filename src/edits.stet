@@ -1,16 +1,19 @@
-// The edits. Each one reads the rings that it will change, has `outlines` plan or refuse their new
-// shapes, rewires the records, and then walks the rings again to confirm that they match the plan.
+// The edits. Each one reads the rings that it will change, has `outlines` and `shapes` plan or
+// refuse their new shapes, rewires the records, and then walks the rings again to confirm that they
+// match the plan.
 part proofs/edits
 
-import ./chart { Chart, Edges, is_fan, is_junction, is_link, is_linked, keeps_border, start_of }
+import ./chart {
+  Chart, Edges, is_fan, is_junction, is_linked, keeps_areas, keeps_border, keeps_points, start_of,
+}
 import ./geometry { Point }
-import ./outlines
+import ./outlines { shoelace, swept }
 import ./pages { Damaged }
 import ./records { AreaId, Edge, EdgeId, Marker, MarkerId, outside }
-import ./rings { Ring, is_ring }
+import ./rings { Ring, is_border, is_ring }
 import ./shapes { Loop }
 import ./store { Store, keeps_links, only_read }
-import ./wiring { Gap, is_gap_at, is_open_at }
+import ./wiring { Gap, changes_only, is_gap_at, is_open_at }
 
 // An edit that names the wrong markers or areas. For a bad shape, see `outlines.Flaw`.
 pub type Refusal =
@@ -40,44 +43,71 @@ pub Refusal is Shown {
   }
 }
 
-// Walking the area's edges gives this outline.
-spec fn has_outline(chart: Chart, area: AreaId, outline: [Point]) -> Bool {
-  any ring: Ring {
-    is_ring(chart, ring) and ring.area == area and ring.outline == outline
+// Walking the loops that the area's records list gives these outlines.
+spec fn has_loops(chart: Chart, area: AreaId, loops: [Loop]) -> Bool {
+  any border: List<Ring> {
+    is_border(chart, area, border)
+      and border.size == loops.size
+      and every i in 0..loops.size { border[i].outline == loops[i].outline }
   }
 }
 
-// Walking the area's edges gives an outline that was checked where it runs through `bends`.
+// The outline was checked where it runs through `bends`, as the area's outer loop or as a hole.
+spec fn is_checked(chart: Chart, area: AreaId, outline: [Point], bends: [Point]) -> Bool {
+  outlines.is_redrawn(outline, bends, area == outside)
+    or (chart.holes_of(area).size > 0 and outlines.is_redrawn(outline, bends, true))
+}
+
+// One of the planned loops was checked where it runs through `bends`, in the direction that's right
+// for its place.
+spec fn has_checked_loop(area: AreaId, loops: [Loop], bends: [Point]) -> Bool {
+  any i in 0..loops.size {
+    outlines.is_redrawn(loops[i].outline, bends, area == outside or i > 0)
+  }
+}
+
+// Walking one of the area's loops gives such an outline.
 spec fn is_planned(chart: Chart, area: AreaId, bends: [Point]) -> Bool {
   any ring: Ring {
-    is_ring(chart, ring)
-      and ring.area == area
-      and outlines.is_redrawn(ring.outline, bends, area == outside)
+    is_ring(chart, ring) and ring.area == area and is_checked(chart, area, ring.outline, bends)
   }
 }
 
-// Walking the area's edges gives an outline of this size.
+// Walking the loops that the area's records list gives this size.
 spec fn has_size(chart: Chart, measured: Measured) -> Bool {
-  any ring: Ring {
-    is_ring(chart, ring)
-      and ring.area == measured.area
-      and outlines.shoelace(ring.outline) == measured.doubled_size
+  any border: List<Ring> {
+    is_border(chart, measured.area, border) and rings.net_size(border) == measured.doubled_size
   }
 }
 
 // Only a bug can make this panic, and it does so before anything is saved.
 fn confirm(edit store: Store, area: AreaId, planned: [Loop]) -> Measured {
+  claim only_read(old store, store)
+  claim if succeeds { result.doubled_size == shapes.net_size(planned) }
+  claim if succeeds and store.is_charted {
+    has_loops(store.chart, area, planned) and has_size(store.chart, result)
+  }
+
+  claim if succeeds {
+    result.area == area and (area == outside or result.doubled_size > 0)
+  }
+
   border = rings.of_area(edit store, area)
   if border.size != planned.size
       or (any i in 0..border.size { border[i].outline != planned[i].outline }) {
     panic("the rewired edges don't match the plan")
   }
 
+  proof sizes_agree(border, planned)
   measure(border)
 }
 
 // The loops on the left and right of a line that returns to its start.
 fn sides_of_loop(line: wiring.Line, corners: [Point]) -> (Loop, Loop) {
+  require corners.size > 0
+  claim shoelace(result.0.outline) + shoelace(result.1.outline) == 0
+
+  proof outlines.reversing_negates(corners)
   backward = corners[..1] + corners[1..].reversed()
   (
     Loop { start: line.first, outline: corners },
@@ -101,6 +131,8 @@ pub fn create(edit store: Store, border: outlines.Border) -> Created {
   line = wiring.add_loop(edit store, border.corners, left, right)
   (forward, backward) = sides_of_loop(line, border.corners)
   for (side, loops) in [(left, [forward]), (right, [backward])] {
+    invariant keeps_links(old store, store)
+
     wiring.record(edit store, side, loops)
     _ = confirm(edit store, side, loops)
   }
@@ -111,11 +143,18 @@ pub fn create(edit store: Store, border: outlines.Border) -> Created {
 // Plans all the loops of a ring's area, if the ring is kept from the step `first` on, and then
 // closed through `bends`.
 fn redraw(edit store: Store, ring: Ring, first: Size, bends: [Point]) -> List<Loop> {
+  claim only_read(old store, store)
+  claim if succeeds and store.is_charted {
+    is_checked(store.chart, ring.area, ring.outline[first..] + bends, bends)
+      and has_checked_loop(ring.area, result, bends)
+  }
+
   var (index, loops) = rings.place(edit store, ring)
   kept = ring.outline[first..]
   outline = outlines.redraw(kept, bends, is_clockwise: ring.area == outside or index > 0)
   shapes.place_loop(outline, kept[kept.size - 1..] + bends + kept[..1], index == 0, loops)
   loops.insert(index, Loop { start: ring.steps[first].edge, outline })
+  prove loops[index].outline == kept + bends
   loops
 }
 
@@ -138,6 +177,11 @@ pub fn insert(edit store: Store, from: MarkerId, to: MarkerId, bends: [Point]) -
 
   left = wiring.gap_at(edit store, stretch)
   right = wiring.gap_at(edit store, stretch.twin())
+  prove if store.is_charted and is_linked(store.chart.edges) {
+    store.chart.edges.get(left.after)?.area == left.area
+      and store.chart.edges.get(right.after)?.area == right.area
+  }
+
   left_plan = redraw(edit store, rings.walk(edit store, left.after), 0, bends)
   right_plan = redraw(edit store, rings.walk(edit store, right.after), 0, bends.reversed())
 
@@ -151,6 +195,11 @@ pub fn insert(edit store: Store, from: MarkerId, to: MarkerId, bends: [Point]) -
   wiring.record(edit store, right.area, right_plan)
   _ = confirm(edit store, left.area, left_plan)
   _ = confirm(edit store, right.area, right_plan)
+  proof if store.is_charted and is_linked(old store.chart.edges) {
+    a_saved_plan_is_checked(store.chart, left.area, left_plan, bends)
+    a_saved_plan_is_checked(store.chart, right.area, right_plan, bends.reversed())
+  }
+
   prove if store.is_charted and is_linked(old store.chart.edges) {
     every area: AreaId {
       area == left.area or area == right.area or keeps_border(old store.chart, store.chart, area)
@@ -203,7 +252,10 @@ pub fn move(edit store: Store, id: MarkerId, point: Point) -> Point {
 // Reads the rings of an area that may be divided or joined.
 fn land(edit store: Store, area: AreaId) -> List<Ring> {
   claim only_read(old store, store)
-  claim if succeeds and store.is_charted { rings.is_border(store.chart, area, result) }
+  claim if succeeds and store.is_charted { is_border(store.chart, area, result) }
+  claim if succeeds {
+    area != outside and result.size > 0 and result[0].area == area
+  }
 
   if area == outside { fail Refusal.is_outside }
   rings.of_area(edit store, area)
@@ -215,8 +267,21 @@ fn ring_index(border: [Ring], marker: MarkerId) -> Int {
     else fail Refusal.not_on_border(marker, border[0].area)
 }
 
+// `ring` is one that `before` has and `now` lacks, though it may start elsewhere.
+spec fn is_taken(before: [Ring], now: [Ring], ring: Ring) -> Bool {
+  rings.net_size(before) == rings.net_size(now) + shoelace(ring.outline) and every chart: Chart {
+    every area: AreaId {
+      if rings.are_rings(chart, area, before) {
+        rings.are_rings(chart, area, now) and is_ring(chart, ring) and ring.area == area
+      }
+    }
+  }
+}
+
 // Removes the ring that has the marker, and starts it there.
 fn take_ring(edit border: List<Ring>, marker: MarkerId) -> Ring {
+  claim if succeeds { is_taken(old border, border, result) }
+
   var ring = border.remove(ring_index(border, marker))
   ring.start_at(corner_index(ring, marker))
   ring
@@ -235,6 +300,29 @@ fn measure(border: [Ring]) -> Measured {
 
 pub data Divided { whole: Measured, left: Measured, right: Measured, markers: List<MarkerId> }
 
+// Rule 4: the two parts add up exactly to the whole, and neither is empty.
+spec fn adds_up(divided: Divided) -> Bool {
+  divided.left.doubled_size + divided.right.doubled_size == divided.whole.doubled_size
+    and divided.left.doubled_size > 0
+    and divided.right.doubled_size > 0
+}
+
+// Those are the sizes on the map, before and after, and no other area is changed.
+spec fn is_on_map(before: Chart, now: Chart, area: AreaId, divided: Divided) -> Bool {
+  divided.whole.area == area
+    and divided.left.area == area
+    and has_size(before, divided.whole)
+    and has_size(now, divided.left)
+    and has_size(now, divided.right)
+    and (not is_linked(before.edges) or spares_others(before, now, area, divided.right.area))
+}
+
+spec fn spares_others(before: Chart, now: Chart, first: AreaId, second: AreaId) -> Bool {
+  every other: AreaId {
+    other == first or other == second or keeps_border(before, now, other)
+  }
+}
+
 // Makes a new area of the right part of one whose new lines have been drawn.
 fn separate(
   edit store: Store,
@@ -242,8 +330,26 @@ fn separate(
   parts: shapes.Parts,
   take markers: List<MarkerId>,
 ) -> Divided {
+  claim if succeeds { keeps_links(old store, store) }
+  claim if succeeds {
+    result.whole == whole
+      and result.left.area == whole.area
+      and result.left.doubled_size == shapes.net_size(parts.left)
+      and result.right.doubled_size == shapes.net_size(parts.right)
+  }
+
+  claim if succeeds and whole.area != outside {
+    result.left.doubled_size > 0 and result.right.doubled_size > 0
+  }
+
+  claim if succeeds and store.is_charted {
+    has_size(store.chart, result.left)
+      and has_size(store.chart, result.right)
+      and spares_others(old store.chart, store.chart, whole.area, result.right.area)
+  }
+
   added = store.new_area()
-  for moved in parts.right { wiring.hand_over(edit store, moved.start, whole.area, added) }
+  wiring.hand_over_all(edit store, parts.right, whole.area, added)
   wiring.record(edit store, whole.area, parts.left)
   wiring.record(edit store, added, parts.right)
   left = confirm(edit store, whole.area, parts.left)
@@ -253,6 +359,9 @@ fn separate(
 
 // Makes a new area of the land inside a ring of new markers.
 pub fn enclose(edit store: Store, area: AreaId, corners: [Point]) -> Divided {
+  claim if succeeds { keeps_links(old store, store) and adds_up(result) }
+  claim if succeeds and store.is_charted { is_on_map(old store.chart, store.chart, area, result) }
+
   border = land(edit store, area)
   whole = measure(border)
   others = rings.loops(border)
@@ -278,30 +387,8 @@ pub fn divide(
   to: MarkerId,
   bends: [Point],
 ) -> Divided {
-  claim if succeeds { keeps_links(old store, store) }
-
-  claim if succeeds {
-    result.left.doubled_size + result.right.doubled_size == result.whole.doubled_size
-  }
-
-  claim if succeeds {
-    result.left.doubled_size > 0 and result.right.doubled_size > 0
-  }
-
-  // Those are the sizes on the map, before and after, and no other area is changed.
-  claim if succeeds and store.is_charted {
-    has_size(old store.chart, result.whole)
-      and has_size(store.chart, result.left)
-      and has_size(store.chart, result.right)
-  }
-
-  claim if succeeds and store.is_charted and is_linked(old store.chart.edges) {
-    every other: AreaId {
-      other == area
-        or other == result.right.area
-        or keeps_border(old store.chart, store.chart, other)
-    }
-  }
+  claim if succeeds { keeps_links(old store, store) and adds_up(result) }
+  claim if succeeds and store.is_charted { is_on_map(old store.chart, store.chart, area, result) }
 
   var border = land(edit store, area)
   whole = measure(border)
@@ -317,7 +404,16 @@ pub fn divide(
   left = Loop { start: ring.steps[end].edge, outline: plan.left }
   right = Loop { start: ring.steps[0].edge, outline: plan.right }
 
-  line = wiring.draw(edit store, right.start, bends, left.start)
+  proof if store.is_charted {
+    a_step_is_its_areas(store.chart, ring, 0)
+    a_step_is_its_areas(store.chart, ring, end)
+  }
+
+  line = wiring.draw(edit store, area, right.start, bends, left.start)
+  prove if store.is_charted and is_linked(old store.chart.edges) {
+    is_linked(store.chart.edges) and spares_others(old store.chart, store.chart, area, area)
+  }
+
   separate(edit store, whole, shapes.share(left, right, others), line.markers)
 }
 
@@ -329,6 +425,9 @@ fn Route.reversed(self) -> Route { Route { from: @to, to: @from, bends: @bends.r
 // Draws two lines between two of an area's loops. The part on the first one's left keeps the
 // number.
 pub fn divide_twice(edit store: Store, area: AreaId, first: Route, second: Route) -> Divided {
+  claim if succeeds { keeps_links(old store, store) and adds_up(result) }
+  claim if succeeds and store.is_charted { is_on_map(old store.chart, store.chart, area, result) }
+
   var border = land(edit store, area)
   whole = measure(border)
   ends = [first.from, first.to, second.from, second.to]
@@ -360,8 +459,29 @@ pub fn divide_twice(edit store: Store, area: AreaId, first: Route, second: Route
   // The second line is drawn the way that it was given, so that its bends are numbered that way.
   (near_edge, far_edge) = (near.steps[near_end].edge, far.steps[far_end].edge)
   (from, to) = if is_opposite { (far_edge, near_edge) } else { (near_edge, far_edge) }
-  first_line = wiring.draw(edit store, right.start, first.bends, left.start)
-  second_line = wiring.draw(edit store, from, second.bends, to)
+  proof if store.is_charted {
+    a_step_is_its_areas(store.chart, near, 0)
+    a_step_is_its_areas(store.chart, near, near_end)
+    a_step_is_its_areas(store.chart, far, 0)
+    a_step_is_its_areas(store.chart, far, far_end)
+  }
+
+  prove if store.is_charted {
+    identical(store.chart, old store.chart)
+      and [right.start, left.start, from, to].all(id => store.chart.edges.get(id)?.area == area)
+  }
+
+  first_line = wiring.draw(edit store, area, right.start, first.bends, left.start)
+  prove if store.is_charted and is_linked(old store.chart.edges) {
+    is_linked(store.chart.edges)
+      and changes_only(old store.chart.edges, store.chart.edges, area, area)
+  }
+
+  second_line = wiring.draw(edit store, area, from, second.bends, to)
+  prove if store.is_charted and is_linked(old store.chart.edges) {
+    is_linked(store.chart.edges) and spares_others(old store.chart, store.chart, area, area)
+  }
+
   separate(
     edit store,
     whole,
@@ -375,6 +495,8 @@ pub data Joined { kept: Measured, absorbed: Measured, whole: Measured }
 // Removes the ring that runs along `neighbor`, and starts it where a line along it begins. As the
 // neighbor is in one piece, no other ring touches it.
 fn take_ring_along(edit border: List<Ring>, neighbor: AreaId) -> Ring? {
+  claim if result is some(ring) { is_taken(old border, border, ring) }
+
   index = try border.find_where(ring => ring.steps.any(step => step.neighbor == neighbor))
   var ring = border.remove(index)
   ring.start_along(neighbor)
@@ -389,12 +511,27 @@ fn disagreement(first: AreaId, second: AreaId) -> Damaged {
 // same marker, and it follows the first forward and the second backward, to meet the same lines in
 // turn.
 fn merge(first: Ring, second: Ring) -> List<Loop> {
+  require first.steps.size == first.outline.size, second.steps.size == second.outline.size
+  claim if succeeds {
+    shapes.net_size(result) == shoelace(first.outline) + shoelace(second.outline)
+  }
+
   ahead = first.outline + first.outline[..1]
   behind = second.outline + second.outline[..1]
   var loops = List<Loop>(), i = 0, j = second.steps.size
   while i < first.steps.size and j > 0 and ahead[i] == behind[j] {
+    invariant 0 <= i < ahead.size and 0 <= j < behind.size
+    invariant ahead[i] != behind[j]
+      or shapes.net_size(loops) == swept(ahead[..i + 1]) + swept(behind[j..])
+
     if first.steps[i].neighbor == second.area {
       if second.steps[j - 1].edge != first.steps[i].edge.twin() { break }
+      proof {
+        outlines.swept_splits(ahead[..i + 2], i)
+        outlines.swept_splits(behind[j - 1..], 1)
+        outlines.sides_cancel(ahead[..i + 2][i..], behind[j - 1..][..2])
+      }
+
       (i, j) = (i + 1, j - 1)
       continue
     }
@@ -406,10 +543,18 @@ fn merge(first: Ring, second: Ring) -> List<Loop> {
     if start == j or ahead[end] != behind[start] { break }
     outline = outlines.join(ahead[i..end + 1], behind[start..j + 1])
     loops.push(Loop { start: first.steps[i].edge, outline })
+    proof {
+      outlines.swept_splits(ahead[..end + 1], i)
+      outlines.swept_splits(behind[start..], j - start)
+    }
+
     (i, j) = (end, start)
   }
 
-  if i < first.steps.size or j > 0 { fail disagreement(first.area, second.area) }
+  if i < first.steps.size or j > 0 or ahead[i] != behind[j] {
+    fail disagreement(first.area, second.area)
+  }
+
   loops
 }
 
@@ -439,8 +584,10 @@ pub fn join(edit store: Store, kept: AreaId, absorbed: AreaId) -> Joined {
   plan = shapes.outer_first(merge(first, second) + rings.loops(staying) + moved)
 
   wiring.hand_over(edit store, second.steps[0].edge, absorbed, kept)
-  for other in moved { wiring.hand_over(edit store, other.start, absorbed, kept) }
+  wiring.hand_over_all(edit store, moved, absorbed, kept)
   for line in first.steps.chunks_by(step => step.neighbor) {
+    invariant keeps_links(old store, store)
+
     if line[0].neighbor == absorbed { wiring.remove_line(edit store, line[0].edge) }
   }
 

@@ -305,6 +305,7 @@ pub fn divide_between(near: Cut, far: Cut, out: [Point], back: [Point], is_outer
   }
 
   parts.keep_on_land(is_outer)
+  proof both_parts_add_up(near, far, out, back)
   parts
 }
 
@@ -322,5 +323,6 @@ pub fn join(first: [Point], second: [Point]) -> List<Point> {
 
   joined = first[..first.size - 1] + second[..second.size - 1]
   if repeated_corner(joined, 0) is some(point) { fail Flaw.pinched(point) }
+  proof paths_close(first, second)
   joined
 }

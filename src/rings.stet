@@ -91,10 +91,14 @@ pub fn walk(edit store: Store, start: EdgeId) -> Ring {
   }
 }
 
+pub spec fn are_rings(chart: Chart, area: AreaId, rings: [Ring]) -> Bool {
+  every ring in rings { is_ring(chart, ring) and ring.area == area }
+}
+
 // These are all the loops that the area's records list, with the outer one first.
 pub spec fn is_border(chart: Chart, area: AreaId, rings: [Ring]) -> Bool {
   rings.size == 1 + chart.holes_of(area).size
-    and (every ring in rings { is_ring(chart, ring) and ring.area == area })
+    and are_rings(chart, area, rings)
     and chart.areas.get(area)?.edge == rings[0].steps[0].edge
     and every i in 1..rings.size { rings[i].steps[0].edge == chart.holes_of(area)[i - 1] }
 }
@@ -102,11 +106,19 @@ pub spec fn is_border(chart: Chart, area: AreaId, rings: [Ring]) -> Bool {
 pub fn of_area(edit store: Store, id: AreaId) -> List<Ring> {
   claim only_read(old store, store)
   claim if succeeds and store.is_charted { is_border(store.chart, id, result) }
+  claim if succeeds { result.size > 0 and result[0].area == id }
 
   area = store.find_area(id) else fail Unknown.area(id)
   starts = [area.edge] + store.holes(id)
   var rings = List<Ring>()
-  for start in starts {
+  for done, start in starts {
+    invariant only_read(old store, store) and rings.size == done
+    invariant every ring in rings { ring.area == id }
+    invariant if store.is_charted {
+      are_rings(store.chart, id, rings)
+        and every i in 0..done { rings[i].steps[0].edge == starts[i] }
+    }
+
     ring = walk(edit store, start)
     if ring.area != id {
       fail Damaged { detail: "area {id} links to another area's border" }
@@ -119,8 +131,12 @@ pub fn of_area(edit store: Store, id: AreaId) -> List<Ring> {
 }
 
 pub fn loops(take rings: List<Ring>) -> List<Loop> {
+  claim result.size == rings.size and shapes.net_size(result) == net_size(rings)
+
   var found = List<Loop>()
-  for ring in take rings {
+  for done, ring in take rings {
+    invariant found.size == done and shapes.net_size(found) == net_size((old rings)[..done])
+
     found.push(Loop { start: ring.steps[0].edge, outline: ring.outline })
   }
 
@@ -129,6 +145,10 @@ pub fn loops(take rings: List<Ring>) -> List<Loop> {
 
 // Where a ring is among its area's loops, of which the outer one is 0, and the others in order.
 pub fn place(edit store: Store, ring: Ring) -> (Int, List<Loop>) {
+  claim only_read(old store, store)
+  claim if succeeds { 0 <= result.0 <= result.1.size }
+  claim if succeeds and store.is_charted { result.1.size == store.chart.holes_of(ring.area).size }
+
   if store.holes(ring.area).is_empty() { return (0, []) }
   var border = of_area(edit store, ring.area) catch Unknown(_) {
     fail Damaged { detail: "area {ring.area} is missing" }
@@ -162,6 +182,8 @@ pub fn doubled_size(rings: [Ring]) -> i128 {
   sign = if area == records.outside { -1 } else { 1 }
   var total = i128(0)
   for index, ring in rings {
+    invariant total == net_size(rings[..index])
+
     size = outlines.doubled_size(ring.outline)
     if size.sign() != if index == 0 { sign } else { -1 } {
       fail Damaged { detail: "area {area} is inside out" }
@@ -179,11 +201,14 @@ pub fn doubled_size(rings: [Ring]) -> i128 {
 
 // Makes the step with this index the first.
 pub fn Ring.start_at(edit self, index: Int) {
+  require 0 <= index < @outline.size
   claim @area == old @area and @steps.size == old @steps.size
+  claim outlines.shoelace(@outline) == outlines.shoelace(old @outline)
   claim every chart: Chart {
     if is_ring(chart, old self) { is_ring(chart, self) }
   }
 
+  proof outlines.size_ignores_start(@outline, index)
   @steps = @steps[index..] + @steps[..index]
   @outline = @outline[index..] + @outline[..index]
 }
@@ -224,6 +249,7 @@ pub fn edges_from(edit store: Store, id: MarkerId) -> List<EdgeId> {
 // Starts the ring where a line along `neighbor` begins, unless that line goes all the way around.
 pub fn Ring.start_along(edit self, neighbor: AreaId) {
   claim @area == old @area
+  claim outlines.shoelace(@outline) == outlines.shoelace(old @outline)
   claim every chart: Chart {
     if is_ring(chart, old self) { is_ring(chart, self) }
   }

@@ -30,11 +30,14 @@ pub spec fn is_clear_of(stops: [Point], loops: [Loop]) -> Bool {
   }
 }
 
-fn compare_line(line: [Segment], outline: [Point]) -> Crossing? {
-  for added in line {
-    for index in 0..outline.size {
-      if side(outline, index).crosses(added) {
-        return Crossing { first: added, second: side(outline, index) }
+fn compare_line(stops: [Point], outline: [Point]) -> Crossing? {
+  claim (result is none) == passes_by(stops, outline)
+
+  for j in 1..stops.size {
+    added = Segment { from: stops[j - 1], to: stops[j] }
+    for i in 0..outline.size {
+      if side(outline, i).crosses(added) {
+        return Crossing { first: added, second: side(outline, i) }
       }
     }
   }
@@ -49,21 +52,21 @@ pub fn keep_clear(stops: [Point], loops: [Loop]) {
 
   if loops.is_empty() { return }
   taken = Set.of(stops)
-  line = List.filled_by(stops.size - 1, i => Segment { from: stops[i], to: stops[i + 1] })
   for other in loops {
     if other.outline.first_where(corner => taken.has(corner)) is some(point) {
       fail Flaw.point_taken(point)
     }
   }
 
-  if line.size > outlines.max_compared_sides {
+  if stops.size - 1 > outlines.max_compared_sides {
+    line = List.filled_by(stops.size - 1, i => Segment { from: stops[i], to: stops[i + 1] })
     sides = loops.flat_map(other => outlines.sides(other.outline))
     if sweep.find_crossing(line + sides) is some(crossing) { fail Flaw.crossing(crossing) }
     return
   }
 
   for other in loops {
-    if compare_line(line, other.outline) is some(crossing) { fail Flaw.crossing(crossing) }
+    if compare_line(stops, other.outline) is some(crossing) { fail Flaw.crossing(crossing) }
   }
 }
 

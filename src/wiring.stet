@@ -1,12 +1,12 @@
 // Changes the links between records. Nothing here looks at geometry: the edits have settled that.
 part proofs/wiring
 
-import ./chart { Chart, Edges, is_link, is_linked, keeps_points }
+import ./chart { Chart, Edges, is_link, is_linked, keeps_areas, keeps_points }
 import ./geometry { Point }
 import ./pages { Damaged }
 import ./records { Area, AreaId, Edge, EdgeId, Marker, MarkerId, no_edge, no_marker }
 import ./shapes { Loop }
-import ./store { Store, only_read }
+import ./store { Store, keeps_links, only_read }
 
 // Makes `after` follow `before` around their area.
 fn link(edit store: Store, before: EdgeId, after: EdgeId) {
@@ -31,6 +31,7 @@ fn anchor(edit store: Store, id: EdgeId) {
     old store.is_charted
       and identical(store.chart.edges, old store.chart.edges)
       and keeps_points(old store.chart, store.chart)
+      and keeps_areas(old store.chart, store.chart)
   }
 
   edge = store.edge(id)
@@ -74,7 +75,9 @@ fn lay_line(
   right: AreaId,
 ) -> Line {
   claim if succeeds and store.is_charted {
-    old store.is_charted and keeps_points(old store.chart, store.chart)
+    old store.is_charted
+      and keeps_points(old store.chart, store.chart)
+      and keeps_areas(old store.chart, store.chart)
   }
 
   claim if succeeds and store.is_charted and is_paired(old store.chart.edges) {
@@ -150,9 +153,15 @@ fn new_markers(edit store: Store, count: Size) -> List<MarkerId> {
 
 // Adds a line that returns to its start. The result has all of its markers.
 pub fn add_loop(edit store: Store, corners: [Point], left: AreaId, right: AreaId) -> Line {
-  claim if succeeds and store.is_charted { old store.is_charted }
+  claim if succeeds and store.is_charted {
+    old store.is_charted
+      and keeps_points(old store.chart, store.chart)
+      and keeps_areas(old store.chart, store.chart)
+  }
+
   claim if succeeds and store.is_charted and is_linked(old store.chart.edges) {
     is_linked(store.chart.edges)
+      and changes_only(old store.chart.edges, store.chart.edges, left, right)
   }
 
   start = store.new_marker()
@@ -200,6 +209,7 @@ pub fn add_line(edit store: Store, bends: [Point], left: Gap, right: Gap) -> Lin
   claim if succeeds and store.is_charted {
     old store.is_charted
       and keeps_points(old store.chart, store.chart)
+      and keeps_areas(old store.chart, store.chart)
       and (old store.chart).edges.has(left.after)
       and (old store.chart).edges.has(right.after)
   }
@@ -230,12 +240,34 @@ pub fn add_line(edit store: Store, bends: [Point], left: Gap, right: Gap) -> Lin
 
 // Adds a line from where one of an area's edges starts to where another does. Both of its sides are
 // that area's. Its left side leads on to the edge `to`, and its right side to `from`.
-pub fn draw(edit store: Store, from: EdgeId, bends: [Point], to: EdgeId) -> Line {
+pub fn draw(edit store: Store, area: AreaId, from: EdgeId, bends: [Point], to: EdgeId) -> Line {
   require from != to
+  claim if succeeds and store.is_charted {
+    old store.is_charted
+      and keeps_points(old store.chart, store.chart)
+      and keeps_areas(old store.chart, store.chart)
+      and (old store.chart).edges.has(from)
+      and (old store.chart).edges.has(to)
+  }
 
-  (start, end) = (store.edge(from), store.edge(to))
-  left = Gap { area: start.area, before: start.previous, after: to }
-  right = Gap { area: end.area, before: end.previous, after: from }
+  claim if succeeds
+      and store.is_charted
+      and is_linked(old store.chart.edges)
+      and (old store.chart).edges.get(from)?.area == area
+      and (old store.chart).edges.get(to)?.area == area {
+    is_linked(store.chart.edges)
+      and changes_only(old store.chart.edges, store.chart.edges, area, area)
+  }
+
+  left = Gap { area, before: store.edge(from).previous, after: to }
+  right = Gap { area, before: store.edge(to).previous, after: from }
+  prove if store.is_charted
+      and is_linked(store.chart.edges)
+      and store.chart.edges.get(from)?.area == area
+      and store.chart.edges.get(to)?.area == area {
+    is_open_at(store.chart.edges, left, right)
+  }
+
   add_line(edit store, bends, left, right)
 }
 
@@ -253,10 +285,31 @@ pub fn gap_at(edit store: Store, id: EdgeId) -> Gap {
   Gap { area: edge.area, before: edge.previous, after: edge.next }
 }
 
+// All that has changed is that some of one area's edges are another's.
+pub spec fn is_handed_over(before: Chart, now: Chart, from: AreaId, to: AreaId) -> Bool {
+  identical(now, Chart { ..before, edges: now.edges }) and every id: EdgeId {
+    now.edges.get(id) == before.edges.get(id)
+      or (before.edges.get(id) is some(edge)
+        and edge.area == from
+        and now.edges.get(id) == Edge { ..edge, area: to })
+  }
+}
+
 // Hands the whole loop that has this edge from one area to another.
 pub fn hand_over(edit store: Store, start: EdgeId, from: AreaId, to: AreaId) {
+  claim if succeeds { keeps_links(old store, store) }
+  claim if succeeds and store.is_charted { is_handed_over(old store.chart, store.chart, from, to) }
+
   var id = start
   loop {
+    invariant if store.is_charted {
+      old store.is_charted and is_handed_over(old store.chart, store.chart, from, to)
+    }
+
+    invariant if store.is_charted and is_linked(old store.chart.edges) {
+      is_handed_up_to(store.chart.edges, start, id, to)
+    }
+
     edge = store.edge(id)
     if edge.area != from {
       fail Damaged { detail: "the border of area {from} is broken at marker {edge.origin}" }
@@ -268,9 +321,31 @@ pub fn hand_over(edit store: Store, start: EdgeId, from: AreaId, to: AreaId) {
   }
 }
 
+pub fn hand_over_all(edit store: Store, loops: [Loop], from: AreaId, to: AreaId) {
+  claim if succeeds { keeps_links(old store, store) }
+  claim if succeeds and store.is_charted { is_handed_over(old store.chart, store.chart, from, to) }
+
+  for moved in loops {
+    invariant keeps_links(old store, store)
+    invariant if store.is_charted { is_handed_over(old store.chart, store.chart, from, to) }
+
+    hand_over(edit store, moved.start, from, to)
+  }
+}
+
 // Points an area's records at its loops.
 pub fn record(edit store: Store, area: AreaId, loops: [Loop]) {
   require loops.size > 0
+  claim if succeeds {
+    store.is_charted == old store.is_charted
+      and identical(store.chart.edges, old store.chart.edges)
+      and identical(store.chart.markers, old store.chart.markers)
+      and every other: AreaId {
+        other == area
+          or (store.chart.areas.get(other) == (old store.chart).areas.get(other)
+            and store.chart.holes_of(other) == (old store.chart).holes_of(other))
+      }
+  }
 
   store.put_area(area, Area { edge: loops[0].start })
   store.put_holes(area, loops[1..].map(hole => hole.start))
@@ -279,6 +354,8 @@ pub fn record(edit store: Store, area: AreaId, loops: [Loop]) {
 // Removes a line that has one area on both sides, from the edge `first` to the next junction, with
 // the markers along it. A line that's a whole loop has no junction, and loses every marker.
 pub fn remove_line(edit store: Store, first: EdgeId) {
+  claim if succeeds { keeps_links(old store, store) }
+
   (start, other_side) = (store.edge(first), store.edge(first.twin()))
   if start.area != other_side.area { panic("the line still lies between two areas") }
   link(edit store, start.previous, other_side.next)
@@ -286,7 +363,16 @@ pub fn remove_line(edit store: Store, first: EdgeId) {
 
   var id = first
   loop {
+    invariant if store.is_charted { old store.is_charted }
+    invariant if store.is_charted and is_linked(old store.chart.edges) {
+      is_loose_end(store.chart.edges, id)
+    }
+
     (edge, twin) = (store.edge(id), store.edge(id.twin()))
+    proof if store.is_charted and is_linked(old store.chart.edges) {
+      a_loose_end_comes_away(store.chart.edges, id, edge, twin)
+    }
+
     store.remove_stretch(id)
     if edge.next == id.twin() {
       store.remove_marker(twin.origin)

@@ -10,11 +10,21 @@ proof fn removing_a_stretch_opens_gaps(edges: Edges, stretch: EdgeId, left: Gap,
   prove every id: EdgeId { id.twin().twin() == id and id.twin() != id }
 }
 
+proof fn sizes_agree(border: [Ring], loops: [Loop]) {
+  require border.size == loops.size,
+    every i in 0..loops.size { border[i].outline == loops[i].outline }
+  claim rings.net_size(border) == shapes.net_size(loops)
+
+  if loops.size > 0 {
+    sizes_agree(border[..loops.size - 1], loops[..loops.size - 1])
+  }
+}
+
 proof fn a_move_gives_its_plan(chart: Chart, ring: Ring, id: MarkerId, point: Point) {
   require is_ring(chart, ring),
     is_junction(chart.edges, id),
     start_of(chart.edges, ring.steps[0].edge) == id
-  require outlines.is_redrawn(ring.outline[1..] + [point], [point], ring.area == outside)
+  require is_checked(chart, ring.area, ring.outline[1..] + [point], [point])
   claim is_planned(chart.with_point(id, point), ring.area, [point])
 
   // The ring only passes the marker once, so none of the corners that the plan kept will move.
@@ -27,4 +37,23 @@ proof fn a_move_gives_its_plan(chart: Chart, ring: Ring, id: MarkerId, point: Po
   }
 
   prove is_ring(chart.with_point(id, point), moved)
+}
+
+proof fn a_saved_plan_is_checked(chart: Chart, area: AreaId, loops: [Loop], bends: [Point]) {
+  require has_loops(chart, area, loops), has_checked_loop(area, loops, bends)
+  claim is_planned(chart, area, bends)
+
+  prove every border: List<Ring> {
+    every i in 0..border.size {
+      if is_border(chart, area, border)
+          and outlines.is_redrawn(border[i].outline, bends, area == outside or i > 0) {
+        is_planned(chart, area, bends)
+      }
+    }
+  }
+}
+
+proof fn a_step_is_its_areas(chart: Chart, ring: Ring, index: Int) {
+  require is_ring(chart, ring), 0 <= index < ring.steps.size
+  claim chart.edges.get(ring.steps[index].edge)?.area == ring.area
 }

@@ -47,7 +47,80 @@ pub proof fn size_ignores_start(outline: [Point], start: Int) {
   if start > 0 { swept_joins(outline[..start], outline[start..]) }
 }
 
-proof fn swept_splits(path: [Point], at: Int) {
-  require 0 < at < path.size
+// The same loop is as large the other way around, but has the other sign.
+pub proof fn reversing_negates(outline: [Point]) {
+  require outline.size > 0
+  claim shoelace(outline[..1] + outline[1..].reversed()) == -shoelace(outline)
+
+  swept_backward(outline)
+  prove outline.reversed() == outline[1..].reversed() + outline[..1]
+  size_ignores_start(outline.reversed(), outline.size - 1)
+}
+
+pub proof fn swept_splits(path: [Point], at: Int) {
+  require 0 <= at < path.size
   claim swept(path) == swept(path[..at + 1]) + swept(path[at..])
+}
+
+pub proof fn sides_cancel(there: [Point], back: [Point]) {
+  require there.size == 2, back.size == 2
+  claim if there[0] == back[1] and there[1] == back[0] { swept(there) + swept(back) == 0 }
+}
+
+// A loop is as large as two paths that each start where the other ends.
+proof fn paths_close(first: [Point], second: [Point]) {
+  require first.size >= 2, second.size >= 2
+  require first[0] == second[second.size - 1], second[0] == first[first.size - 1]
+  claim shoelace(first[..first.size - 1] + second[..second.size - 1])
+    == swept(first) + swept(second)
+
+  swept_joins(first[..first.size - 1], second[..second.size - 1])
+}
+
+proof fn cut_adds_up(cut: Cut) {
+  claim swept(cut.outline[..cut.end + 1]) + swept(cut.outline[cut.end..] + cut.outline[..1])
+    == shoelace(cut.outline)
+
+  swept_splits(cut.outline, cut.end)
+  swept_joins(cut.outline[cut.end..], cut.outline[..1])
+}
+
+// What a line adds to the formula, with its two ends.
+spec fn along(from: Point, bends: [Point], to: Point) -> Int {
+  if bends.size == 0 { return wedge(from, to) }
+  wedge(from, bends[0]) + swept(bends) + wedge(bends[bends.size - 1], to)
+}
+
+proof fn along_backward(from: Point, bends: [Point], to: Point) {
+  claim along(to, bends.reversed(), from) == -along(from, bends, to)
+
+  swept_backward(bends)
+}
+
+proof fn two_lines_close(first: [Point], out: [Point], second: [Point], back: [Point]) {
+  require first.size > 0, second.size > 0
+  claim shoelace(first + (out + second + back))
+    == swept(first)
+      + along(first[first.size - 1], out, second[0])
+      + swept(second)
+      + along(second[second.size - 1], back, first[0])
+
+  if out.size > 0 { swept_joins(out, second) }
+  if back.size > 0 { swept_joins(out + second, back) }
+  swept_joins(first, out + second + back)
+}
+
+proof fn both_parts_add_up(near: Cut, far: Cut, out: [Point], back: [Point]) {
+  spec near_rest = near.outline[near.end..] + near.outline[..1]
+  spec far_rest = far.outline[far.end..] + far.outline[..1]
+  claim shoelace(far.outline[..far.end + 1] + (back + near_rest + out))
+      + shoelace(near.outline[..near.end + 1] + (back.reversed() + far_rest + out.reversed()))
+    == shoelace(near.outline) + shoelace(far.outline)
+
+  cut_adds_up(near)
+  cut_adds_up(far)
+  two_lines_close(far.outline[..far.end + 1], back, near_rest, out)
+  two_lines_close(near.outline[..near.end + 1], back.reversed(), far_rest, out.reversed())
+  along_backward(near.outline[0], out, far.outline[0])
+  along_backward(far.outline[far.end], back, near.outline[near.end])
 }

@@ -174,3 +174,50 @@ proof fn loose_ends_are_tied(loose: Edges, tied: Edges, tails: [EdgeId], heads: 
 
   claim is_linked(tied)
 }
+
+// All is linked, except that a loop's edges from `start` to just before `next` are already
+// `area`'s.
+spec fn is_handed_up_to(edges: Edges, start: EdgeId, next: EdgeId, area: AreaId) -> Bool {
+  if next == start { return is_linked(edges) }
+  edges.get(start)?.area == area
+    and edges.get(next) is some(waiting)
+    and edges.get(waiting.previous)?.area == area
+    and every id: EdgeId {
+      if edges.get(id) is some(edge)
+          and edges.get(edge.next) is some(after)
+          and edge.next != start
+          and edge.next != next {
+        after.area == edge.area
+      }
+    }
+}
+
+// All is linked, except at the start of one stretch, which has the same area on both sides.
+spec fn is_loose_end(edges: Edges, id: EdgeId) -> Bool {
+  is_paired(edges)
+    and edges.has(id)
+    and edges.get(id)?.area == edges.get(id.twin())?.area
+    and is_linked_but(edges, [id.twin()], [id])
+}
+
+proof fn a_loose_end_comes_away(edges: Edges, id: EdgeId, edge: Edge, twin: Edge) {
+  require is_loose_end(edges, id), edges.get(id) == edge, edges.get(id.twin()) == twin
+
+  spec rest = edges.without(id).without(id.twin())
+  claim if edge.next == id.twin() { is_linked(rest) }
+  claim if edge.next != id.twin() and edge.next.twin() != twin.previous {
+    is_linked(linked(rest, twin.previous, edge.next))
+  }
+
+  claim if edge.next != id.twin() and edge.next.twin() == twin.previous {
+    is_loose_end(rest, edge.next)
+  }
+
+  prove every other: EdgeId { other.twin().twin() == other and other.twin() != other }
+  if edge.next != id.twin() {
+    prove is_linked_but(rest, [twin.previous], [edge.next])
+    spec tied = linked(rest, twin.previous, edge.next)
+    prove is_link(tied, twin.previous, edge.next)
+    loose_ends_are_tied(rest, tied, [twin.previous], [edge.next])
+  }
+}
