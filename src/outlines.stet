@@ -299,6 +299,16 @@ pub fn divide_between(near: Cut, far: Cut, out: [Point], back: [Point], is_outer
 
   claim if succeeds { is_on_land(result, is_outer) }
 
+  // Each part's new sides are both lines and the piece of the other loop that lies between them.
+  claim if succeeds {
+    corners_differ(result.left, far.end + 1) and corners_differ(result.right, near.end + 1)
+  }
+
+  claim if succeeds and result.left.size - far.end <= 100 { sides_are_clear(result.left, far.end) }
+  claim if succeeds and result.right.size - near.end <= 100 {
+    sides_are_clear(result.right, near.end)
+  }
+
   parts = Parts {
     left: close(far.first_path(), back + near.second_path() + out),
     right: close(near.first_path(), back.reversed() + far.second_path() + out.reversed()),

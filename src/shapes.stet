@@ -49,6 +49,7 @@ fn compare_line(stops: [Point], outline: [Point]) -> Crossing? {
 pub fn keep_clear(stops: [Point], loops: [Loop]) {
   require stops.size >= 2
   claim if succeeds { is_clear_of(stops, loops) }
+  claim if stops.size <= 101 and is_clear_of(stops, loops) { succeeds }
 
   if loops.is_empty() { return }
   taken = Set.of(stops)
@@ -117,12 +118,39 @@ pub fn outer_first(take loops: List<Loop>) -> List<Loop> {
 // The loops of the two parts of an area.
 pub data Parts { left: List<Loop>, right: List<Loop> }
 
+spec fn lies_on_right(other: Loop, left: Loop, right: Loop) -> Bool {
+  corner = other.outline.first() else return false
+  if shoelace(right.outline) > 0 {
+    is_inside(right.outline, corner)
+  } else {
+    not is_inside(left.outline, corner)
+  }
+}
+
 // Shares out the loops that a division doesn't touch. Of the two that it makes, at least one is the
 // outer loop of its part. That takes the loops inside it, and the other part has the rest.
 pub fn share(take left: Loop, take right: Loop, take others: List<Loop>) -> Parts {
   claim if succeeds {
     net_size(result.left) + net_size(result.right)
       == shoelace(left.outline) + shoelace(right.outline) + net_size(others)
+  }
+
+  // No hole is lost, and none goes to both parts.
+  claim if succeeds {
+    result.left.size + result.right.size == others.size + 2
+      and result.left.has(left)
+      and result.right.has(right)
+      and every other in others { result.left.has(other) or result.right.has(other) }
+  }
+
+  claim if succeeds and others.size <= 100 {
+    every other in others {
+      if lies_on_right(other, left, right) {
+        result.right.has(other)
+      } else {
+        result.left.has(other)
+      }
+    }
   }
 
   is_right_outer = outlines.doubled_size(right.outline) > 0
@@ -133,6 +161,19 @@ pub fn share(take left: Loop, take right: Loop, take others: List<Loop>) -> Part
 
   var parts = Parts { left: [left], right: [right] }
   for index, other in take others {
+    invariant parts.left.size + parts.right.size == index + 2
+      and parts.left.has(old left)
+      and parts.right.has(old right)
+    invariant net_size(parts.left) + net_size(parts.right)
+      == shoelace(old left.outline) + shoelace(old right.outline) + net_size((old others)[..index])
+    invariant every i in 0..index {
+      if is_surrounded[i] == is_right_outer {
+        parts.right.has((old others)[i])
+      } else {
+        parts.left.has((old others)[i])
+      }
+    }
+
     if is_surrounded[index] == is_right_outer {
       parts.right.push(other)
     } else {
