@@ -727,11 +727,13 @@ test "whatever fails, a batch is whole or absent" with scenarios {
 }
 
 // The diagonals cross, the join needs one of them, and the move is only safe without the second.
+// The ring lies across the first, and beyond where the move leaves the border.
 table Concurrent | arguments: Str {
   rising         | "map divide 1 1 3"
   falling        | "map divide 1 2 4"
   move           | "map move 3 4,4"
   join           | "map join 1 2"
+  enclose        | "map enclose 1 6,5 8,5 6,7"
   list           | "map areas"
 }
 
