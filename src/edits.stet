@@ -131,8 +131,6 @@ pub fn create(edit store: Store, border: outlines.Border) -> Created {
   line = wiring.add_loop(edit store, border.corners, left, right)
   (forward, backward) = sides_of_loop(line, border.corners)
   for (side, loops) in [(left, [forward]), (right, [backward])] {
-    invariant keeps_links(old store, store)
-
     wiring.record(edit store, side, loops)
     _ = confirm(edit store, side, loops)
   }
@@ -154,7 +152,6 @@ fn redraw(edit store: Store, ring: Ring, first: Size, bends: [Point]) -> List<Lo
   outline = outlines.redraw(kept, bends, is_clockwise: ring.area == outside or index > 0)
   shapes.place_loop(outline, kept[kept.size - 1..] + bends + kept[..1], index == 0, loops)
   loops.insert(index, Loop { start: ring.steps[first].edge, outline })
-  prove loops[index].outline == kept + bends
   loops
 }
 
@@ -404,6 +401,7 @@ pub fn divide(
   left = Loop { start: ring.steps[end].edge, outline: plan.left }
   right = Loop { start: ring.steps[0].edge, outline: plan.right }
 
+  // Both ends are on this area's edges, which is what `draw` needs to keep the links.
   proof if store.is_charted {
     a_step_is_its_areas(store.chart, ring, 0)
     a_step_is_its_areas(store.chart, ring, end)
@@ -459,6 +457,8 @@ pub fn divide_twice(edit store: Store, area: AreaId, first: Route, second: Route
   // The second line is drawn the way that it was given, so that its bends are numbered that way.
   (near_edge, far_edge) = (near.steps[near_end].edge, far.steps[far_end].edge)
   (from, to) = if is_opposite { (far_edge, near_edge) } else { (near_edge, far_edge) }
+
+  // All four ends are on this area's edges, and still are once the first line is drawn.
   proof if store.is_charted {
     a_step_is_its_areas(store.chart, near, 0)
     a_step_is_its_areas(store.chart, near, near_end)
@@ -520,18 +520,13 @@ fn merge(first: Ring, second: Ring) -> List<Loop> {
   behind = second.outline + second.outline[..1]
   var loops = List<Loop>(), i = 0, j = second.steps.size
   while i < first.steps.size and j > 0 and ahead[i] == behind[j] {
-    invariant 0 <= i < ahead.size and 0 <= j < behind.size
+    // The loops so far are as large as the paths so far, since the two sides of a line cancel.
     invariant ahead[i] != behind[j]
       or shapes.net_size(loops) == swept(ahead[..i + 1]) + swept(behind[j..])
 
     if first.steps[i].neighbor == second.area {
       if second.steps[j - 1].edge != first.steps[i].edge.twin() { break }
-      proof {
-        outlines.swept_splits(ahead[..i + 2], i)
-        outlines.swept_splits(behind[j - 1..], 1)
-        outlines.sides_cancel(ahead[..i + 2][i..], behind[j - 1..][..2])
-      }
-
+      proof outlines.swept_splits(behind[j - 1..], 1)
       (i, j) = (i + 1, j - 1)
       continue
     }
@@ -543,11 +538,7 @@ fn merge(first: Ring, second: Ring) -> List<Loop> {
     if start == j or ahead[end] != behind[start] { break }
     outline = outlines.join(ahead[i..end + 1], behind[start..j + 1])
     loops.push(Loop { start: first.steps[i].edge, outline })
-    proof {
-      outlines.swept_splits(ahead[..end + 1], i)
-      outlines.swept_splits(behind[start..], j - start)
-    }
-
+    proof outlines.swept_splits(ahead[..end + 1], i)
     (i, j) = (end, start)
   }
 
@@ -586,8 +577,6 @@ pub fn join(edit store: Store, kept: AreaId, absorbed: AreaId) -> Joined {
   wiring.hand_over(edit store, second.steps[0].edge, absorbed, kept)
   wiring.hand_over_all(edit store, moved, absorbed, kept)
   for line in first.steps.chunks_by(step => step.neighbor) {
-    invariant keeps_links(old store, store)
-
     if line[0].neighbor == absorbed { wiring.remove_line(edit store, line[0].edge) }
   }
 

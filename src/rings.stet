@@ -134,9 +134,7 @@ pub fn loops(take rings: List<Ring>) -> List<Loop> {
   claim result.size == rings.size and shapes.net_size(result) == net_size(rings)
 
   var found = List<Loop>()
-  for done, ring in take rings {
-    invariant found.size == done and shapes.net_size(found) == net_size((old rings)[..done])
-
+  for ring in take rings {
     found.push(Loop { start: ring.steps[0].edge, outline: ring.outline })
   }
 

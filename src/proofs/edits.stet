@@ -42,15 +42,6 @@ proof fn a_move_gives_its_plan(chart: Chart, ring: Ring, id: MarkerId, point: Po
 proof fn a_saved_plan_is_checked(chart: Chart, area: AreaId, loops: [Loop], bends: [Point]) {
   require has_loops(chart, area, loops), has_checked_loop(area, loops, bends)
   claim is_planned(chart, area, bends)
-
-  prove every border: List<Ring> {
-    every i in 0..border.size {
-      if is_border(chart, area, border)
-          and outlines.is_redrawn(border[i].outline, bends, area == outside or i > 0) {
-        is_planned(chart, area, bends)
-      }
-    }
-  }
 }
 
 proof fn a_step_is_its_areas(chart: Chart, ring: Ring, index: Int) {

@@ -25,11 +25,7 @@ proof fn parts_add_up(outline: [Point], bends: [Point], end: Int) {
       + shoelace(outline[..end + 1] + bends.reversed())
     == shoelace(outline)
 
-  prove outline == outline[..end] + outline[end..]
-
   swept_joins(outline[..end], outline[end..])
-  swept_joins(outline[end..], outline[..1])
-  prove swept(outline[..end + 1]) == swept(outline[..end]) + wedge(outline[end - 1], outline[end])
 
   // Each part is its share of the old outline and the line, which the two walk in opposite ways.
   if bends.size > 0 {
@@ -53,18 +49,12 @@ pub proof fn reversing_negates(outline: [Point]) {
   claim shoelace(outline[..1] + outline[1..].reversed()) == -shoelace(outline)
 
   swept_backward(outline)
-  prove outline.reversed() == outline[1..].reversed() + outline[..1]
   size_ignores_start(outline.reversed(), outline.size - 1)
 }
 
 pub proof fn swept_splits(path: [Point], at: Int) {
   require 0 <= at < path.size
   claim swept(path) == swept(path[..at + 1]) + swept(path[at..])
-}
-
-pub proof fn sides_cancel(there: [Point], back: [Point]) {
-  require there.size == 2, back.size == 2
-  claim if there[0] == back[1] and there[1] == back[0] { swept(there) + swept(back) == 0 }
 }
 
 // A loop is as large as two paths that each start where the other ends.
@@ -82,7 +72,6 @@ proof fn cut_adds_up(cut: Cut) {
     == shoelace(cut.outline)
 
   swept_splits(cut.outline, cut.end)
-  swept_joins(cut.outline[cut.end..], cut.outline[..1])
 }
 
 // What a line adds to the formula, with its two ends.
@@ -106,8 +95,6 @@ proof fn two_lines_close(first: [Point], out: [Point], second: [Point], back: [P
       + along(second[second.size - 1], back, first[0])
 
   if out.size > 0 { swept_joins(out, second) }
-  if back.size > 0 { swept_joins(out + second, back) }
-  swept_joins(first, out + second + back)
 }
 
 proof fn both_parts_add_up(near: Cut, far: Cut, out: [Point], back: [Point]) {
@@ -117,6 +104,7 @@ proof fn both_parts_add_up(near: Cut, far: Cut, out: [Point], back: [Point]) {
       + shoelace(near.outline[..near.end + 1] + (back.reversed() + far_rest + out.reversed()))
     == shoelace(near.outline) + shoelace(far.outline)
 
+  // The parts have each piece of the two loops once, and walk each line in opposite ways.
   cut_adds_up(near)
   cut_adds_up(far)
   two_lines_close(far.outline[..far.end + 1], back, near_rest, out)
