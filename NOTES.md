@@ -24,8 +24,8 @@ None.
 - A dividing line starts and ends at two different markers that the area already has. To start in
   the middle of a stretch, insert a marker there first.
 - One dividing line has both ends on the same loop. Two run between the same two loops, have four
-  different ends and don't meet. The part on the first line's left keeps the number, even if the other
-  part gets the outer loop. Every other hole goes to the part that it lies in.
+  different ends and don't meet. The part on the first line's left keeps the number, even if the
+  other part gets the outer loop. Every other hole goes to the part that it lies in.
 - A `divide` with a third line, or with no two markers after `and`, is bad usage and exits with 2.
 - A join removes every line that the two areas share, and whatever they surround becomes holes. It
   removes the markers along each line, but keeps the two at its ends. A whole loop loses them all.

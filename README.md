@@ -2,7 +2,8 @@
 
 A store for a map of areas that share their borders. Markers, directed edges and areas are linked
 records in pages. Each stretch of border is stored once, as a pair of edges with an area on each
-side, and every edit rewires the records in one journaled step.
+side, and every edit rewires the records in one journaled step. An area has one outer loop, and an
+inner loop for each hole. Other areas fill its holes, and its size leaves them out.
 
 ## Using it
 
@@ -31,8 +32,15 @@ area 1 size 57.5
 area 2 size 42.5
 total size 100
 joined area 1 (size 57.5) and area 2 (size 42.5) into area 1 (size 100)
+$ boundary valley enclose 1 4,4 6,4 5,6
+divided area 1 (size 100) into area 1 (size 98) and area 3 (size 2), adding markers 7 to 9
+$ boundary valley neighbors 1
+outside along markers 1 5 2 3 4 1
+area 3 along markers 7 9 8 7
+$ boundary valley divide 1 1 7 and 4 9
+divided area 1 (size 98) into area 1 (size 27) and area 4 (size 71)
 $ boundary valley check
-sound: 5 markers, 5 stretches, 1 area
+sound: 8 markers, 10 stretches, 3 areas
 ```
 
 | After `boundary MAP` | What it does |
@@ -40,13 +48,15 @@ sound: 5 markers, 5 stretches, 1 area
 | `create [X,Y ...]` | Starts a map with one area. With no corners, it reads them from standard input |
 | `insert FROM TO X,Y ...` | Reroutes the stretch between two adjacent markers through new ones |
 | `move MARKER X,Y` | Moves a marker, and every stretch that ends there |
-| `divide AREA FROM TO [X,Y ...]` | Draws a line between two markers, through any bends. The part on its left keeps the area's number |
-| `join KEPT ABSORBED` | Removes the line between two areas |
+| `divide AREA FROM TO [X,Y ...]` | Draws a line between two markers on the same loop, through any bends. The part on its left keeps the area's number |
+| `divide AREA FROM TO [X,Y ...] and FROM TO [X,Y ...]` | Draws two lines between the same two loops, so that both parts reach a hole. The part on the first line's left keeps the number |
+| `enclose AREA X,Y ...` | Draws a ring through three or more new markers, and makes a new area of the land inside it |
+| `join KEPT ABSORBED` | Removes every line between two areas. Whatever they surround becomes holes |
 | `batch` | Runs standard input's commands, one to a line, and saves all of them or none. `#` starts a comment, and `create` isn't allowed |
-| `outline AREA` | Lists an area's markers counterclockwise. Area 0 is the outside |
-| `neighbors AREA` | Lists each line of an area's border, and who is beyond it |
+| `outline AREA` | Lists an area's markers counterclockwise, and then each hole's, clockwise, after the line `hole`. Area 0 is the outside |
+| `neighbors AREA` | Lists each line of an area's border and its holes, and who is beyond it |
 | `areas` | Lists every area and its exact size |
-| `check` | Follows every link in the map, and looks for a crossing anywhere |
+| `check` | Follows every link in the map, and looks for a crossing anywhere and for a hole that's out of place |
 
 Coordinates are signed 32-bit whole numbers, with x to the east and y to the north. The exit code is
 0 when it's done, 1 for a refusal or an unknown number, 2 for bad usage or a missing map, 3 for a
@@ -55,7 +65,7 @@ a kill, an edit was saved whole or not at all, so look before you repeat it.
 
 ## The files
 
-`pages` holds a header, three tables of records and an index, in 4 KB pages with checksums. The index
+`pages` holds a header, five tables of records and an index, in 4 KB pages with checksums. The index
 says what each page's checksum should be now, so a page from before an edit is reported as damage.
 An edit first saves the pages that it changes in `journal`, then overwrites them in `pages`, and then
 removes the journal. One that's left by a crash is part of the map. The next edit then writes a new
@@ -65,10 +75,22 @@ To back a map up, copy the whole folder while no edit is running. Don't use hard
 is changed in place. To restore it, replace the whole folder. If you put back only `pages`, remove any
 `journal` that's there, or the map is reported as damaged.
 
-An edit reads only the areas that it changes, and takes time in proportion to their outlines: a few
-milliseconds for small areas in a map of 90,000, and up to a second for one with a million corners.
-Each line of a batch takes that time again. A command keeps the pages that it has read in memory,
-which came to 130 MB at that size.
+An edit reads only the areas that it changes, and takes time in proportion to their outlines, holes
+included. That's a few milliseconds for small areas in a map of 90,000, about 10 for one with 5,000
+square holes, and up to a second or so for one with a million corners. A command keeps the pages that
+it has read in memory, and used 100 to 220 MB at that size.
+
+## Limits
+
+- **A long batch on a long border is slow.** Each line walks the whole areas that it changes. Moving
+  2,000 markers of a border that has 100,000 took 26 seconds, and enclosing 5,000 square towns in
+  one area took 6.
+- **Readers can keep an edit waiting.** Readers that keep overlapping hold it off until they stop.
+- **A map from before the index is read as it is.** An old page in it can print wrong sizes and pass
+  `check`, and its next edit then indexes that page as good.
+- **A whole folder that's put back isn't noticed.** It's taken as that earlier map, so numbers that
+  were given out since will be given out again.
+- **The territory is one piece.** Its border can be moved and bent, but nothing adds land beside it.
 
 ## How sure it is
 
@@ -76,26 +98,44 @@ An edit first *plans* each outline that it would leave, which means working it o
 The proofs are about edits that are accepted. None says that a good edit will be.
 
 **Proved of the shapes**
-- The two sizes that `divide` works out are both positive, and add up exactly to the whole. The size
-  that `join` works out is the sum of its two parts. Sizes follow the surveyor's formula, whichever
-  corner it starts from.
+- The two sizes that `enclose` or `divide` works out add up exactly to the whole, with one line or
+  two. The size that `join` works out is the sum of its two parts, however many lines they share.
+  Sizes follow the surveyor's formula, whichever corner it starts from, and leave out the holes.
+- Dividing an outer loop leaves two loops whose sizes are both positive.
 - The test for a crossing catches any two stretches that share a point, unless it ends both.
 - When an outline is planned, no new marker is put on another of that outline's markers. If the new
   line has at most 100 stretches, none of them crosses another stretch of that outline. Longer lines
   go through a faster search, which is only tested. So is the step from each changed outline being
-  sound to the whole map having no crossing.
+  sound to the whole map having no crossing. With two lines, the 100 counts both of them and a piece
+  of the loop between them.
+
+**Proved of the holes**
+
+These are about the checks that an edit calls. That it gives them the right line and the right loops
+is only tested, and so is the step from there to all land having exactly one owner. A loop counts as
+inside another if a ray from its first corner meets an odd number of the other's sides.
+- No new marker is put on a marker of the area's other loops. If the new line has at most 100
+  stretches, it crosses none of those loops, and this check refuses no line that's clear of them.
+- A ring starts inside the area's outer loop, and in none of its holes.
+- When the holes are shared out between two parts, none is lost or goes to both.
+- In an area with fewer than 100 holes, each goes to the part that it lies in. An outer loop that's
+  bent or moved still has every hole inside it, and such a hole has no other loop inside it. With more
+  holes the faster search may decide, which is only tested.
 
 **Proved of the records**
 
 These suppose that a record reads back as it was last written, and that a new slot is empty. That's
-proved of one record's bytes, but finding them again in the pages is only tested.
+proved of one record's bytes, but finding them again in the pages is only tested, as is reading back
+an area's list of holes.
 - Every command keeps the edges linked, from `create` on: each has another side, an edge that follows
   it and one that it follows. So the two sides of a stretch run between the same two markers, and a
-  walk from any edge stays with one area and returns to its start. That an area has just one loop,
-  and that its record and its markers' records lead to the right edges, is only tested.
-- `insert` plans the outline of every area that it changes, and `divide` changes only its two parts.
-  That `insert` keeps the other corners, and that `join` leaves other areas alone, is only tested.
-- `move` puts the marker where it was asked to and changes nothing else. It plans the outline of
+  walk from any edge stays with one area and returns to its start. That holds for a hole's loop too.
+  That an area lists every loop that it has, and that markers' records lead to the right edges, is
+  only tested.
+- `insert` plans an outline for every area that it changes, and `enclose` and `divide` change only
+  their two parts. That `insert` keeps the other corners, and that `join` leaves other areas alone,
+  is only tested. In an area with holes, so is the direction that a bent or moved loop has to keep.
+- `move` puts the marker where it was asked to and changes nothing else. It plans an outline for
   every area that it changes, and those are the outlines that result. This supposes that turning
   around the marker passes each of its areas exactly once, which is only tested.
 
@@ -107,21 +147,25 @@ proved of one record's bytes, but finding them again in the pages is only tested
   remove the journal until the pages are synced.
 
 **Checked as it runs**
-- Before an edit that changes links is saved, each area that it rewired is walked back to its start
-  and compared with the plan. The claims that `insert` saves its planned outlines, and that the new
-  sizes which `divide` and `join` work out are those on the map, rest on this check.
-- `join` checks that both areas have the same line, and the proof of its links rests on that.
+- Before an edit that changes links is saved, every loop of each area that it rewired is walked back
+  to its start and compared with the plan. The claims that `insert` saves its planned outlines, and
+  that the new sizes which `enclose`, `divide` and `join` work out are those on the map, rest on this
+  check. So does the claim that each part has some land left beside its holes.
+- `join` checks that both areas have the same lines, and the proof of its size rests on that. The
+  proof of its links rests on a check that each line has one area on both sides before it's removed.
 - Every page is compared with its own checksum and with the index as it's read, and every link is
   checked as it's walked. A checksum has 32 bits, so about one bad page in four billion would pass.
 
 **Only tested**
 - Which edits are accepted, and what's printed. Random surveys are compared with a plain model that
-  looks for crossings in the whole map. Some draw lines of over 100 stretches, out to the largest
+  looks for crossings in the whole map. Some make, divide and join enclaves, and look for land with
+  no owner or two. Some draw lines of over 100 stretches, among over 100 holes and out to the largest
   coordinates.
+- That each command on an area with 3,000 holes takes under a second of processor time.
 - The faster search, against comparing every pair, with exact touches and near misses across the
   whole plane.
-- That damage is reported: changed bytes, wrong links, an old page, a journal from another state or
-  another map, and files that mix the pages of two states.
+- That damage is reported: changed bytes, wrong links, a hole that's lost or out of place, an old
+  page, a journal from another state or another map, and files that mix the pages of two states.
 - That an edit is whole or absent after a kill, a power cut or a disk failure. Each is simulated at
   every file operation. The built program is also killed for real, at each stage of a commit and of
   a recovery, and that test fails unless the kills land there.
