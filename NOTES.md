@@ -16,10 +16,14 @@ None.
 7. Every piece of land belongs to exactly one area. An area has one outer loop, and an inner loop for
    each hole. Its loops never touch, and each hole lies inside the outer loop and in no other hole.
 8. The territory is one piece, and nothing adds land beside it.
+9. Removing a marker changes only the two areas beside it, and what one loses the other gains. Every
+   other marker keeps its number and its place.
 
 ## Other rules
-- An insert or a move is judged by where the border ends up, and not by the way there. It may
-  shift land between areas, but can't turn a loop inside out, or carry a border past a hole.
+- An insert, a move or a removal is judged by where the border ends up, and not by the way there. It
+  may shift land between areas, but can't turn a loop inside out, or carry a border past a hole. So a
+  corner that has an enclave in it can't be cut off.
+- A marker can't be removed if that would leave either side's loop with only two corners.
 - A ring that `enclose` draws lies wholly on the area's own land. Holes inside it go to the new area.
 - A dividing line starts and ends at two different markers that the area already has. To start in
   the middle of a stretch, insert a marker there first.
