@@ -13,7 +13,8 @@ pub type Command =
   // start a map with one area, from these corners or standard input's
   | create(corners: List<Point>)
   | insert(from: MarkerId, to: MarkerId, points: Points)  // add markers between two adjacent ones
-  | move(marker: MarkerId, point: Point)                  // move a marker
+  | move(marker: MarkerId, point: Point)  // move a marker
+  | remove(marker: MarkerId)  // take out a marker where two stretches meet
   // divide an area along a line, or two with `and FROM TO [BENDS...]`
   | divide(area: AreaId, from: MarkerId, to: MarkerId, bends: Words)
   | enclose(area: AreaId, corners: List<Point>)  // make an enclave of the land inside a ring
@@ -67,9 +68,9 @@ fn bends_of(words: [Word]) -> List<Point>? {
 pub Command is cli.Cli
 
 pub table access(command: Command) -> Access {
-  :create(_) or :insert(_, _, _) or :move(_, _) or :batch => :read_write
-  :divide(_, _, _, _) or :enclose(_, _) or :join(_, _)    => :read_write
-  :outline(_) or :neighbors(_) or :areas or :check        => :read_only
+  :create(_) or :insert(_, _, _) or :move(_, _) or :remove(_)    => :read_write
+  :divide(_, _, _, _) or :enclose(_, _) or :join(_, _) or :batch => :read_write
+  :outline(_) or :neighbors(_) or :areas or :check               => :read_only
 }
 
 // Returns the lines to print, as `run` does.
@@ -95,6 +96,7 @@ pub fn run(edit store: Store, command: Command) -> Text {
     :move(marker, point) => {
       "moved marker {marker} from {edits.move(edit store, marker, point)} to {point}\n"
     }
+    :remove(marker) => "removed marker {marker} at {edits.remove(edit store, marker)}\n"
     :divide(area, from, to, words) => {
       (bends, second) = split_lines(words) else panic("Words are in that form")
       reports.division(match second {

@@ -18,6 +18,7 @@ import ./wiring { Gap, changes_only, is_gap_at, is_open_at }
 // An edit that names the wrong markers or areas. For a bad shape, see `outlines.Flaw`.
 pub type Refusal =
   | no_stretch(MarkerId, MarkerId)
+  | junction(MarkerId, Int)
   | not_on_border(MarkerId, AreaId)
   | same_marker
   | different_loops(MarkerId, MarkerId)
@@ -31,6 +32,8 @@ pub Refusal is Shown {
     match self {
       :no_stretch(from, to) =>
         "no stretch of border runs straight from marker {from} to marker {to}"
+      :junction(marker, count) =>
+        "{count} stretches meet at marker {marker}, and it can only be removed where two do"
       :not_on_border(marker, area) => "marker {marker} isn't on the border of area {area}"
       :same_marker => "a line needs two different markers for its ends"
       :different_loops(from, to) =>
@@ -244,6 +247,25 @@ pub fn move(edit store: Store, id: MarkerId, point: Point) -> Point {
   marker = store.marker(id)
   store.put_marker(id, Marker { ..marker, point })
   marker.point
+}
+
+// Takes out a marker, and runs one stretch between the two on either side. Returns where it was.
+pub fn remove(edit store: Store, id: MarkerId) -> Point {
+  claim if succeeds { keeps_links(old store, store) }
+
+  fan = rings.edges_from(edit store, id)
+  [ahead, back] = fan else fail Refusal.junction(id, fan.size)
+  (left, right) = (rings.walk(edit store, ahead), rings.walk(edit store, back))
+  if min(left.outline.size, right.outline.size) <= 3 { fail outlines.Flaw.too_few_corners }
+  left_plan = redraw(edit store, left, 1, [])
+  right_plan = redraw(edit store, right, 1, [])
+
+  wiring.bypass(edit store, ahead)
+  wiring.record(edit store, left.area, left_plan)
+  wiring.record(edit store, right.area, right_plan)
+  _ = confirm(edit store, left.area, left_plan)
+  _ = confirm(edit store, right.area, right_plan)
+  left.outline[0]
 }
 
 // Reads the rings of an area that may be divided or joined.

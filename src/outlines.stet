@@ -219,7 +219,7 @@ pub spec fn is_redrawn(outline: [Point], bends: [Point], is_clockwise: Bool) -> 
     and if is_clockwise { shoelace(outline) < 0 } else { shoelace(outline) > 0 }
 }
 
-// Plans a loop's outline after an insert or a move. `kept` is the part that stays as it is.
+// Plans a loop's outline after an insert, a move or a removal. `kept` is the part that stays.
 pub fn redraw(kept: [Point], bends: [Point], is_clockwise: Bool) -> List<Point> {
   require kept.size >= 2
   claim if succeeds { result == kept + bends and corners_differ(result, kept.size) }

@@ -85,8 +85,8 @@ pub fn place_ring(loops: [Loop], corners: [Point]) {
   }
 }
 
-// Checks the loop that an insert or a move would leave, whose new line is `stops`, against the
-// area's others. An outer loop has to surround them all, and a hole none of them.
+// Checks the loop that an insert, a move or a removal would leave, whose new line is `stops`,
+// against the area's others. An outer loop has to surround them all, and a hole none of them.
 pub fn place_loop(outline: [Point], stops: [Point], is_outer: Bool, others: [Loop]) {
   require stops.size >= 2
   claim if succeeds { is_clear_of(stops, others) }

@@ -351,6 +351,17 @@ pub fn record(edit store: Store, area: AreaId, loops: [Loop]) {
   store.put_holes(area, loops[1..].map(hole => hole.start))
 }
 
+// Removes a stretch and the marker that it leaves. The only other stretch there runs on to its end.
+pub fn bypass(edit store: Store, id: EdgeId) {
+  (edge, twin) = (store.edge(id), store.edge(id.twin()))
+  store.remove_stretch(id)
+  store.put_edge(twin.next, Edge { ..store.edge(twin.next), origin: twin.origin })
+  link(edit store, edge.previous, edge.next)
+  link(edit store, twin.previous, twin.next)
+  anchor(edit store, twin.next)
+  store.remove_marker(edge.origin)
+}
+
 // Removes a line that has one area on both sides, from the edge `first` to the next junction, with
 // the markers along it. A line that's a whole loop has no junction, and loses every marker.
 pub fn remove_line(edit store: Store, first: EdgeId) {
