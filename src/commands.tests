@@ -36,13 +36,14 @@ fn any_edit(edit rng: Rng, before: Model) -> (Text, Model?) {
   other = if rng.chance(0.9) { pick(edit rng, markers) } else { rng.below(before.next_marker + 1) }
   bends = List.filled_by(rng.below(3), _ => any_spot(edit rng))
   spot = any_spot(edit rng)
-  match rng.below(10) {
+  match rng.below(12) {
     0 | 1 => {
       to = if rng.chance(0.7) { markers[(index + 1) % markers.size] } else { other }
       ("insert {from} {to} {spots_text(bends + [spot])}", before.insert(from, to, bends + [spot]))
     }
     2..=4 => ("move {other} {spots_text([spot])}", before.move(other, spot))
     5..=8 => division(before, area, [Line { from, to: other, spots: bends }])
+    9 | 10 => ("remove {other}", before.remove(other))
     else => {
       absorbed = if rng.chance(0.9) {
         pick(edit rng, before.areas.keys())
@@ -121,7 +122,7 @@ test "random edits agree with a plain model, and no land ever has two owners" {
   _ = store.commit()
 
   var expected = Model.new(corners.map(corner => Spot { x: corner.x, y: corner.y }))
-  for _ in 0..600 {
+  for _ in 0..720 {
     (line, after) = any_edit(edit rng, expected)
     expect (line, is_accepted(line)) == (line, after is not none)
     expected = after else continue
@@ -130,7 +131,7 @@ test "random edits agree with a plain model, and no land ever has two owners" {
     for _ in 0..10 { expect expected.owners(any_spot(edit rng)).size <= 1 }
   }
 
-  expect accepted == Set.of(["insert", "move", "divide", "join"])
+  expect accepted == Set.of(["insert", "move", "remove", "divide", "join"])
 }
 
 fn spots_near(edit rng: Rng, center: Spot, reach: Int, count: Int) -> List<Spot> {
@@ -287,6 +288,51 @@ test "random edits of enclaves agree with a plain model, and all land has just o
     "move",
     "move strands a hole",
   ]
+}
+
+// Names the border that a marker is on, where just two stretches meet.
+fn border_at(map: Model, marker: Int) -> Text {
+  loops = map.areas.values().flat_map(each => each).filter(markers => markers.has(marker))
+  if loops.size == 1 { return "outside" }
+  if loops.any(markers => map.doubled_size(markers) < 0) { "hole" } else { "line" }
+}
+
+test "random removals among enclaves agree with a plain model, and all land has just one owner" {
+  set_time_limit(120s)
+  var rng = random.new(each(0..4)), kinds = Set<Text>()
+  corners = points("0,0 24,0 24,24 0,24")
+  for _ in 0..30 {
+    io.remove_tree("map")
+    create_in("map", "0,0 24,0 24,24 0,24")
+    var expected = Model.new(corners.map(corner => Spot { x: corner.x, y: corner.y }))
+    for turn in 0..150 {
+      marker = pick(edit rng, expected.spots.keys())
+      is_removal = turn >= 50 and rng.chance(0.3)
+      (line, after) = if is_removal {
+        ("remove {marker}", expected.remove(marker))
+      } else if turn == 0 {
+        bends = [6, 12, 18].flat_map(at => spots_near(edit rng, Spot { x: at, y: at }, 2, 1))
+        division(expected, 1, [Line { from: 1, to: 3, spots: bends }])
+      } else {
+        enclave_edit(edit rng, expected)
+      }
+
+      expect (line, is_accepted(line)) == (line, after is not none)
+      some(changed) = after else {
+        if is_removal and refusal_of(line) is some(:strands_hole(_)) { kinds.add("stranded") }
+        continue
+      }
+
+      if is_removal { kinds.add(border_at(expected, marker)) }
+      expected = changed
+      expect_same(expected)
+      for spot in spots_near(edit rng, Spot { x: 12, y: 12 }, 13, 10) {
+        expect expected.owners(spot).size == if expected.is_in_territory(spot) { 1 } else { 0 }
+      }
+    }
+  }
+
+  expect kinds == Set.of(["outside", "hole", "line", "stranded"])
 }
 
 // A point of a grid that's centered on the origin, with `unit` between its lines.

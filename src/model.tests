@@ -141,6 +141,20 @@ pub fn Model.move(take self, marker: Int, spot: Spot) -> Model? {
   @if_sensible()
 }
 
+// Drops a marker that's next to exactly two others from every loop that has it.
+pub fn Model.remove(take self, marker: Int) -> Model? {
+  edges = @areas.values().flat_map(loops => all_sides(loops))
+  ends = edges.filter(((a, b)) => a == marker or b == marker).map(((a, b)) => a + b - marker)
+  if Set.of(ends).size != 2 { return none }
+  for area in @areas.keys() {
+    edit loops = @areas.get(area) else panic("it was just listed")
+    for edit markers in loops { markers.retain(each => each != marker) }
+  }
+
+  @spots.retain((each, _) => each != marker)
+  @if_sensible()
+}
+
 // Shares an area's new loops between it and a new one. Each hole goes with the smallest outer loop
 // that holds it, and the part that has the side `kept` keeps the number.
 fn Model.split(take self, area: Int, loops: [List<Int>], kept: (Int, Int)) -> Model? {
