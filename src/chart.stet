@@ -68,6 +68,13 @@ pub spec fn keeps_points(before: Chart, now: Chart) -> Bool {
   }
 }
 
+// This marker was removed, and no other was added, moved or removed.
+pub spec fn loses_marker(before: Chart, now: Chart, gone: MarkerId) -> Bool {
+  every id: MarkerId {
+    now.point(id) == if id == gone { none } else { before.point(id) }
+  }
+}
+
 // Every area's records lead to the same edges as before.
 pub spec fn keeps_areas(before: Chart, now: Chart) -> Bool {
   identical(now.areas, before.areas) and identical(now.holes, before.holes)

@@ -1,10 +1,11 @@
 // The edits. Each one reads the rings that it will change, has `outlines` and `shapes` plan or
-// refuse their new shapes, rewires the records, and then walks the rings again to confirm that they
-// match the plan.
+// refuse their new shapes, and rewires the records. All but `move` and `remove` then walk the rings
+// again to confirm that they match the plan.
 part proofs/edits
 
 import ./chart {
-  Chart, Edges, is_fan, is_junction, is_linked, keeps_areas, keeps_border, keeps_points, start_of,
+  Chart, Edges, is_fan, is_junction, is_link, is_linked, keeps_areas, keeps_border, keeps_points,
+  loses_marker, next_of, start_of,
 }
 import ./geometry { Point }
 import ./outlines { shoelace, swept }
@@ -13,7 +14,7 @@ import ./records { AreaId, Edge, EdgeId, Marker, MarkerId, outside }
 import ./rings { Ring, is_border, is_ring }
 import ./shapes { Loop }
 import ./store { Store, keeps_links, only_read }
-import ./wiring { Gap, changes_only, is_gap_at, is_open_at }
+import ./wiring { Gap, changes_only, is_bypassed, is_gap_at, is_open_at }
 
 // An edit that names the wrong markers or areas. For a bad shape, see `outlines.Flaw`.
 pub type Refusal =
@@ -249,9 +250,46 @@ pub fn move(edit store: Store, id: MarkerId, point: Point) -> Point {
   marker.point
 }
 
+// `ring` was a loop that started at the marker. It now lacks that corner, and was checked that way.
+spec fn is_straightened(before: Chart, now: Chart, ring: Ring, id: MarkerId) -> Bool {
+  is_ring(before, ring)
+    and ring.steps[0].marker == id
+    and is_checked(before, ring.area, ring.outline[1..], [])
+    and any cut: Ring {
+      is_ring(now, cut) and cut.area == ring.area and cut.outline == ring.outline[1..]
+    }
+}
+
+// What a loop gains in size without its first corner.
+spec fn gain(ring: Ring) -> Int {
+  if ring.outline.size == 0 { 0 } else { shoelace(ring.outline[1..]) - shoelace(ring.outline) }
+}
+
+// Rule 9: only the areas of these two loops change, and what one loses the other gains.
+spec fn trades_corner(before: Chart, now: Chart, left: Ring, right: Ring, id: MarkerId) -> Bool {
+  left.area != right.area
+    and is_straightened(before, now, left, id)
+    and is_straightened(before, now, right, id)
+    and gain(left) + gain(right) == 0
+    and spares_others(before, now, left.area, right.area)
+}
+
 // Takes out a marker, and runs one stretch between the two on either side. Returns where it was.
+// It's proved to match its plan, since confirming that would make it twice as slow as a move.
 pub fn remove(edit store: Store, id: MarkerId) -> Point {
   claim if succeeds { keeps_links(old store, store) }
+  claim if succeeds and store.is_charted {
+    loses_marker(old store.chart, store.chart, id) and (old store.chart).point(id) == result
+  }
+
+  claim if succeeds
+      and store.is_charted
+      and is_linked(old store.chart.edges)
+      and is_junction(old store.chart.edges, id) {
+    any left: Ring {
+      any right: Ring { trades_corner(old store.chart, store.chart, left, right, id) }
+    }
+  }
 
   fan = rings.edges_from(edit store, id)
   [ahead, back] = fan else fail Refusal.junction(id, fan.size)
@@ -263,8 +301,16 @@ pub fn remove(edit store: Store, id: MarkerId) -> Point {
   wiring.bypass(edit store, ahead)
   wiring.record(edit store, left.area, left_plan)
   wiring.record(edit store, right.area, right_plan)
-  _ = confirm(edit store, left.area, left_plan)
-  _ = confirm(edit store, right.area, right_plan)
+  proof if store.is_charted and is_linked(old store.chart.edges) {
+    wiring.a_bypass_keeps_links(old store.chart.edges, store.chart.edges, ahead)
+  }
+
+  proof if store.is_charted
+      and is_linked(old store.chart.edges)
+      and is_junction(old store.chart.edges, id) {
+    a_removal_gives_its_plan(old store.chart, store.chart, left, right, id)
+  }
+
   left.outline[0]
 }
 

@@ -220,11 +220,18 @@ pub fn Ring.start_at_lowest_marker(edit self) {
 pub fn edges_from(edit store: Store, id: MarkerId) -> List<EdgeId> {
   claim only_read(old store, store)
   claim if succeeds and store.is_charted { is_fan(store.chart.edges, id, result) }
+  claim if succeeds and store.is_charted {
+    every i in 0..result.size {
+      next_of(store.chart.edges, result[i].twin()) == (result.get(i + 1) else result[0])
+        and (i == 0 or result[i] != result[0])
+    }
+  }
 
   marker = store.find_marker(id) else fail Unknown.marker(id)
   var edges = List<EdgeId>(), current = marker.edge
   loop {
     invariant if edges.is_empty() { current == marker.edge } else { edges[0] == marker.edge }
+    invariant every i in 0..edges.size { (edges.get(i + 1) else current) != marker.edge }
     invariant if store.is_charted {
       every i in 0..edges.size {
         next_of(store.chart.edges, edges[i].twin()) == (edges.get(i + 1) else current)

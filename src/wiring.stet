@@ -1,7 +1,7 @@
 // Changes the links between records. Nothing here looks at geometry: the edits have settled that.
 part proofs/wiring
 
-import ./chart { Chart, Edges, is_link, is_linked, keeps_areas, keeps_points }
+import ./chart { Chart, Edges, is_link, is_linked, keeps_areas, keeps_points, loses_marker }
 import ./geometry { Point }
 import ./pages { Damaged }
 import ./records { Area, AreaId, Edge, EdgeId, Marker, MarkerId, no_edge, no_marker }
@@ -351,8 +351,53 @@ pub fn record(edit store: Store, area: AreaId, loops: [Loop]) {
   store.put_holes(area, loops[1..].map(hole => hole.start))
 }
 
+// Just one other stretch meets this edge's, at the marker that it leaves.
+pub spec fn leaves_bend(edges: Edges, id: EdgeId) -> Bool {
+  edges.get(id) is some(edge) and edges.get(id.twin())?.next == edge.previous.twin()
+}
+
+// The stretch is gone, and the edges on either side of it are linked to each other.
+pub spec fn is_bypassed(before: Edges, now: Edges, id: EdgeId) -> Bool {
+  before.get(id) is some(edge)
+    and before.get(id.twin()) is some(twin)
+    and [edge.previous, edge.next, twin.previous, twin.next].all(each => now.has(each))
+    and every other: EdgeId {
+      now.get(other)
+        == if before.get(other) is some(was) and other != id and other != id.twin() {
+          some(Edge {
+            origin: if other == twin.next { twin.origin } else { was.origin },
+            area: was.area,
+            next: if other == twin.previous {
+              twin.next
+            } else if other == edge.previous {
+              edge.next
+            } else {
+              was.next
+            },
+            previous: if other == twin.next {
+              twin.previous
+            } else if other == edge.next {
+              edge.previous
+            } else {
+              was.previous
+            },
+          })
+        } else {
+          none
+        }
+    }
+}
+
 // Removes a stretch and the marker that it leaves. The only other stretch there runs on to its end.
 pub fn bypass(edit store: Store, id: EdgeId) {
+  claim if succeeds and store.is_charted {
+    old store.is_charted
+      and is_bypassed(old store.chart.edges, store.chart.edges, id)
+      and keeps_areas(old store.chart, store.chart)
+      and (old store.chart).edges.get(id) is some(edge)
+      and loses_marker(old store.chart, store.chart, edge.origin)
+  }
+
   (edge, twin) = (store.edge(id), store.edge(id.twin()))
   store.remove_stretch(id)
   store.put_edge(twin.next, Edge { ..store.edge(twin.next), origin: twin.origin })

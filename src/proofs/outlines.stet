@@ -112,3 +112,12 @@ proof fn both_parts_add_up(near: Cut, far: Cut, out: [Point], back: [Point]) {
   along_backward(near.outline[0], out, far.outline[0])
   along_backward(far.outline[far.end], back, near.outline[near.end])
 }
+
+// Without its first corner, a loop loses the triangle that it made with the two beside it.
+pub proof fn cutting_a_corner(outline: [Point]) {
+  require outline.size >= 2
+  claim shoelace(outline) - shoelace(outline[1..])
+    == geometry.turn(outline[outline.size - 1], outline[0], outline[1])
+
+  swept_joins(outline[..1], outline[1..])
+}

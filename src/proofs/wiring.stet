@@ -221,3 +221,10 @@ proof fn a_loose_end_comes_away(edges: Edges, id: EdgeId, edge: Edge, twin: Edge
     loose_ends_are_tied(rest, tied, [twin.previous], [edge.next])
   }
 }
+
+pub proof fn a_bypass_keeps_links(before: Edges, now: Edges, id: EdgeId) {
+  require is_linked(before), leaves_bend(before, id), is_bypassed(before, now, id)
+  claim is_linked(now)
+
+  prove every other: EdgeId { other.twin().twin() == other and other.twin() != other }
+}
