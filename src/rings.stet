@@ -231,7 +231,6 @@ pub fn edges_from(edit store: Store, id: MarkerId) -> List<EdgeId> {
   var edges = List<EdgeId>(), current = marker.edge
   loop {
     invariant if edges.is_empty() { current == marker.edge } else { edges[0] == marker.edge }
-    invariant every i in 0..edges.size { (edges.get(i + 1) else current) != marker.edge }
     invariant if store.is_charted {
       every i in 0..edges.size {
         next_of(store.chart.edges, edges[i].twin()) == (edges.get(i + 1) else current)

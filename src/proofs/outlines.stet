@@ -110,6 +110,8 @@ proof fn both_parts_add_up(near: Cut, far: Cut, out: [Point], back: [Point]) {
   two_lines_close(far.outline[..far.end + 1], back, near_rest, out)
   two_lines_close(near.outline[..near.end + 1], back.reversed(), far_rest, out.reversed())
   along_backward(near.outline[0], out, far.outline[0])
+
+  // The second line cancels too.
   along_backward(far.outline[far.end], back, near.outline[near.end])
 }
 
@@ -118,6 +120,4 @@ pub proof fn cutting_a_corner(outline: [Point]) {
   require outline.size >= 2
   claim shoelace(outline) - shoelace(outline[1..])
     == geometry.turn(outline[outline.size - 1], outline[0], outline[1])
-
-  swept_joins(outline[..1], outline[1..])
 }
