@@ -47,6 +47,12 @@ expect_last 'marker 12002 at 60,59990' valley outline 1
 [ "$(grep -c '^hole$' out)" = 3000 ]
 expect_last 'sound: 112006 markers, 112006 stretches, 3001 areas' valley check
 
+expect_last 'removed marker 112006 at 55,10' valley remove 112006
+expect_last 'removed marker 12001 at 50,59990' valley remove 12001
+expect_last 'removed marker 12006 at 1000,-3' valley remove 12006
+expect_last 'area 1 along markers 12002 12003 12004 12002' valley neighbors 3001
+expect_last 'sound: 112003 markers, 112003 stretches, 3001 areas' valley check
+
 # Two districts have 3,000 towns of size 2 along their line, so joining them removes 3,001 lines.
 "$PROGRAM" pair create 0,0 100,-100 20000,0 100,100 > out
 awk 'BEGIN {

@@ -7,7 +7,7 @@ set -eu
 awk 'BEGIN { print "0,0 50000,0"; for (i = 50000; i >= 0; i--) print i "," 1000 + i % 2 }' |
   "$PROGRAM" start create > out
 printf 'insert 1 2 25000,0\ndivide 1 50004 25003 24000,500\nmove 50005 26000,500\n' > survey
-printf 'enclose 1 100,100 200,100 100,200\nenclose 1 50,50 900,50 50,900\n' >> survey
+printf 'enclose 1 100,100 200,100 100,200\nenclose 1 50,50 900,50 50,900\nremove 40000\n' >> survey
 printf 'check\nareas\noutline 1\nneighbors 1\n' > reads
 
 "$PROGRAM" start batch < reads > before

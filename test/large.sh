@@ -27,6 +27,9 @@ expect_last 'area 1 along markers 500003 1000004' comb neighbors 2
 "$PROGRAM" comb areas | diff before -
 expect_last 'marker 1000003 at 0,1000000' comb outline 1
 expect_last 'sound: 1000004 markers, 1000004 stretches, 1 area' comb check
+expect_last 'inserted marker 1000005' comb insert 1 1000004 -20,750000
+expect_last 'removed marker 1000005 at -20,750000' comb remove 1000005
+"$PROGRAM" comb areas | diff before -
 
 # A square of 300 by 300, which one batch cuts into strips and then into cells.
 awk -v n=300 '
@@ -49,6 +52,8 @@ expect_last 'divided area 1 (size 2) into area 1 (size 1) and area 90000 (size 1
 expect_last 'total size 90000' grid areas
 [ "$(grep -c ' size 1$' out)" = 90000 ]
 expect_last 'sound: 90601 markers, 180600 stretches, 90000 areas' grid check
+expect_last 'removed marker 1 at 0,0' grid remove 1
+expect_last 'total size 89999.5' grid areas
 
 # One page is put back as it was, far enough into the file to be in a later branch of the index.
 cp comb/pages earlier
