@@ -41,6 +41,8 @@ $ boundary valley divide 1 1 7 and 4 9
 divided area 1 (size 98) into area 1 (size 27) and area 4 (size 71)
 $ boundary valley check
 sound: 8 markers, 10 stretches, 3 areas
+$ boundary valley remove 5
+removed marker 5 at 5,0
 ```
 
 | After `boundary MAP` | What it does |
@@ -48,6 +50,7 @@ sound: 8 markers, 10 stretches, 3 areas
 | `create [X,Y ...]` | Starts a map with one area. With no corners, it reads them from standard input |
 | `insert FROM TO X,Y ...` | Reroutes the stretch between two adjacent markers through new ones |
 | `move MARKER X,Y` | Moves a marker, and every stretch that ends there |
+| `remove MARKER` | Takes out a marker where just two stretches meet, and runs one straight stretch between the markers on either side. Any corner that's cut off passes to the area beyond it |
 | `divide AREA FROM TO [X,Y ...]` | Draws a line between two markers on the same loop, through any bends. The part on its left keeps the area's number |
 | `divide AREA FROM TO [X,Y ...] and FROM TO [X,Y ...]` | Draws two lines between the same two loops, so that both parts reach a hole. The part on the first line's left keeps the number |
 | `enclose AREA X,Y ...` | Draws a ring through three or more new markers, and makes a new area of the land inside it |
@@ -119,8 +122,8 @@ inside another if a ray from its first corner meets an odd number of the other's
 - A ring starts inside the area's outer loop, and in none of its holes.
 - When the holes are shared out between two parts, none is lost or goes to both.
 - In an area with fewer than 100 holes, each goes to the part that it lies in. An outer loop that's
-  bent or moved still has every hole inside it, and such a hole has no other loop inside it. With more
-  holes the faster search may decide, which is only tested.
+  bent, moved or straightened still has every hole inside it, and such a hole has no other loop inside
+  it. With more holes the faster search may decide, which is only tested.
 
 **Proved of the records**
 
@@ -134,10 +137,14 @@ an area's list of holes.
   only tested.
 - `insert` plans an outline for every area that it changes, and `enclose` and `divide` change only
   their two parts. That `insert` keeps the other corners, and that `join` leaves other areas alone,
-  is only tested. In an area with holes, so is the direction that a bent or moved loop has to keep.
+  is only tested. In an area with holes, so is the direction that a changed loop has to keep.
 - `move` puts the marker where it was asked to and changes nothing else. It plans an outline for
   every area that it changes, and those are the outlines that result. This supposes that turning
   around the marker passes each of its areas exactly once, which is only tested.
+- `remove` takes out its marker, and every other keeps its number and its place. With the same
+  supposition as `move`, only the two areas beside it change. Each has a loop that loses just that
+  corner, as planned, and what one of those loops loses in size the other gains. That the areas'
+  records still lead to all their loops, and that the number isn't given out again, is only tested.
 
 **Proved of saving**
 - A run saves at most once, and only after all of its commands have succeeded. An edit only
@@ -147,10 +154,10 @@ an area's list of holes.
   remove the journal until the pages are synced.
 
 **Checked as it runs**
-- Before an edit that changes links is saved, every loop of each area that it rewired is walked back
-  to its start and compared with the plan. The claims that `insert` saves its planned outlines, and
-  that the new sizes which `enclose`, `divide` and `join` work out are those on the map, rest on this
-  check. So does the claim that each part has some land left beside its holes.
+- Before any edit but `move` or `remove` is saved, every loop of each area that it rewired is walked
+  back to its start and compared with the plan. The claims that `insert` saves its planned outlines,
+  and that the new sizes which `enclose`, `divide` and `join` work out are those on the map, rest on
+  this check. So does the claim that each part has some land left beside its holes.
 - `join` checks that both areas have the same lines, and the proof of its size rests on that. The
   proof of its links rests on a check that each line has one area on both sides before it's removed.
 - Every page is compared with its own checksum and with the index as it's read, and every link is
@@ -158,9 +165,9 @@ an area's list of holes.
 
 **Only tested**
 - Which edits are accepted, and what's printed. Random surveys are compared with a plain model that
-  looks for crossings in the whole map. Some make, divide and join enclaves, and look for land with
-  no owner or two. Some draw lines of over 100 stretches, among over 100 holes and out to the largest
-  coordinates.
+  looks for crossings in the whole map. Some make, divide and join enclaves or remove markers among
+  them, and look for land with no owner or two. Some draw lines of over 100 stretches, among over 100
+  holes and out to the largest coordinates.
 - That each command on an area with 3,000 holes takes under a second of processor time.
 - The faster search, against comparing every pair, with exact touches and near misses across the
   whole plane.
