@@ -100,51 +100,53 @@ it has read in memory, and used 100 to 220 MB at that size.
 An edit first *plans* each outline that it would leave, which means working it out and checking it.
 The proofs are about edits that are accepted. None says that a good edit will be.
 
-**Proved of the shapes**
+**Proved of the sizes**
 - The two sizes that `enclose` or `divide` works out add up exactly to the whole, with one line or
   two. The size that `join` works out is the sum of its two parts, however many lines they share.
-  Sizes follow the surveyor's formula, whichever corner it starts from, and leave out the holes.
+- Sizes follow the surveyor's formula, whichever corner it starts from, and leave out the holes.
+
+**Proved of the checks on a new line**
+
+These say what each check catches when it's run. That an edit runs them, on the right line and the
+right loops, is only tested, except where the next list says that it plans its outlines. So is the
+step from these checks to a whole map with no crossing, in which all land has exactly one owner.
+- Two stretches count as crossing if they share any point, unless it ends both.
+- No new marker is put on another marker of the same area.
+- A new line of at most 100 stretches crosses neither its own loop nor the area's other loops. When
+  `divide` draws two lines, the 100 counts both, and a piece of the loop between them.
+- A line of that length that's clear of the other loops is never refused for touching them.
 - Dividing an outer loop leaves two loops whose sizes are both positive.
-- The test for a crossing catches any two stretches that share a point, unless it ends both.
-- When an outline is planned, no new marker is put on another of that outline's markers. If the new
-  line has at most 100 stretches, none of them crosses another stretch of that outline. Longer lines
-  go through a faster search, which is only tested. So is the step from each changed outline being
-  sound to the whole map having no crossing. With two lines, the 100 counts both of them and a piece
-  of the loop between them.
-
-**Proved of the holes**
-
-These are about the checks that an edit calls. That it gives them the right line and the right loops
-is only tested, and so is the step from there to all land having exactly one owner. A loop counts as
-inside another if a ray from its first corner meets an odd number of the other's sides.
-- No new marker is put on a marker of the area's other loops. If the new line has at most 100
-  stretches, it crosses none of those loops, and this check refuses no line that's clear of them.
 - A ring starts inside the area's outer loop, and in none of its holes.
-- When the holes are shared out between two parts, none is lost or goes to both.
-- In an area with fewer than 100 holes, each goes to the part that it lies in. An outer loop that's
-  bent, moved or straightened still has every hole inside it, and such a hole has no other loop inside
-  it. With more holes the faster search may decide, which is only tested.
+- When an area is divided, no hole is lost or goes to both parts. If it has fewer than 100 holes, each
+  goes to the part that it lies in.
+- After an insert, a move or a removal in an area with fewer than 100 holes, a changed outer loop
+  still surrounds every hole, and a changed hole surrounds no other loop.
+
+Longer lines and more holes go through a faster search, which is only tested. A loop counts as inside
+another if a ray from its first corner meets an odd number of the other's sides. The counting is
+proved, but telling whether a ray meets a side is only tested.
 
 **Proved of the records**
 
-These suppose that a record reads back as it was last written, and that a new slot is empty. That's
-proved of one record's bytes, but finding them again in the pages is only tested, as is reading back
-an area's list of holes.
+These suppose that a record reads back as it was last written, and that a new slot is empty. One
+record's bytes are proved to read back, but finding them again in the pages is only tested.
 - Every command keeps the edges linked, from `create` on: each has another side, an edge that follows
   it and one that it follows. So the two sides of a stretch run between the same two markers, and a
   walk from any edge stays with one area and returns to its start. That holds for a hole's loop too.
-  That an area lists every loop that it has, and that markers' records lead to the right edges, is
-  only tested.
-- `insert` plans an outline for every area that it changes, and `enclose` and `divide` change only
-  their two parts. That `insert` keeps the other corners, and that `join` leaves other areas alone,
-  is only tested. In an area with holes, so is the direction that a changed loop has to keep.
-- `move` puts the marker where it was asked to and changes nothing else. It plans an outline for
-  every area that it changes, and those are the outlines that result. This supposes that turning
-  around the marker passes each of its areas exactly once, which is only tested.
-- `remove` takes out its marker, and every other keeps its number and its place. With the same
-  supposition as `move`, only the two areas beside it change. Each has a loop that loses just that
-  corner, as planned, and what one of those loops loses in size the other gains. That the areas'
-  records still lead to all their loops, and that the number isn't given out again, is only tested.
+- `insert`, `move` and `remove` plan an outline for every area that they change, and that outline is
+  the one that results. This covers the checks within that loop, and not those against other loops.
+- `move` puts the marker where it was asked to and changes nothing else.
+- `remove` takes out its marker, and every other keeps its number and its place. Only the two areas
+  beside it change. Each has a loop that loses just that corner, and what one of those loops loses in
+  size the other gains.
+- `enclose` and `divide` change only their two parts.
+
+What's proved of the areas that `move` and `remove` change also supposes that turning around a marker
+passes each of its areas exactly once. That's only tested, and so are these:
+- An area's records list every loop that it has, and a marker's record leads to the right edge.
+- No number of a marker or an area is given out twice.
+- `insert` keeps the other corners, and `join` leaves other areas alone.
+- In an area with holes, a changed loop keeps its direction.
 
 **Proved of saving**
 - A run saves at most once, and only after all of its commands have succeeded. An edit only
@@ -164,10 +166,10 @@ an area's list of holes.
   checked as it's walked. A checksum has 32 bits, so about one bad page in four billion would pass.
 
 **Only tested**
-- Which edits are accepted, and what's printed. Random surveys are compared with a plain model that
-  looks for crossings in the whole map. Some make, divide and join enclaves or remove markers among
-  them, and look for land with no owner or two. Some draw lines of over 100 stretches, among over 100
-  holes and out to the largest coordinates.
+- How commands are read, which edits are accepted, and what's printed. Random surveys are compared
+  with a plain model that looks for crossings in the whole map. Some make, divide and join enclaves or
+  remove markers among them, and look for land with no owner or two. Some draw lines of over 100
+  stretches, among over 100 holes and out to the largest coordinates.
 - That each command on an area with 3,000 holes takes under a second of processor time.
 - The faster search, against comparing every pair, with exact touches and near misses across the
   whole plane.
