@@ -76,7 +76,8 @@ copy of `pages`, and needs room for that.
 
 To back a map up, copy the whole folder while no edit is running. Don't use hard links, since `pages`
 is changed in place. To restore it, replace the whole folder. If you put back only `pages`, remove any
-`journal` that's there, or the map is reported as damaged.
+`journal` that's there. Otherwise the map is reported as damaged or, if the backup is from just before
+the journal's edit, that edit comes back with no warning.
 
 An edit reads only the areas that it changes, and takes time in proportion to their outlines, holes
 included. That's a few milliseconds for small areas in a map of 90,000, about 10 for one with 5,000
