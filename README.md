@@ -108,9 +108,9 @@ The proofs are about edits that are accepted. None says that a good edit will be
 
 **Proved of the checks on a new line**
 
-These say what each check catches when it's run. That an edit runs them, on the right line and the
-right loops, is only tested, except where the next list says that it plans its outlines. So is the
-step from these checks to a whole map with no crossing, in which all land has exactly one owner.
+These say what each check catches when it's run. `insert`, `move` and `remove` are proved to check a
+changed loop against itself. That the edits run the other checks, on the right line and loops, is
+only tested. So is the step from there to a whole map with no crossing and one owner for all land.
 - Two stretches count as crossing if they share any point, unless it ends both.
 - No new marker is put on another marker of the same area.
 - A new line of at most 100 stretches crosses neither its own loop nor the area's other loops. When
@@ -135,7 +135,7 @@ record's bytes are proved to read back, but finding them again in the pages is o
   it and one that it follows. So the two sides of a stretch run between the same two markers, and a
   walk from any edge stays with one area and returns to its start. That holds for a hole's loop too.
 - `insert`, `move` and `remove` plan an outline for every area that they change, and that outline is
-  the one that results. This covers the checks within that loop, and not those against other loops.
+  the one that results.
 - `move` puts the marker where it was asked to and changes nothing else.
 - `remove` takes out its marker, and every other keeps its number and its place. Only the two areas
   beside it change. Each has a loop that loses just that corner, and what one of those loops loses in
