@@ -1,5 +1,77 @@
 # Reviews
 
+## 2027-01-07, of 261463a
+
+This looked where the review below didn't. **It found one bug.** It takes a misplaced or stale file
+as well as particular edits, and none of the runs with just edits and kills went wrong.
+
+### The bug: some files from another state of the map pass as sound, and a saved edit is lost
+Two copies of a map that have had different edits can have the same header, byte for byte. README.md
+puts a bad page's chance of passing at one in four billion. But on an irregular map of 1,000 corners,
+4,000 different moves by one unit were each made in a copy. 2,425 of them gave the same header as
+another, which is one pair in 4,500. Of 1,001 removals, none did.
+
+**A journal from a copy replaces a saved edit.**
+
+```sh
+awk 'BEGIN { print "0,0 10000,0"; for (i = 1000; i >= 0; i--) print 10 * i ",1000" }' |
+  boundary a create
+cp -r a b
+boundary a move 10 9930,1500
+boundary b move 349 6540,1500
+printf 'move 11 9920,1001\nmove 351 6520,1001\n' |
+  strace -f -o /dev/null -e inject=unlinkat:signal=KILL boundary a batch  # Leaves a journal.
+cp a/journal b
+boundary b check
+boundary b outline 1
+```
+
+- Right answer: exit code 3. NOTES.md says "A page or a journal from another state of the map is
+  damage", and rules 5 and 6 apply. Unlike point 3 below, the header isn't damaged.
+- What it did: `check` said sound. Marker 349 was back at 6540,1000, and marker 10 was at 9930,1500,
+  where only `a` had put it. The next edit made that permanent, with no warning.
+- With `move 350 6530,1500` in `b`, the journal is reported as it should be.
+
+**Old pages leave part of a batch, with no second copy in use.** Create the same shape with `2000000`
+for `10000` and `i = 200000`, and keep a copy of `pages`. Run the batch `move 10 1999930,1500`,
+`move 349 1996540,1500`, `move 200000 30,1500`. Then put back the 4 KB pages 1, 4 and 3074, counting
+from 0, as a disk that lost those writes would.
+
+- Right answer: exit code 3, since README.md says that "a page from before an edit is reported as
+  damage".
+- What it did: `check` said sound, and only the third move was there. `areas` printed 2000005000,
+  where the map had 2000000000 before the batch and 2000015000 after it.
+- With `move 350 1996530,1500` as the second line, the damage is reported.
+
+**A restore during an edit goes unnoticed.** Make `a` and `b` as above, up to their first moves. Start
+`boundary a move 900 1030,1001`, hold it at its fifth `pread64`, and rename `b/pages` to `a/pages`.
+
+- Right answer: exit code 4, with the pages left alone (NOTES.md), as it is after `move 350` in `b`.
+- What it did: it wrote into the restored pages and exited with 0. `check` then reported damage.
+
+### What else was tried
+All of it ran on the built program, and gave the right answers.
+- Maps of 17 and 50 million corners, with up to 3.2 GB of pages, read and recovered from a left
+  journal of up to 2.2 GB. The slowest command was `check`, at 47 seconds.
+- 60,000 areas at one marker, 100,000 enclaves one inside another, and an area with 204,800 holes.
+  Single edits took 0.62 seconds at most. Batches of a million small edits took about 5.
+- Waits of 400 seconds for input, for the lock and for a reader of the output, and of 130 seconds for
+  each sync.
+- Real limits on file size and open files, signals while a batch is being read, and 40 creates of one
+  map at once. The hidden files that killed saves left were gone after the next edit.
+- Input from a terminal, a socket that's reset and a pipe that doesn't block. Maps named `help` or
+  `check`, names that aren't UTF-8, and `--` or `--help` among the operands.
+- Four earlier versions on this one's maps. The three without enclaves reported damage and changed
+  nothing, and the one from before `remove` read and edited them.
+
+### For the owner to decide
+The six points below still stand. These two are new:
+1. **Another map's journal is trusted if an early version left it** (NOTES.md). With one from
+   698de1b, a square of size 100 printed the other map's 600, and `check` said sound. This matters
+   only while such versions or their journals are still around.
+2. **`create` refuses input that starts with a byte-order mark,** as some editors save it, though
+   `batch` accepts one. The mark can't be seen in the message, which reads `"0,0" isn't a point`.
+
 ## 2027-01-07, of 045e673
 
 **No bug was found in the program.** One sentence of README.md promised too much, which is the first
