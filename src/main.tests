@@ -141,6 +141,39 @@ test "a journal from a copy of the map is reported, and doesn't replace an edit"
   })
 }
 
+// Starts with 1,003 markers, of which 10 and 349 are at nearly the same place in their pages.
+fn with_ridge(scene: fn()) {
+  with_tool(() => {
+    north = List.filled_by(1001, i => "{10 * (1000 - i)},1000").join("\n")
+    expect output("create", input: "0,0 10000,0\n{north}")
+      == "created area 1 with markers 1 to 1003\n"
+    scene()
+  })
+}
+
+// Raises marker 10, and returns the pages of a copy in which marker 349 was raised instead.
+fn part_from_copy() -> List<u8> {
+  start = saved_pages()
+  _ = output("move 349 6540,1500")
+  of_copy = saved_pages()
+  scenarios.write_file("map/pages", start)
+  _ = output("move 10 9930,1500")
+  of_copy
+}
+
+test "a journal is reported in a copy that had a like edit on another page" with scenarios {
+  with_ridge(() => {
+    of_copy = part_from_copy()
+    _ = edit_only_journal("move 11 9920,1001")
+    _ = edit_only_journal("move 351 6520,1001")
+    scenarios.write_file("map/pages", of_copy)
+    expect run_command("map {each("areas", "check", "move 1 1,1")}") == CommandResult {
+      exit_code: 3,
+      stderr: "boundary: the map is damaged: the journal wasn't saved for these pages\n",
+    }
+  })
+}
+
 // Few enough that two histories often share a start, or the same length.
 const edits_to_draw: List<Text> = ["move 3 20,20", "move 3 5,6", "move 1 -1,-1", "move 3 10,10"]
 
@@ -1048,6 +1081,24 @@ test "whenever pages are restored, an edit starts from them or leaves them alone
     } else {
       expect result.exit_code == 0 and saved_pages() == edited_backup
     }
+  })
+}
+
+test "an edit leaves alone the pages of a copy that had a like edit" with scenarios {
+  with_ridge(() => {
+    of_copy = part_from_copy()
+    (result, was_reading) = sim.pause_at_file_operation(
+      20,
+      1m,
+      () => run_command("map move 900 1030,1001"),
+      _ => {
+        restore(:move, of_copy)
+        io.list_names("map") == ["pages"]
+      },
+    )
+
+    expect was_reading == true and result.exit_code == 4 and result.stdout == ""
+    expect saved_pages() == of_copy and not io.exists("map/journal")
   })
 }
 

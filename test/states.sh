@@ -1,0 +1,32 @@
+#!/bin/sh
+# Mixes the files of two states that differ by like edits, at nearly the same place in two pages.
+set -eu
+
+# Usage: expect_exit CODE COMMAND...
+expect_exit() {
+  expected=$1
+  shift
+  code=0
+  "$@" > out 2> err || code=$?
+  [ "$code" = "$expected" ] || { echo "$*: expected $expected, but got $code: $(cat out err)"; exit 1; }
+}
+
+awk 'BEGIN { print "0,0 2000000,0"; for (i = 200000; i >= 0; i--) print 10 * i ",1000" }' |
+  "$PROGRAM" ridge create > out
+cp ridge/pages earlier
+printf 'move 10 1999930,1500\nmove 349 1996540,1500\nmove 200000 30,1500\n' |
+  "$PROGRAM" ridge batch > out
+cp ridge/pages later
+
+# The first two moves are in pages 1 and 4. They're put back with each run of the index's pages.
+for first in $(seq 3072 3075); do
+  for last in $(seq "$first" 3075); do
+    cp later ridge/pages
+    for page in 1 4 $(seq "$first" "$last"); do
+      dd if=earlier of=ridge/pages bs=4096 skip="$page" seek="$page" count=1 conv=notrunc 2> out
+    done
+
+    expect_exit 3 "$PROGRAM" ridge check
+    expect_exit 3 "$PROGRAM" ridge areas
+  done
+done
