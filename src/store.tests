@@ -133,3 +133,37 @@ test "a hole that's in no list, or in two, is damage" {
   store.header.first_free_hole = each(no_hole, store.first_hole(AreaId(1)))
   expect store.check_holes(1) fails Damaged { .. }
 }
+
+// Every check for a stale file rests on this. There are some 18 million pairs of states here, so
+// one chance in four billion for each would still pass nearly every time.
+test "no two states of a map have the same header" {
+  set_time_limit(120s)
+  var store = Store.create("map"), rng = random.new(1)
+  count = 1500
+  for number in 1..=count { store.put_marker(store.new_marker(), sample(number)) }
+  _ = store.commit()
+  start = io.read("map/pages")
+
+  // A state is the markers that are moved, and the bit that changes in their places.
+  var states = Set<(List<Int>, Int)>()
+  for number in 1..=count {
+    for bit in [0, 1, 32] { states.add(([number], bit)) }
+    states.add((Set.of([number, rng.between(1, count)]).keys().sorted(), rng.below(64)))
+  }
+
+  var owners = Map<List<u8>, (List<Int>, Int)>()
+  for (numbers, bit) in states {
+    Fs.files["map/pages"] = start
+    var edited = Store.open("map", :read_write)
+    for number in numbers {
+      var marker = sample(number)
+      edit coordinate = if bit < 32 { marker.point.x } else { marker.point.y }
+      coordinate ^= i32.wrap(1 << (bit % 32))
+      edited.put_marker(MarkerId(u32(number)), marker)
+    }
+
+    _ = edited.commit()
+    header = io.read("map/pages")[..pages.page_size]
+    expect owners.get_or_insert(header, (numbers, bit)) == (numbers, bit)
+  }
+}
