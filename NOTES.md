@@ -53,6 +53,6 @@ None.
 - A journal is tied to the pages by their header. So it's taken on trust if that header is torn or
   missing, and one that an earlier version left is only checked for being older than the pages. Those
   versions report a journal that this one leaves as damaged.
-- A map that was saved before there was an index gets one at its next edit. The versions without an
-  index report a newer map as damaged.
-- The versions without enclaves report a map that this one has saved as damaged, even if it has none.
+- A map that an earlier version saved gets a new index at its next edit. That edit reads every page in
+  use, so damage anywhere in the map stops it. Until then, pages past the map's end are damage too.
+- Earlier versions report a map that this one has saved as damaged.

@@ -27,6 +27,7 @@ pub type Header {
   holes: Extents = Extents {},
   first_holes: Extents = Extents {},
   pub first_free_hole: HoleId = records.no_hole,
+  pub index_format: index.Format = :crcs,
 }
 
 Header is Bytes { is_saved = true }
@@ -46,6 +47,9 @@ pub fn Header.decode(page: [u8]) -> Header? {
   var at = 0
   bytes.try_decode_at<Header>(try page.strip_prefix(signature), edit at)
 }
+
+// It's false until this version has saved the map.
+pub fn Header.has_digests(self) -> Bool { @index_format is :digests }
 
 fn Header.extents(self, table: Table) -> edit Extents {
   match table {

@@ -16,6 +16,7 @@ pub type Pager {
   file_header: Payload?,
   journal: Journal,  // Until the commit, it's whatever an earlier run left behind.
   index: Entry? = none,
+  index_format: index.Format = :digests,
   unchanged: Map<PageNumber, Payload> = Map(),
   changed: Map<PageNumber, Payload> = Map(),
 }
@@ -46,9 +47,7 @@ fn open_pages(folder: io.Folder) -> io.File? {
 }
 
 fn read_journal(folder: io.Folder) -> Journal {
-  saved = folder.read("journal") catch io.Error { reason: :missing, .. } {
-    return Journal { pages: Map(), earlier_headers: some([]) }
-  }
+  saved = folder.read("journal") catch io.Error { reason: :missing, .. } { return Journal.new() }
 
   // A journal appears by a rename, so no crash can leave half of one.
   Journal.decode(saved) else fail Damaged { detail: "the journal can't be read" }
@@ -74,7 +73,10 @@ pub fn Pager.header_under_journal(self) -> Payload? {
 pub fn Pager.journal_fits(self, header: Payload) -> Bool { @journal.fits(header) }
 
 // Has each page that's loaded from now on compared with the index that starts at `top`.
-pub fn Pager.use_index(edit self, top: Entry) { @index = top }
+pub fn Pager.use_index(edit self, top: Entry, format: index.Format) {
+  @index = top
+  @index_format = format
+}
 
 // Lends a page to `decode`, and returns what that makes of it.
 pub fn Pager.read<T: Owned>(edit self, number: PageNumber, decode: fn([u8]) -> T) -> T {
@@ -84,28 +86,26 @@ pub fn Pager.read<T: Owned>(edit self, number: PageNumber, decode: fn([u8]) -> T
   decode(@unchanged.get(number) else panic("it was just loaded"))
 }
 
-fn Pager.load(edit self, number: PageNumber) {
-  var entry = @index else {
-    @unchanged[number] = @read_saved(number)
-    return
-  }
+fn Pager.load(edit self, number: PageNumber) { @unchanged[number] = @read_checked(number) }
 
-  for span in index.spans {
-    entry = @entry_below(entry, index.offset(number, span))
+fn Pager.read_checked(edit self, number: PageNumber) -> Payload {
+  var entry = @index else return @read_saved(number)
+  for span in @index_format.spans() {
+    entry = @entry_below(entry, number, span)
       else fail Damaged { detail: "page {number} isn't in the index" }
   }
 
-  @unchanged[number] = @read_listed(Entry { page: number, checksum: entry.checksum })
+  @read_listed(Entry { page: number, checksum: entry.checksum })
 }
 
-fn Pager.entry_below(edit self, parent: Entry, offset: Size) -> Entry? {
+fn Pager.entry_below(edit self, parent: Entry, number: PageNumber, span: Int) -> Entry? {
   if not @unchanged.has(parent.page) { @unchanged[parent.page] = @read_listed(parent) }
-  Entry.decode(@unchanged.get(parent.page) else panic("it was just loaded"), offset)
+  @index_format.find(@unchanged.get(parent.page) else panic("it was just loaded"), number, span)
 }
 
 fn Pager.read_listed(self, entry: Entry) -> Payload {
   page = @read_saved(entry.page)
-  if pages.checksum(page, entry.page) != entry.checksum {
+  if not @index_format.matches(entry, page) {
     fail Damaged { detail: "page {entry.page} and the header weren't saved together" }
   }
 
@@ -128,9 +128,7 @@ pub fn Pager.add_page(edit self, number: PageNumber) {
   @changed[number] = List.filled(payload_size, u8(0))
 }
 
-// Has the commit save a page, whether or not it's written to.
-pub fn Pager.mark_changed(edit self, number: PageNumber) {
-  if @changed.has(number) { return }
+fn Pager.mark_changed(edit self, number: PageNumber) {
   if not @unchanged.has(number) { @load(number) }
   @changed[number] = @unchanged.swap_remove(number) else panic("it was just loaded")
 }
@@ -153,20 +151,29 @@ pub fn Pager.write(edit self, number: PageNumber, offset: Size, contents: [u8]) 
 // Lists the changed pages in the index, and returns its new top, which the header has to be given.
 // Only the header may be written after this. If the index grows, it adds to `page_count`.
 pub fn Pager.update_index(edit self, edit page_count: u32) -> Entry? {
+  require @index_format is :digests
+
   numbers = @changed.keys().filter(number => number != header_page).sorted()
   if numbers.is_empty() { return @index }
-  @update_branch(@index, index.spans, numbers, edit page_count)
+  @update_branch(@index, index.spans, numbers.map(number => @entry_for(number)), edit page_count)
 }
 
-// Returns the new entry for the branch that has all of `numbers`.
+// Does the same for a map that has no index of digests, given all the pages that it should list.
+// The new index goes in new pages, and any old one is left unused.
+pub fn Pager.build_index(edit self, numbers: [PageNumber], edit page_count: u32) -> Entry {
+  entries = numbers.sorted().map(number => @entry_for(number))
+  @update_branch(none, index.spans, entries, edit page_count)
+}
+
+// Returns the new entry for the branch that has all of `entries`.
 fn Pager.update_branch(
   edit self,
   branch: Entry?,
   spans: [Int],
-  numbers: [PageNumber],
+  entries: [Entry],
   edit page_count: u32,
 ) -> Entry {
-  span = spans.first() else return @entry_for(numbers[0])
+  span = spans.first() else return entries[0]
   page = branch?.page else page_count
   if branch is some(entry) {
     @changed[page] = @unchanged.swap_remove(page) else @read_listed(entry)
@@ -175,17 +182,20 @@ fn Pager.update_branch(
     page_count += 1
   }
 
-  for group in numbers.chunks_by(number => Int(number) / span) {
-    offset = index.offset(group[0], span)
-    below = @read(page, entries => Entry.decode(entries, offset))
+  for group in entries.chunks_by(entry => Int(entry.page) / span) {
+    offset = index.offset(group[0].page, span)
+    below = @read(page, contents => Entry.decode(contents, offset))
     @write(page, offset, @update_branch(below, spans[1..], group, edit page_count).encode())
   }
 
   @entry_for(page)
 }
 
-fn Pager.entry_for(edit self, page: PageNumber) -> Entry {
-  Entry { page, checksum: @read(page, contents => pages.checksum(contents, page)) }
+// A page that isn't in memory isn't kept there, since a new index needs every page of the map.
+fn Pager.entry_for(edit self, number: PageNumber) -> Entry {
+  if @changed.get(number) is some(page) { return Entry.of(number, page) }
+  if @unchanged.get(number) is some(page) { return Entry.of(number, page) }
+  Entry.of(number, @read_checked(number))
 }
 
 pub fn Pager.commit(take self) -> Saved {
@@ -228,10 +238,7 @@ fn Pager.expect_same_header(self) {
 
 fn Pager.move_changes_to_journal(edit self) {
   header: Payload? = @journal.pages.get(header_page) else @file_header
-  if header is some(page) and edit @journal.earlier_headers is some(earlier) {
-    earlier.push(pages.checksum(page, header_page))
-  }
-
+  if header is some(page) { @journal.add_earlier(page) }
   for number, page in replace(edit @changed, Map()) { @journal.pages[number] = page }
 }
 

@@ -88,12 +88,14 @@ test "a damaged journal is reported, and not skipped" {
 }
 
 // These are on both sides of where each level of the index needs another page.
-const scattered: List<PageNumber> = [1, 510, 511, 261_120, 261_121, 100_000_000]
+const scattered: List<PageNumber> = [
+  1, 340, 341, 116_280, 116_281, 39_651_820, 39_651_821, 100_000_000,
+]
 
 // The file would be too large for the fake disk, so this leaves its pages in the journal.
 fn stamp_indexed(top: Entry?, numbers: [PageNumber], byte: u8, edit page_count: u32) -> Entry {
   var pager = Pager.open("map", :read_write)
-  if top is some(entry) { pager.use_index(entry) }
+  if top is some(entry) { pager.use_index(entry, :digests) }
   for number in numbers {
     if top is none { pager.add_page(number) }
     pager.write(number, 7, [byte])
@@ -107,7 +109,7 @@ fn stamp_indexed(top: Entry?, numbers: [PageNumber], byte: u8, edit page_count: 
 
 fn indexed_stamps(top: Entry) -> List<u8> {
   var pager = Pager.open("map", :read_only)
-  pager.use_index(top)
+  pager.use_index(top, :digests)
   scattered.map(number => pager.read(number, page => page[7]))
 }
 
@@ -120,16 +122,37 @@ test "the index finds an old page in any of its branches, and an old page of its
   second = stamp_indexed(first, [target], 2, edit page_count)
   expect indexed_stamps(second) == scattered.map(number => u8(if number == target { 2 } else { 1 }))
   expect indexed_stamps(first) fails Damaged { .. }
-  expect page_count == 1000 + 1 + 3 + 5  // The index's pages, at each level.
+  expect page_count == 1000 + 1 + 3 + 5 + 7  // The index's pages, at each level.
 
   var journal = read_journal(io.Folder.open_to_read("map"))
   rewritten =
     journal.pages.keys().filter(page => journal.pages.get(page) != earlier.pages.get(page))
-  expect rewritten.size == 4
+  expect rewritten.size == 5
   stale = each(rewritten)
   journal.pages[stale] = earlier.pages.get(stale) else panic("no page was added")
   io.save("map/journal", journal.encode())
   expect indexed_stamps(second) fails Damaged {
     detail: "page {stale} and the header weren't saved together",
   }
+}
+
+test "an index of CRCs has 511 entries to a page, in three levels" {
+  var journal = Journal.new(), contents = List.filled(payload_size, u8(9))
+  number: PageNumber = (2 * 511 + 3) * 511 + 510
+  var page = number
+  for slot in [510, 3, 2] {
+    journal.pages[page] = contents
+    checksum = pages.checksum(contents, page)
+    contents = List.filled(payload_size, u8(0))
+    contents.store_le32(8 * slot, page)
+    contents.store_le32(8 * slot + 4, checksum)
+    page += 1
+  }
+
+  journal.pages[page] = contents
+  io.make_folders("map")
+  io.save("map/journal", journal.encode())
+  var pager = Pager.open("map", :read_only)
+  pager.use_index(Entry { page, checksum: pages.checksum(contents, page) }, :crcs)
+  expect pager.read(number, found => found[7]) == 9
 }

@@ -1,6 +1,7 @@
 // The formats of a page and of the journal, each of which ends in a checksum.
 import bytes { Bytes }
 import crc
+import xxh
 
 pub const page_size = 4096
 pub const payload_size = page_size - 4
@@ -20,6 +21,11 @@ pub const header_page: PageNumber = 0
 // It starts from `seed`, so a page that's written in the wrong place is caught.
 pub fn checksum(contents: [u8], seed: u32) -> u32 { crc.crc32c(seed, contents) }
 
+// Tells one state of a page from another. A CRC can't, since it's linear: like changes to two pages
+// cancel out in a CRC of their CRCs. It has 64 bits because the chances of a match by accident add
+// up, over the levels of the index and the edits in a journal.
+pub fn digest(contents: [u8], number: PageNumber) -> u64 { xxh.xxh64(contents, number) }
+
 pub fn seal(contents: [u8], seed: u32) -> List<u8> {
   var sealed = copy contents
   sealed.put_le32(checksum(contents, seed))
@@ -36,17 +42,30 @@ pub fn unseal(sealed: [u8], seed: u32) -> [u8]? {
 pub data Journal {
   pages: Map<PageNumber, Payload>,
 
-  // The checksum of the header before each of the journal's edits, since the file may be at any of
-  // those. A journal that an earlier version started doesn't say.
+  // The digest of the header before each of the journal's edits, since the file may be at any of
+  // those.
+  earlier_digests: Set<u64>? = none,
+
+  // A journal that an earlier version started has their checksums instead, or doesn't say.
   earlier_headers: List<u32>? = none,
 }
 
 Journal is Bytes { is_saved = true }
 
+pub fn Journal.new() -> Journal { Journal { pages: Map(), earlier_digests: Set<u64>() } }
+
+// Notes the header that an edit started from.
+pub fn Journal.add_earlier(edit self, header: Payload) {
+  if edit @earlier_digests is some(digests) { digests.add(digest(header, header_page)) }
+  if edit @earlier_headers is some(checksums) { checksums.push(checksum(header, header_page)) }
+}
+
 // Whether the journal may be laid over a file that has this header.
 pub fn Journal.fits(self, header: Payload) -> Bool {
-  earlier = @earlier_headers else return true
-  earlier.has(checksum(header, header_page)) or @pages.get(header_page) == header
+  if @pages.get(header_page) == header { return true }
+  if @earlier_digests is some(digests) { return digests.has(digest(header, header_page)) }
+  checksums = @earlier_headers else return true
+  checksums.has(checksum(header, header_page))
 }
 
 pub fn Journal.encode(self) -> List<u8> { seal(bytes.encode(self), 0) }

@@ -50,13 +50,13 @@ pub fn Store.open(folder: Path, access: Access) -> Store {
     }
   }
 
-  if header.index is some(top) {
-    pager.use_index(top)
-  } else if pager.pages_in_file() > header.page_count {
-    // The extra pages are an index, so this header is from before the edit that added that.
+  // The extra pages are an index of digests, so this header is from before the edit that added
+  // that.
+  if not header.has_digests() and pager.pages_in_file() > header.page_count {
     fail Damaged { detail: "the header is older than the other pages" }
   }
 
+  if header.index is some(top) { pager.use_index(top, header.index_format) }
   Store { pager, header }
 }
 
@@ -75,11 +75,13 @@ pub fn Store.create(folder: Path) -> Store {
 }
 
 pub fn Store.commit(take self) -> Saved {
-  if @header.index is none {
-    for number in @header.record_pages() { @pager.mark_changed(number) }
+  @header.index = if @header.has_digests() {
+    @pager.update_index(edit @header.page_count)
+  } else {
+    @pager.build_index(@header.record_pages(), edit @header.page_count)
   }
 
-  @header.index = @pager.update_index(edit @header.page_count)
+  @header.index_format = :digests
   @header.commit_count += 1
   @pager.write(header_page, 0, @header.encode())
   (take @pager).commit()
