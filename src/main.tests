@@ -141,6 +141,31 @@ test "a journal from a copy of the map is reported, and doesn't replace an edit"
   })
 }
 
+fn change_byte(at: Int) {
+  var saved = saved_pages()
+  saved[at] ^= 1
+  scenarios.write_file("map/pages", saved)
+}
+
+test "a damaged header doesn't let in an old journal, or another map's" with scenarios {
+  with_square(() => {
+    journal = edit_only_journal("move 3 20,20")
+    if each(false, true) {
+      _ = output("move 3 30,30")
+    } else {
+      io.remove_tree("map")
+      _ = output("create 0,0 30,0 30,20 0,20")
+    }
+
+    scenarios.write_file("map/journal", journal)
+    change_byte(200)
+    expect run_command("map {each("areas", "check", "move 1 1,1")}") == CommandResult {
+      exit_code: 3,
+      stderr: "boundary: the map is damaged: the journal wasn't saved for these pages\n",
+    }
+  })
+}
+
 // Starts with 1,003 markers, of which 10 and 349 are at nearly the same place in their pages.
 fn with_ridge(scene: fn()) {
   with_tool(() => {
