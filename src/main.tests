@@ -246,6 +246,94 @@ test "a journal is read over the pages that its own edits started from or made, 
   })
 }
 
+// Changes a byte of the header, a sector of it or all of it, and maybe a byte of another page.
+fn damage_header(edit rng: Rng, saved: [u8]) -> List<u8> {
+  var damaged = copy saved
+  size = [1, 512, 4096][rng.below(3)]
+  at = [0, rng.below(128), rng.below(4096), 4095][rng.below(4)] / size * size
+  is_zeroed = rng.chance(0.5)
+  for edit byte in damaged[at..at + size] {
+    byte = if is_zeroed { 0 } else { u8(rng.below(256)) }
+  }
+
+  if damaged == saved { damaged[at] ^= 1 }
+  if rng.chance(0.3) { damaged[rng.between(4096, saved.size - 1)] ^= 1 }
+  damaged
+}
+
+test "no damage to the header lets a journal be read over another state's pages" with scenarios {
+  set_time_limit(120s)
+  with_tool(() => {
+    var rng = random.new(each(0..12))
+    draw_history(edit rng)
+    start = saved_pages()
+    corner = output("outline 1").lines()[2].cut_last(' ').1 else panic("it ends with a point")
+    journal = edit_only_journal("move 3 15,15")
+
+    // The first of these has the records that the journal started from, and the second its own.
+    var others = List<List<u8>>()
+    for command in ["move 3 {corner}", "move 3 15,15", draw_edit(edit rng)] {
+      _ = output(command)
+      others.push(saved_pages())
+    }
+
+    for _ in 0..5 {
+      draw_history(edit rng)
+      if saved_pages() != start { others.push(saved_pages()) }
+    }
+
+    for saved in others + others {
+      damaged = damage_header(edit rng, saved)
+      scenarios.write_file("map/pages", damaged)
+      scenarios.write_file("map/journal", journal)
+      expect run_command("map areas").exit_code == 3
+      expect run_command("map move 2 11,0").exit_code == 3
+      expect saved_pages() == damaged and scenarios.read_file_bytes("map/journal") == journal
+    }
+  })
+}
+
+test "a journal makes up for any tearing of the pages that it has" with scenarios {
+  set_time_limit(120s)
+  with_tool(() => {
+    var rng = random.new(each(0..12))
+    draw_history(edit rng)
+    pending = List.filled_by(rng.between(1, 3), _ => draw_edit(edit rng))
+    var own: List<List<u8>> = [saved_pages()], journal = List<u8>()
+    for command in pending {
+      _ = output(command)
+      own.push(saved_pages())
+    }
+
+    latest = state_of("map")
+    scenarios.write_file("map/pages", own[0])
+    for command in pending { journal = edit_only_journal(command) }
+
+    for _ in 0..10 {
+      var torn = copy own[0]
+      for page in 0..torn.size / 4096 {
+        if own.all(state => state[page * 4096..][..4096] == own[0][page * 4096..][..4096]) {
+          continue
+        }
+
+        size = if page == 0 or rng.chance(0.5) { 512 } else { 4096 }
+        for at in page * 4096..(page + 1) * 4096 by size {
+          torn[at..at + size].copy_from(own[rng.below(own.size)][at..at + size])
+          if rng.chance(0.1) {
+            for edit byte in torn[at..at + size] { byte = u8(rng.below(256)) }
+          }
+        }
+      }
+
+      scenarios.write_file("map/pages", torn)
+      scenarios.write_file("map/journal", journal)
+      expect state_of("map") == latest
+      _ = output("move 2 10,0")
+      expect state_of("map") == latest and not io.exists("map/journal")
+    }
+  })
+}
+
 test "whatever fails, there's a whole new map or none" with scenarios {
   with_tool(() => check_all_or_nothing("map create 0,0 4,0 0,4", reads: ["map areas"]))
 }
