@@ -50,9 +50,10 @@ None.
 - Damage is reported with exit code 3 when a command reads the damaged page. Nothing repairs it.
 - A page or a journal from another state of the map is damage. `check` reads every page in use.
 - A hole that breaks rule 7 is damage. Only `check` looks for one.
-- A journal is tied to the pages by their header. So it's taken on trust if that header is torn or
-  missing, and one that an earlier version left is only checked for being older than the pages. Those
-  versions report a journal that this one leaves as damaged.
+- A journal is tied to the pages by their header or, if that's damaged, by every other page that the
+  journal would replace and that's still whole. If none is, it's taken on trust.
+- A journal that an earlier version started is only tied to the header, and one from the earliest is
+  only checked for being older than the pages.
 - A map that an earlier version saved gets a new index at its next edit. That edit reads every page in
   use, so damage anywhere in the map stops it. Until then, pages past the map's end are damage too.
-- Earlier versions report a map that this one has saved as damaged.
+- Earlier versions report a map or a journal that this one has saved as damaged.

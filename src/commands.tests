@@ -552,12 +552,16 @@ test "pages that are restored during an edit aren't written to" {
   expect areas_in("map") == "area 1 size 100\ntotal size 100\n"
 }
 
+fn is_saved_in_journal(line: Str) -> Bool {
+  var store = Store.open("map", :read_write)
+  _ = run_line(edit store, line)
+  store.commit() is :only_in_journal(_)
+}
+
 test "a journal that's restored during an edit isn't replaced" {
   create_in("map", "0,0 10,0 10,10 0,10")
   file_details.chmod("map/pages", 0o444)
-  var earlier = Store.open("map", :read_write)
-  _ = run_line(edit earlier, "move 3 5,6")
-  expect earlier.commit() is :only_in_journal(_)
+  expect is_saved_in_journal("move 3 5,6")
   io.rename("map/journal", "backup")
 
   var store = Store.open("map", :read_write)
@@ -565,4 +569,20 @@ test "a journal that's restored during an edit isn't replaced" {
   io.rename("backup", "map/journal")
   expect store.commit() fails io.Error { reason: :changed, .. }
   expect areas_in("map") == "area 1 size 55\ntotal size 55\n"
+}
+
+test "a restore is noticed even if its header is damaged, like the one that it replaces" {
+  create_in("map", "0,0 10,0 10,10 0,10")
+  create_in("other", "0,0 4,0 0,4")
+  file_details.chmod("map/pages", 0o444)
+  expect is_saved_in_journal("move 3 5,6")
+  file_details.chmod("map/pages", 0o644)
+  for name in ["map/pages", "other/pages"] { Fs.files[name][200] ^= 1 }
+  backup = io.read("other/pages")
+
+  var store = Store.open("map", :read_write)
+  _ = run_line(edit store, "move 3 20,20")
+  io.rename("other/pages", "map/pages")
+  expect store.commit() fails io.Error { reason: :changed, .. }
+  expect io.read("map/pages") == backup
 }

@@ -3,6 +3,9 @@
 //
 // The index is a tree of pages, with four levels. Each lists the digests of the pages below it, and
 // the header has that of the top one. So a header fits just one state of all the other pages.
+//
+// Each index page ends in a stamp of the edit that last wrote it. So if the header is lost, they
+// still tell one state from another, even where the two have the same records.
 import bytes { Bytes }
 import ./pages { PageNumber, payload_size }
 
@@ -17,7 +20,8 @@ pub type Format = crcs | digests
 pub Format is Bytes
 
 pub const entry_size = 12
-pub const entries_per_page = payload_size / entry_size
+pub const stamp_offset = payload_size - 8
+pub const entries_per_page = stamp_offset / entry_size
 
 // How many of the map's pages one entry stands for, at each level from the top.
 pub const spans = [entries_per_page.pow(3), entries_per_page.pow(2), entries_per_page, 1]

@@ -293,6 +293,14 @@ test "no damage to the header lets a journal be read over another state's pages"
   })
 }
 
+test "a journal is trusted if none of the pages that it replaces is left whole" with scenarios {
+  with_square(() => {
+    _ = edit_only_journal("move 3 20,20")
+    for page in [0, 1, 4, 5, 6, 7] { change_byte(page * 4096) }
+    expect output("areas") == "area 1 size 200\ntotal size 200\n"
+  })
+}
+
 test "a journal makes up for any tearing of the pages that it has" with scenarios {
   set_time_limit(120s)
   with_tool(() => {
@@ -1381,5 +1389,18 @@ test "whatever fails, an index of CRCs is replaced with its edit or not at all" 
   with_saved_pages(crc_pages, () => {
     if each(false, true) { scenarios.write_file("map/journal", crc_journal()) }
     check_all_or_nothing("map move 4 0,20", reads: ["map areas", "map check"])
+  })
+}
+
+test "a journal that lists CRCs makes up for a torn header, until the map has a later edit"
+    with scenarios {
+  with_saved_pages(crc_pages, () => {
+    scenarios.write_file("map/journal", crc_journal())
+    change_byte(200)
+    expect output("areas") == "area 1 size 200\ntotal size 200\n"
+    _ = output("move 3 30,30")
+    scenarios.write_file("map/journal", crc_journal())
+    change_byte(200)
+    expect run_command("map areas").exit_code == 3
   })
 }

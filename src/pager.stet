@@ -19,6 +19,7 @@ pub type Pager {
   index_format: index.Format = :digests,
   unchanged: Map<PageNumber, Payload> = Map(),
   changed: Map<PageNumber, Payload> = Map(),
+  earlier_digests: Set<u64> = Set(),  // Of the changed pages, as they were read.
 }
 
 // The journal couldn't be saved, or the files are no longer the ones that were read. A late failure
@@ -38,7 +39,7 @@ pub fn Pager.open(path: Path, access: Access) -> Pager {
   lock = folder.lock(shared: access is :read_only)
   file = open_pages(folder)
   journal = read_journal(folder)
-  file_header = read_header(file)
+  file_header = read_if_whole(file, header_page)
   Pager { folder, lock, file, file_header, journal }
 }
 
@@ -54,8 +55,8 @@ fn read_journal(folder: io.Folder) -> Journal {
 }
 
 // It's none if there's no such page, or if a crash has torn it, which a journal makes up for.
-fn read_header(file: io.File?) -> Payload? {
-  read_page(file, header_page) catch Damaged(_) { none }
+fn read_if_whole(file: io.File?, number: PageNumber) -> Payload? {
+  read_page(file, number) catch Damaged(_) { none }
 }
 
 pub fn Pager.is_empty(self) -> Bool { @file is none and @journal.pages.is_empty() }
@@ -70,7 +71,19 @@ pub fn Pager.header_under_journal(self) -> Payload? {
   if @journal.pages.has(header_page) { @file_header } else { none }
 }
 
-pub fn Pager.journal_fits(self, header: Payload) -> Bool { @journal.fits(header) }
+// Whether the journal, if there is one, was saved for this file. A whole header settles that.
+pub fn Pager.journal_fits(self) -> Bool {
+  header = @header_under_journal() else return @journal_fits_other_pages(@file)
+  @journal.fits(header_page, header)
+}
+
+// Without a header, every page that the journal would replace has a say, unless it's torn too.
+fn Pager.journal_fits_other_pages(self, file: io.File?) -> Bool {
+  @journal.pages.all((number, _) => {
+    page = read_if_whole(file, number) else return true
+    @journal.fits(number, page)
+  })
+}
 
 // Has each page that's loaded from now on compared with the index that starts at `top`.
 pub fn Pager.use_index(edit self, top: Entry, format: index.Format) {
@@ -130,7 +143,9 @@ pub fn Pager.add_page(edit self, number: PageNumber) {
 
 fn Pager.mark_changed(edit self, number: PageNumber) {
   if not @unchanged.has(number) { @load(number) }
-  @changed[number] = @unchanged.swap_remove(number) else panic("it was just loaded")
+  page = @unchanged.swap_remove(number) else panic("it was just loaded")
+  @earlier_digests.add(pages.digest(page, number))
+  @changed[number] = page
 }
 
 // Changes a page in memory. Nothing reaches the disk until `commit`.
@@ -150,19 +165,24 @@ pub fn Pager.write(edit self, number: PageNumber, offset: Size, contents: [u8]) 
 
 // Lists the changed pages in the index, and returns its new top, which the header has to be given.
 // Only the header may be written after this. If the index grows, it adds to `page_count`.
-pub fn Pager.update_index(edit self, edit page_count: u32) -> Entry? {
+pub fn Pager.update_index(edit self, stamp: u64, edit page_count: u32) -> Entry {
   require @index_format is :digests
 
   numbers = @changed.keys().filter(number => number != header_page).sorted()
-  if numbers.is_empty() { return @index }
-  @update_branch(@index, index.spans, numbers.map(number => @entry_for(number)), edit page_count)
+  entries = numbers.map(number => @entry_for(number))
+  @update_branch(@index, index.spans, entries, stamp, edit page_count)
 }
 
 // Does the same for a map that has no index of digests, given all the pages that it should list.
 // The new index goes in new pages, and any old one is left unused.
-pub fn Pager.build_index(edit self, numbers: [PageNumber], edit page_count: u32) -> Entry {
+pub fn Pager.build_index(
+  edit self,
+  numbers: [PageNumber],
+  stamp: u64,
+  edit page_count: u32,
+) -> Entry {
   entries = numbers.sorted().map(number => @entry_for(number))
-  @update_branch(none, index.spans, entries, edit page_count)
+  @update_branch(none, index.spans, entries, stamp, edit page_count)
 }
 
 // Returns the new entry for the branch that has all of `entries`.
@@ -171,12 +191,14 @@ fn Pager.update_branch(
   branch: Entry?,
   spans: [Int],
   entries: [Entry],
+  stamp: u64,
   edit page_count: u32,
 ) -> Entry {
   span = spans.first() else return entries[0]
   page = branch?.page else page_count
   if branch is some(entry) {
-    @changed[page] = @unchanged.swap_remove(page) else @read_listed(entry)
+    if not @unchanged.has(page) { @unchanged[page] = @read_listed(entry) }
+    @mark_changed(page)
   } else {
     @add_page(page)
     page_count += 1
@@ -185,9 +207,10 @@ fn Pager.update_branch(
   for group in entries.chunks_by(entry => Int(entry.page) / span) {
     offset = index.offset(group[0].page, span)
     below = @read(page, contents => Entry.decode(contents, offset))
-    @write(page, offset, @update_branch(below, spans[1..], group, edit page_count).encode())
+    @write(page, offset, @update_branch(below, spans[1..], group, stamp, edit page_count).encode())
   }
 
+  @write(page, index.stamp_offset, stamp.le_bytes())
   @entry_for(page)
 }
 
@@ -227,18 +250,26 @@ pub fn Pager.commit(take self) -> Saved {
 
 // The lock doesn't keep out a restore from a backup, which this edit's pages would ruin.
 fn Pager.expect_files_unchanged(self) {
-  @expect_same_header()
+  @expect_same_pages()
   if read_journal(@folder) != @journal { fail @folder.error("journal", :changed) }
 }
 
 // Saving takes a while, so this is asked again at the last moment.
-fn Pager.expect_same_header(self) {
-  if read_header(open_pages(@folder)) != @file_header { fail @folder.error("pages", :changed) }
+fn Pager.expect_same_pages(self) {
+  file = open_pages(@folder)
+  header = read_if_whole(file, header_page)
+  if header != @file_header or (header is none and not @journal_fits_other_pages(file)) {
+    fail @folder.error("pages", :changed)
+  }
 }
 
 fn Pager.move_changes_to_journal(edit self) {
+  if edit @journal.earlier_digests is some(digests) { digests.add_all(@earlier_digests) }
   header: Payload? = @journal.pages.get(header_page) else @file_header
-  if header is some(page) { @journal.add_earlier(page) }
+  if header is some(page) and edit @journal.earlier_headers is some(checksums) {
+    checksums.push(pages.checksum(page, header_page))
+  }
+
   for number, page in replace(edit @changed, Map()) { @journal.pages[number] = page }
 }
 
@@ -252,7 +283,7 @@ fn Pager.apply_journal(self, is_recovery: Bool) {
 
 fn Pager.overwrite_pages(self) {
   file = @folder.open_to_write("pages")
-  @expect_same_header()
+  @expect_same_pages()
   for number, payload in @journal.pages {
     file.write_at(Int(number) * page_size, pages.seal(payload, number))
   }
@@ -276,6 +307,6 @@ fn Pager.replace_file(self) {
       }
     }
 
-    @expect_same_header()
+    @expect_same_pages()
   })
 }

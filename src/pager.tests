@@ -89,7 +89,7 @@ test "a damaged journal is reported, and not skipped" {
 
 // These are on both sides of where each level of the index needs another page.
 const scattered: List<PageNumber> = [
-  1, 340, 341, 116_280, 116_281, 39_651_820, 39_651_821, 100_000_000,
+  1, 339, 340, 115_599, 115_600, 39_303_999, 39_304_000, 100_000_000,
 ]
 
 // The file would be too large for the fake disk, so this leaves its pages in the journal.
@@ -101,7 +101,7 @@ fn stamp_indexed(top: Entry?, numbers: [PageNumber], byte: u8, edit page_count: 
     pager.write(number, 7, [byte])
   }
 
-  updated = pager.update_index(edit page_count) else panic("some pages were changed")
+  updated = pager.update_index(stamp: byte, edit page_count)
   for number, page in pager.changed { pager.journal.pages[number] = page }
   io.save("map/journal", pager.journal.encode())
   updated

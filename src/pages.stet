@@ -42,11 +42,11 @@ pub fn unseal(sealed: [u8], seed: u32) -> [u8]? {
 pub data Journal {
   pages: Map<PageNumber, Payload>,
 
-  // The digest of the header before each of the journal's edits, since the file may be at any of
-  // those.
+  // The digest of each page as it was before each of the journal's edits that changed it, since the
+  // file may have any of those.
   earlier_digests: Set<u64>? = none,
 
-  // A journal that an earlier version started has their checksums instead, or doesn't say.
+  // A journal that an earlier version started has just the headers' checksums, or doesn't say.
   earlier_headers: List<u32>? = none,
 }
 
@@ -54,18 +54,12 @@ Journal is Bytes { is_saved = true }
 
 pub fn Journal.new() -> Journal { Journal { pages: Map(), earlier_digests: Set<u64>() } }
 
-// Notes the header that an edit started from.
-pub fn Journal.add_earlier(edit self, header: Payload) {
-  if edit @earlier_digests is some(digests) { digests.add(digest(header, header_page)) }
-  if edit @earlier_headers is some(checksums) { checksums.push(checksum(header, header_page)) }
-}
-
-// Whether the journal may be laid over a file that has this header.
-pub fn Journal.fits(self, header: Payload) -> Bool {
-  if @pages.get(header_page) == header { return true }
-  if @earlier_digests is some(digests) { return digests.has(digest(header, header_page)) }
+// Whether the journal may be laid over a file that has this in place of one of its pages.
+pub fn Journal.fits(self, number: PageNumber, page: Payload) -> Bool {
+  if @pages.get(number) == page { return true }
+  if @earlier_digests is some(digests) { return digests.has(digest(page, number)) }
   checksums = @earlier_headers else return true
-  checksums.has(checksum(header, header_page))
+  number != header_page or checksums.has(checksum(page, header_page))
 }
 
 pub fn Journal.encode(self) -> List<u8> { seal(bytes.encode(self), 0) }

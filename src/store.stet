@@ -40,14 +40,14 @@ pub fn Store.open(folder: Path, access: Access) -> Store {
     else fail Damaged { detail: "the header can't be read" }
 
   // A journal from another state of the map would replace the edits that the pages have.
-  if pager.header_under_journal() is some(page) {
-    if Header.decode(page) is some(covered) and covered.commit_count > header.commit_count {
-      fail Damaged { detail: "the journal is older than the pages" }
-    }
+  if pager.header_under_journal() is some(page)
+      and Header.decode(page) is some(covered)
+      and covered.commit_count > header.commit_count {
+    fail Damaged { detail: "the journal is older than the pages" }
+  }
 
-    if not pager.journal_fits(page) {
-      fail Damaged { detail: "the journal wasn't saved for these pages" }
-    }
+  if not pager.journal_fits() {
+    fail Damaged { detail: "the journal wasn't saved for these pages" }
   }
 
   // The extra pages are an index of digests, so this header is from before the edit that added
@@ -75,10 +75,12 @@ pub fn Store.create(folder: Path) -> Store {
 }
 
 pub fn Store.commit(take self) -> Saved {
+  // The header still has the last edit's index, so this stands for the map's whole history.
+  stamp = pages.digest(@header.encode(), header_page)
   @header.index = if @header.has_digests() {
-    @pager.update_index(edit @header.page_count)
+    @pager.update_index(stamp, edit @header.page_count)
   } else {
-    @pager.build_index(@header.record_pages(), edit @header.page_count)
+    @pager.build_index(@header.record_pages(), stamp, edit @header.page_count)
   }
 
   @header.index_format = :digests
