@@ -1112,6 +1112,18 @@ test "of two runs that create a map at once, one is refused" with scenarios {
   ]))
 }
 
+test "a command that's kept waiting says so, and doesn't advise ending the other" with scenarios {
+  with_square(() => {
+    lock = io.lock("map/")
+    waiting = scenarios.start_command("map areas")
+    expect waiting.wait_for_exit(15s) is none
+    expect waiting.stderr() == "boundary: waiting for another command to finish with map\n"
+    _ = take lock
+    expect waiting.wait_for_exit(1s) == 0
+      and waiting.stdout() == "area 1 size 100\ntotal size 100\n"
+  })
+}
+
 // What's printed about the map in this folder.
 fn state_of(folder: Str) -> CommandResult {
   run_command("{folder} batch", "check\nareas\noutline 1\n")
