@@ -1124,6 +1124,35 @@ test "a command that's kept waiting says so, and doesn't advise ending the other
   })
 }
 
+test "any command waits as long as it must, and only adds one notice after ten seconds"
+    with scenarios {
+  set_time_limit(120s)
+  name = each("map", "./maps/vallée/")
+  command = each("areas", "move 3 20,20", "remove 9", "batch", "create 0,0 1,0 0,1")
+  wait = each(9s, 11s, 2m)
+  with_tool(() => {
+    for folder in [name, "free"] {
+      expect run_command("{folder} create 0,0 10,0 10,10 0,10").exit_code == 0
+    }
+
+    unhindered = run_command("free {command}", "areas")
+    lock = io.lock(if name == "map" { "map/" } else { "maps/vallée/" })
+    waiting = scenarios.start_command("{name} {command}", piped_input: "areas".bytes)
+    expect waiting.wait_for_exit(wait) is none
+    _ = take lock
+
+    notice = if wait > 10s {
+      "boundary: waiting for another command to finish with {name}\n"
+    } else {
+      ""
+    }
+
+    expect waiting.wait_for_exit(1s) == unhindered.exit_code
+    expect waiting.stdout() == unhindered.stdout
+    expect waiting.stderr() == notice + unhindered.stderr.replace("free", name)
+  })
+}
+
 // What's printed about the map in this folder.
 fn state_of(folder: Str) -> CommandResult {
   run_command("{folder} batch", "check\nareas\noutline 1\n")
