@@ -41,7 +41,8 @@ None.
   Holes are listed in order of their lowest markers.
 - If the journal is saved but the pages can't be written, the edit counts as done: it exits with 0
   and prints a warning, every command sees it, and the next edit writes it to the pages.
-- A command waits for as long as another has the map. Only readers run together.
+- A command waits for as long as another has the map, and says so once, after ten seconds, on standard
+  error. Only readers run together.
 - A command stays with the folder that it opened, even if that's renamed, or a link to it is pointed
   elsewhere. MAP may be a link, but the files in it may not.
 - If something else replaces `pages` or `journal` during an edit, the edit stops with exit code 4 and

@@ -4,6 +4,7 @@
 // `journal`, which is removed when they've been synced. If a run is cut short, the next one lays
 // the journal over the pages, and its commit takes them along. So a reader never has to write.
 import io
+import system
 import ./index { Entry }
 import ./pages { Damaged, Journal, PageNumber, Payload, header_page, page_size, payload_size }
 
@@ -36,11 +37,26 @@ pub fn Pager.open(path: Path, access: Access) -> Pager {
     :read_write => io.Folder.open_to_edit(path)
   }
 
-  lock = folder.lock(shared: access is :read_only)
+  lock = wait_for_turn(folder, access)
   file = open_pages(folder)
   journal = read_journal(folder)
   file_header = read_if_whole(file, header_page)
   Pager { folder, lock, file, file_header, journal }
+}
+
+fn wait_for_turn(folder: io.Folder, access: Access) -> io.Lock {
+  if try_lock(folder, access, 10s) is some(lock) { return lock }
+  name = system.unquoted_line(folder.name)
+  Log.line("boundary: waiting for another command to finish with {name}")
+
+  // A wait with no time limit would log advice to end the other command.
+  loop {
+    if try_lock(folder, access, 24h) is some(lock) { return lock }
+  }
+}
+
+fn try_lock(folder: io.Folder, access: Access, wait: Duration) -> io.Lock? {
+  folder.lock(wait, shared: access is :read_only) catch io.Error { reason: :busy, .. } { none }
 }
 
 fn open_pages(folder: io.Folder) -> io.File? {
