@@ -35,6 +35,8 @@ None.
   removes the markers along each line, but keeps the two at its ends. A whole loop loses them all.
 - A join is refused if the two areas touch at a marker that's on none of their shared lines.
 - A batch's lines may end in LF, CR LF or CR.
+- `create` and `batch` skip one byte-order mark at the very start of standard input. Anywhere else but
+  in a comment, one is bad usage.
 - Areas that only touch at a marker aren't neighbors.
 - The number of a removed marker or area is never given out again.
 - An outline starts at its lowest marker number. Area 0's runs clockwise, and so does each hole's.

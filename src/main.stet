@@ -42,8 +42,13 @@ fn report(status: Status, message: Str) -> u8 {
   io.report(u8(Int(status)), "boundary: {system.unquoted_line(message)}")
 }
 
+const byte_order_mark = "\u{feff}"
+
 fn read_corners() -> List<Point> {
-  io.read_stdin().utf8_lossy().words().map(word => { Point.read(word) else fail BadPoint { word } })
+  input = io.read_stdin().utf8_lossy()
+  input.trim_prefix(byte_order_mark)
+    .words()
+    .map(word => { Point.read(word) else fail BadPoint { word } })
 }
 
 fn commit(take store: Store) {
