@@ -4,6 +4,7 @@ import file_details
 import io
 import random { Rng }
 import sim
+import unix
 import server/scenarios { CommandResult, check_all_or_nothing, check_concurrent, run_command }
 
 fn with_tool(scene: fn()) { scenarios.run(main, autostart: false, scene) }
@@ -1243,6 +1244,18 @@ test "whenever two maps trade names, an edit is made to one and the other is lef
     edited = folders.filter(folder => state_of(folder).stdout.contains("marker 1 at -1,-1"))
     expect edited.size == 1 and run_command("{edited[0]} move 1 0,0").exit_code == 0
     expect folders.map(folder => state_of(folder)) == [first, second]
+  })
+}
+
+fn metadata(path: Path) -> unix.Metadata {
+  file_details.metadata(path, follow: false) else panic("the file is there")
+}
+
+test "a private map's journal is private" with scenarios {
+  with_square(() => {
+    file_details.chmod("map/pages", 0o400)
+    expect run_command("map move 3 20,20").stderr.contains("saved in the journal")
+    expect metadata("map/journal").mode == 0o400
   })
 }
 
