@@ -50,6 +50,8 @@ None.
 - If something else replaces `pages` or `journal` during an edit, the edit stops with exit code 4 and
   leaves the pages alone. It may leave its journal, which is then damage until it's removed. A restore
   that comes once the edit is being saved may be too late to be seen.
+- The journal takes the mode, group and access list that `pages` has when it's saved, and its owner
+  too if the user may give it away. So does a recovery's new copy of `pages`.
 - Damage is reported with exit code 3 when a command reads the damaged page. Nothing repairs it.
 - A page or a journal from another state of the map is damage. `check` reads every page in use.
 - A hole that breaks rule 7 is damage. Only `check` looks for one.

@@ -94,12 +94,12 @@ fn transact<E>(folder: Path, access: pager.Access, work: fn(edit Store) -> Text 
 fn run(folder: Path, command: Command, edit line_number: Int?) -> Text {
   // Rule 5: an edit is in the journal before it's reported.
   claim if succeeds {
-    after commands.create(_, _) returned _ { io.Folder.save returned _ }
+    after commands.create(_, _) returned _ { io.Folder.rename returned _ }
   }
 
   claim if succeeds {
     after commands.run(_, done) returned _ {
-      commands.access(done) is :read_only or io.Folder.save returned _
+      commands.access(done) is :read_only or io.Folder.rename returned _
     }
   }
 

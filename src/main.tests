@@ -1256,6 +1256,23 @@ test "a private map's journal is private" with scenarios {
     file_details.chmod("map/pages", 0o400)
     expect run_command("map move 3 20,20").stderr.contains("saved in the journal")
     expect metadata("map/journal").mode == 0o400
+
+    // That doesn't keep the next edit from replacing it.
+    file_details.chmod("map/pages", 0o600)
+    _ = output("move 4 0,20")
+    expect output("areas") == "area 1 size 300\ntotal size 300\n"
+    expect io.list_names("map") == ["pages"] and metadata("map/pages").mode == 0o600
+  })
+}
+
+test "an edit removes a killed one's draft of the journal, and nobody else's file" with scenarios {
+  with_square(() => {
+    for name in [".journal.new.saving~", ".journal.380681e886cb2118.saving~", ".journal.swp"] {
+      scenarios.write_file("map/{name}", "left")
+    }
+
+    _ = output("move 3 20,20")
+    expect io.list_names("map") == [".journal.swp", "pages"]
   })
 }
 

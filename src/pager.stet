@@ -238,23 +238,31 @@ fn Pager.entry_for(edit self, number: PageNumber) -> Entry {
 }
 
 pub fn Pager.commit(take self) -> Saved {
-  claim before io.File.write_at(_, _, _) { io.Folder.save returned _ }
-  claim before io.Folder.save_with(_, _) { io.Folder.save returned _ }
-  claim before io.Folder.remove(_, _) {
-    after io.File.write_at(_, _, _) returned _ { io.File.sync returned _ }
+  // The journal is saved once its draft has been renamed.
+  claim before io.File.write_at(_, _, _) { io.Folder.rename returned _ }
+  claim before io.Folder.save_with(_, _) { io.Folder.rename returned _ }
+  claim before io.Folder.remove(path: name) {
+    name.starts_with(".journal.")
+      or after io.File.write_at(_, _, _) returned _ { io.File.sync returned _ }
   }
 
-  claim before io.Folder.remove(_, _) { io.File.sync returned _ or io.Folder.save_with returned _ }
-  claim if succeeds { io.Folder.save returned _ }
+  claim before io.Folder.remove(path: name) {
+    name.starts_with(".journal.") or io.File.sync returned _ or io.Folder.save_with returned _
+  }
+
+  claim if succeeds { io.Folder.rename returned _ }
 
   // Those saves are of the right files, and are synced.
-  claim before io.Folder.save(path: name, durable: is_synced) { name == "journal" and is_synced }
+  claim before io.Folder.rename(from: draft, to: name, durable: is_synced) {
+    io.Folder.stage(at: draft) returned _ and name == "journal" and is_synced
+  }
+
   claim before io.Folder.save_with(path: name, durable: is_synced) { name == "pages" and is_synced }
 
   @expect_files_unchanged()
   is_recovery = not @journal.pages.is_empty()
   @move_changes_to_journal()
-  @folder.save("journal", @journal.encode()) catch cause { fail NotSaved { cause } }
+  @save_journal() catch cause { fail NotSaved { cause } }
   @apply_journal(is_recovery) catch cause {
     // The sync of a file that has been replaced fails with :missing.
     if cause.reason is :changed | :missing { fail NotSaved { cause } }
@@ -287,6 +295,26 @@ fn Pager.move_changes_to_journal(edit self) {
   }
 
   for number, page in replace(edit @changed, Map()) { @journal.pages[number] = page }
+}
+
+// A plain save would give the journal a new file's permissions, or the last journal's. Its draft is
+// staged as if for `pages`, to get that file's mode, group and owner before it holds anything.
+fn Pager.save_journal(self) {
+  // A kill may have left a draft, whose name has another middle if an earlier version made it.
+  for name in @folder.list_names() {
+    if name.starts_with(".journal.") and name.ends_with(".saving~") {
+      @folder.remove(name, durable: false)
+    }
+  }
+
+  draft = ".journal.new.saving~"
+  @folder.stage("pages", @journal.encode(), at: draft, durable: false)
+
+  // This syncs the contents first, and then the name.
+  @folder.rename(draft, "journal") catch cause {
+    @folder.remove(draft, durable: false) catch _ {}  // If it stays, the next edit removes it.
+    fail cause
+  }
 }
 
 fn Pager.apply_journal(self, is_recovery: Bool) {

@@ -47,6 +47,15 @@ test "a power cut leaves all of a commit or none, and the next commit builds on 
   expect stamps() == [found[0], 3, found[2]] and not io.exists("map/journal")
 }
 
+test "a journal that can't be synced leaves no draft behind" {
+  _ = stamp([0, 1, 5], 1)
+  var pager = Pager.open("map", :read_write)
+  pager.write(1, 7, [2])
+  Disk.failing_syncs = 1
+  expect pager.commit() fails NotSaved { .. }
+  expect io.list_names("map") == ["pages"] and stamps() == [1, 1, 1]
+}
+
 test "pages that a failed sync lost are saved by the next commit" {
   _ = stamp([0, 1, 5], 1)
   var pager = Pager.open("map", :read_write)
