@@ -258,6 +258,7 @@ pub fn Pager.commit(take self) -> Saved {
   }
 
   claim before io.Folder.save_with(path: name, durable: is_synced) { name == "pages" and is_synced }
+  claim io.Folder.save never called  // It could replace the pages early, or give other permissions.
 
   @expect_files_unchanged()
   is_recovery = not @journal.pages.is_empty()
