@@ -69,10 +69,10 @@ a kill, an edit was saved whole or not at all, so look before you repeat it.
 ## The files
 
 `pages` holds a header, five tables of records and an index, in 4 KB pages with checksums. The index
-says what each page's checksum should be now, so a page from before an edit is reported as damage.
+has a digest of what each page should hold now, so a page from before an edit is reported as damage.
 An edit first saves the pages that it changes in `journal`, then overwrites them in `pages`, and then
 removes the journal. One that's left by a crash is part of the map. The next edit then writes a new
-copy of `pages`, and needs room for that.
+copy of `pages`, and needs room for that. Both files are written with the permissions of `pages`.
 
 To back a map up, copy the whole folder while no edit is running. Don't use hard links, since `pages`
 is changed in place. To restore it, replace the whole folder. If you put back only `pages`, remove any
@@ -90,8 +90,17 @@ it has read in memory, and used 100 to 220 MB at that size.
   2,000 markers of a border that has 100,000 took 26 seconds, and enclosing 5,000 square towns in
   one area took 6.
 - **Readers can keep an edit waiting.** Readers that keep overlapping hold it off until they stop.
-- **A map from before the index is read as it is.** An old page in it can print wrong sizes and pass
-  `check`, and its next edit then indexes that page as good.
+- **A batch's last line needs no line end,** so input that's cut short is saved as far as it goes.
+- **A journal is trusted if too little is left to tell.** If the header is damaged, the journal is
+  compared with the other pages that it would replace. If those are all damaged or missing too, it's
+  taken as the map's own.
+- **A map that an earlier version saved is only fully guarded after its next edit.** Until then, a page
+  or a journal from another state can pass as sound, a restore during an edit can go unnoticed, and a
+  damaged header can let a wrong journal in. Those are ruled out from when this version has made one
+  edit and left no journal. Any edit will do, even a move of a marker to where it is. It reads the
+  whole map once, and indexes as good any old page that passes until then.
+- **A journal that an earlier version started can still pass under a damaged header,** even on a map
+  that's guarded. One from the earliest versions can pass in another map with no damage at all.
 - **A whole folder that's put back isn't noticed.** It's taken as that earlier map, so numbers that
   were given out since will be given out again.
 - **The territory is one piece.** Its border can be moved and bent, but nothing adds land beside it.
@@ -164,7 +173,9 @@ passes each of its areas exactly once. That's only tested, and so are these:
 - `join` checks that both areas have the same lines, and the proof of its size rests on that. The
   proof of its links rests on a check that each line has one area on both sides before it's removed.
 - Every page is compared with its own checksum and with the index as it's read, and every link is
-  checked as it's walked. A checksum has 32 bits, so about one bad page in four billion would pass.
+  checked as it's walked. A checksum has 32 bits, so about one damaged header in four billion would
+  pass. The index and the journal know a page by a 64-bit xxHash, so any other bad page, or a file from
+  another state, passes far less often. Neither stops someone who forges a file on purpose.
 
 **Only tested**
 - How commands are read, which edits are accepted, and what's printed. Random surveys are compared
@@ -175,11 +186,14 @@ passes each of its areas exactly once. That's only tested, and so are these:
 - The faster search, against comparing every pair, with exact touches and near misses across the
   whole plane.
 - That damage is reported: changed bytes, wrong links, a hole that's lost or out of place, an old
-  page, a journal from another state or another map, and files that mix the pages of two states.
+  page, a journal from another state or another map, with or without a damaged header, and files that
+  mix the pages of two states. No two of 6,000 nearly equal states have the same header.
+- That maps and journals from earlier versions open, and that a journal makes up for torn pages.
+- That no file which an edit writes is open to anyone whom `pages` keeps out, at any file operation.
 - That an edit is whole or absent after a kill, a power cut or a disk failure. Each is simulated at
   every file operation. The built program is also killed for real, at each stage of a commit and of
   a recovery, and that test fails unless the kills land there.
-- That commands which run at once act as if they took turns.
+- That commands which run at once act as if they took turns, and that one which waits says so once.
 - That an edit doesn't write into another map, if its folder is renamed or its pages are restored
   while it runs. Each is simulated at every file operation. A restore that comes once the edit is
   writing pages can still be spoiled or overwritten.
