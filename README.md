@@ -101,6 +101,8 @@ it has read in memory, and used 100 to 220 MB at that size.
   whole map once, and indexes as good any old page that passes until then.
 - **A journal that an earlier version started can still pass under a damaged header,** even on a map
   that's guarded. One from the earliest versions can pass in another map with no damage at all.
+- **There's no going back.** Earlier versions report a map or a journal that this one has saved as
+  damaged.
 - **A whole folder that's put back isn't noticed.** It's taken as that earlier map, so numbers that
   were given out since will be given out again.
 - **The territory is one piece.** Its border can be moved and bent, but nothing adds land beside it.

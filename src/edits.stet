@@ -265,7 +265,7 @@ spec fn gain(ring: Ring) -> Int {
   if ring.outline.size == 0 { 0 } else { shoelace(ring.outline[1..]) - shoelace(ring.outline) }
 }
 
-// Rule 9: only the areas of these two loops change, and what one loses the other gains.
+// Rule 8: only the areas of these two loops change, and what one loses the other gains.
 spec fn trades_corner(before: Chart, now: Chart, left: Ring, right: Ring, id: MarkerId) -> Bool {
   left.area != right.area
     and is_straightened(before, now, left, id)
