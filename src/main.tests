@@ -6,32 +6,12 @@ import random { Rng }
 import sim
 import unix
 import server/scenarios { CommandResult, check_all_or_nothing, check_concurrent, run_command }
-
-fn with_tool(scene: fn()) { scenarios.run(main, autostart: false, scene) }
-
-// Starts with a square of size 100, whose markers 1 to 4 run counterclockwise from 0,0.
-fn with_square(scene: fn()) {
-  with_tool(() => {
-    expect output("create 0,0 10,0 10,10 0,10") == "created area 1 with markers 1 to 4\n"
-    scene()
-  })
+import ./scenes/helpers {
+  change_byte, edit_only_journal, expect_failure, expect_refusal, output, part_from_copy, put_back,
+  run_with_meddling, saved_pages, state_of, with_lens, with_ridge, with_square, with_valley,
 }
 
-fn output(command: Str, input: Str = "") -> Text {
-  result = run_command("map {command}", input)
-  expect result.exit_code == 0 and result.stderr == ""
-  result.stdout
-}
-
-fn expect_failure(command: Str, exit_code: u8, message: Str, input: Str = "") {
-  before = scenarios.read_file_bytes("map/pages")
-  expect run_command("map {command}", input)
-    == CommandResult { exit_code, stderr: "boundary: {message}\n" }
-  expect scenarios.read_file_bytes("map/pages") == before
-  expect scenarios.read_file_bytes("map/journal") is none
-}
-
-fn expect_refusal(command: Str, reason: Str) { expect_failure(command, 1, "refused: {reason}") }
+pub fn with_tool(scene: fn()) { scenarios.run(main, autostart: false, scene) }
 
 test "a new map has one area, whichever way its corners run" with scenarios {
   with_tool(() => {
@@ -116,17 +96,6 @@ test "a damaged page is reported" with scenarios {
   })
 }
 
-fn saved_pages() -> List<u8> {
-  scenarios.read_file_bytes("map/pages") else panic("the map was saved")
-}
-
-// Puts one page back as it was in an earlier copy of the file.
-fn put_back(page: Int, earlier: [u8]) {
-  var saved = saved_pages()
-  saved[page * 4096..][..4096].copy_from(earlier[page * 4096..][..4096])
-  scenarios.write_file("map/pages", saved)
-}
-
 test "a page that was left as it was before an edit is reported" with scenarios {
   with_square(() => {
     earlier = saved_pages()
@@ -162,15 +131,6 @@ test "a journal from an earlier edit is reported, and doesn't undo the later one
   })
 }
 
-// Runs an edit that can't write the pages, and returns the journal that it leaves.
-fn edit_only_journal(command: Str) -> List<u8> {
-  file_details.chmod("map/pages", 0o444)
-  result = run_command("map {command}")
-  file_details.chmod("map/pages", 0o644)
-  expect result.exit_code == 0 and result.stderr.contains("saved in the journal")
-  scenarios.read_file_bytes("map/journal") else panic("it was left")
-}
-
 test "a journal from a copy of the map is reported, and doesn't replace an edit" with scenarios {
   with_square(() => {
     from_copy = edit_only_journal("move 3 5,6")
@@ -182,12 +142,6 @@ test "a journal from a copy of the map is reported, and doesn't replace an edit"
       stderr: "boundary: the map is damaged: the journal wasn't saved for these pages\n",
     }
   })
-}
-
-fn change_byte(at: Int) {
-  var saved = saved_pages()
-  saved[at] ^= 1
-  scenarios.write_file("map/pages", saved)
 }
 
 test "a damaged header doesn't let in an old journal, or another map's" with scenarios {
@@ -209,16 +163,6 @@ test "a damaged header doesn't let in an old journal, or another map's" with sce
   })
 }
 
-// Starts with 1,003 markers, of which 10 and 349 are at nearly the same place in their pages.
-fn with_ridge(scene: fn()) {
-  with_tool(() => {
-    north = List.filled_by(1001, i => "{10 * (1000 - i)},1000").join("\n")
-    expect output("create", input: "0,0 10000,0\n{north}")
-      == "created area 1 with markers 1 to 1003\n"
-    scene()
-  })
-}
-
 test "two like moves in one batch are both kept" with scenarios {
   with_ridge(() => {
     expect output("batch", input: "move 10 9930,1500\nmove 349 6540,1500\nareas\ncheck\n") == """
@@ -231,16 +175,6 @@ test "two like moves in one batch are both kept" with scenarios {
       """
     expect output("areas") == "area 1 size 10010000\ntotal size 10010000\n"
   })
-}
-
-// Raises marker 10, and returns the pages of a copy in which marker 349 was raised instead.
-fn part_from_copy() -> List<u8> {
-  start = saved_pages()
-  _ = output("move 349 6540,1500")
-  of_copy = saved_pages()
-  scenarios.write_file("map/pages", start)
-  _ = output("move 10 9930,1500")
-  of_copy
 }
 
 test "a journal is reported in a copy that had a like edit on another page" with scenarios {
@@ -532,15 +466,6 @@ test "joining undoes dividing, and retires the numbers" with scenarios {
   })
 }
 
-// Area 2 is a lens in the middle of the square, between area 3 to its south and area 1.
-fn with_lens(scene: fn()) {
-  with_square(() => {
-    _ = output("divide 1 1 3 3,3 5,7 7,7")
-    _ = output("divide 2 5 7 7,3")
-    scene()
-  })
-}
-
 test "neighbors are listed with each line that they share" with scenarios {
   with_square(() => expect output("neighbors 1") == "outside along markers 1 2 3 4 1\n")
   with_lens(() => {
@@ -590,20 +515,6 @@ test "whatever fails, two areas are joined or left apart" with scenarios {
 
 test "check counts a sound map" with scenarios {
   with_lens(() => expect output("check") == "sound: 8 markers, 10 stretches, 3 areas\n")
-}
-
-// A square of size 10000, with a square town and a triangular one.
-fn with_valley(scene: fn()) {
-  with_tool(() => {
-    expect output("create 0,0 100,0 100,100 0,100") == "created area 1 with markers 1 to 4\n"
-    expect output("batch", input: "enclose 1 20,40 40,40 40,60 20,60\nenclose 1 70,70 70,80 81,70")
-      == """
-        divided area 1 (size 10000) into area 1 (size 9600) and area 2 (size 400), adding markers 5 to 8
-        divided area 1 (size 9600) into area 1 (size 9545) and area 3 (size 55), adding markers 9 to 11
-
-        """
-    scene()
-  })
 }
 
 test "an enclave is a hole in the area around it, whichever way its ring runs" with scenarios {
@@ -1208,23 +1119,6 @@ test "any command waits as long as it must, and only adds one notice after ten s
     expect waiting.stdout() == unhindered.stdout
     expect waiting.stderr() == notice + unhindered.stderr.replace("free", name)
   })
-}
-
-// What's printed about the map in this folder.
-fn state_of(folder: Str) -> CommandResult {
-  run_command("{folder} batch", "check\nareas\noutline 1\n")
-}
-
-const most_operations = 90
-
-// Pauses a command before each of its file operations in turn, and calls `meddle`. In the last
-// turn the command ends first, so no operation is left out, and the second result is none.
-fn run_with_meddling<T>(arguments: Str, meddle: concurrent fn() -> T) -> (CommandResult, T?) {
-  operation = each(1..=most_operations)
-  (result, meddled) =
-    sim.pause_at_file_operation(operation, 1m, () => run_command(arguments), _ => meddle())
-  if operation == most_operations { expect meddled is none }
-  (result, meddled)
 }
 
 test "whenever two maps trade names, an edit is made to one and the other is left alone"
