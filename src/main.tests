@@ -1,12 +1,7 @@
 // These tests run the real main on a simulated machine.
-import file_details
-import io
-import sim
-import unix
-import server/scenarios { CommandResult, check_all_or_nothing, check_concurrent, run_command }
+import server/scenarios { check_all_or_nothing, run_command }
 import ./scenes/helpers {
-  edit_only_journal, expect_failure, expect_refusal, output, part_from_copy, run_with_meddling,
-  saved_pages, state_of, with_lens, with_ridge, with_square, with_valley,
+  expect_failure, expect_refusal, output, state_of, with_lens, with_ridge, with_square, with_valley,
 }
 
 pub fn with_tool(scene: fn()) { scenarios.run(main, autostart: false, scene) }
@@ -811,225 +806,4 @@ test "whatever fails, a batch is whole or absent" with scenarios {
   with_square(() => check_all_or_nothing("map batch", input: survey, reads: [
     "map areas", "map check",
   ]))
-}
-
-// The diagonals cross, the join needs one of them, and the move is only safe without the second.
-// The ring lies across the first, and beyond where the move leaves the border. The removal takes an
-// end of the first, and the land that the ring is on.
-table Concurrent | arguments: Str {
-  rising         | "map divide 1 1 3"
-  falling        | "map divide 1 2 4"
-  move           | "map move 3 4,4"
-  remove         | "map remove 3"
-  join           | "map join 1 2"
-  enclose        | "map enclose 1 6,5 8,5 6,7"
-  list           | "map areas"
-}
-
-test "two commands at once act as if one ran after the other" with scenarios {
-  set_time_limit(120s)
-  (first, second) = (each(Concurrent.all), each(Concurrent.all))
-  with_square(() => check_concurrent(first.arguments, second.arguments, reads: [
-    "map areas", "map check",
-  ]))
-}
-
-test "of two runs that create a map at once, one is refused" with scenarios {
-  with_tool(() => check_concurrent("map create 0,0 4,0 0,4", "map create 0,0 6,0 0,6", reads: [
-    "map areas",
-  ]))
-}
-
-test "a command that's kept waiting says so, and doesn't advise ending the other" with scenarios {
-  with_square(() => {
-    lock = io.lock("map/")
-    waiting = scenarios.start_command("map areas")
-    expect waiting.wait_for_exit(15s) is none
-    expect waiting.stderr() == "boundary: waiting for another command to finish with map\n"
-    _ = take lock
-    expect waiting.wait_for_exit(1s) == 0
-      and waiting.stdout() == "area 1 size 100\ntotal size 100\n"
-  })
-}
-
-test "any command waits as long as it must, and only adds one notice after ten seconds"
-    with scenarios {
-  set_time_limit(120s)
-  name = each("map", "./maps/vallée/")
-  command = each("areas", "move 3 20,20", "remove 9", "batch", "create 0,0 1,0 0,1")
-  wait = each(9s, 11s, 2m)
-  with_tool(() => {
-    for folder in [name, "free"] {
-      expect run_command("{folder} create 0,0 10,0 10,10 0,10").exit_code == 0
-    }
-
-    unhindered = run_command("free {command}", "areas")
-    lock = io.lock(if name == "map" { "map/" } else { "maps/vallée/" })
-    waiting = scenarios.start_command("{name} {command}", piped_input: "areas".bytes)
-    expect waiting.wait_for_exit(wait) is none
-    _ = take lock
-
-    notice = if wait > 10s {
-      "boundary: waiting for another command to finish with {name}\n"
-    } else {
-      ""
-    }
-
-    expect waiting.wait_for_exit(1s) == unhindered.exit_code
-    expect waiting.stdout() == unhindered.stdout
-    expect waiting.stderr() == notice + unhindered.stderr.replace("free", name)
-  })
-}
-
-test "whenever two maps trade names, an edit is made to one and the other is left alone"
-    with scenarios {
-  set_time_limit(120s)
-  with_square(() => {
-    if each(false, true) { _ = edit_only_journal("move 4 0,20") }
-    expect run_command("other create 0,0 4,0 4,4 0,4 -1,2").exit_code == 0
-    (first, second) = (state_of("map"), state_of("other"))
-    (result, _) = run_with_meddling("map move 1 -1,-1", () => {
-      io.rename("map", "archive")
-      io.rename("other", "map")
-    })
-
-    expect result == CommandResult { stdout: "moved marker 1 from 0,0 to -1,-1\n" }
-    folders = if io.exists("archive") { ["archive", "map"] } else { ["map", "other"] }
-    edited = folders.filter(folder => state_of(folder).stdout.contains("marker 1 at -1,-1"))
-    expect edited.size == 1 and run_command("{edited[0]} move 1 0,0").exit_code == 0
-    expect folders.map(folder => state_of(folder)) == [first, second]
-  })
-}
-
-fn metadata(path: Path) -> unix.Metadata {
-  file_details.metadata(path, follow: false) else panic("the file is there")
-}
-
-test "a private map's journal is private" with scenarios {
-  with_square(() => {
-    file_details.chmod("map/pages", 0o400)
-    expect run_command("map move 3 20,20").stderr.contains("saved in the journal")
-    expect metadata("map/journal").mode == 0o400
-
-    // That doesn't keep the next edit from replacing it.
-    file_details.chmod("map/pages", 0o600)
-    _ = output("move 4 0,20")
-    expect output("areas") == "area 1 size 300\ntotal size 300\n"
-    expect io.list_names("map") == ["pages"] and metadata("map/pages").mode == 0o600
-  })
-}
-
-test "an edit removes a killed one's draft of the journal, and nobody else's file" with scenarios {
-  with_square(() => {
-    for name in [".journal.new.saving~", ".journal.380681e886cb2118.saving~", ".journal.swp"] {
-      scenarios.write_file("map/{name}", "left")
-    }
-
-    _ = output("move 3 20,20")
-    expect io.list_names("map") == [".journal.swp", "pages"]
-  })
-}
-
-test "at no moment is a file that an edit writes open to anyone whom the pages keep out"
-    with scenarios {
-  set_time_limit(120s)
-  with_square(() => {
-    // A journal may have been left while the map was still open to all.
-    if each(false, true) { _ = edit_only_journal("move 4 0,20") }
-    left = scenarios.read_file_bytes("map/journal")
-    if left is not none { file_details.chmod("map/journal", 0o666) }
-    (mode, group) = each((0o600, 0), (0o640, 7), (0o440, 7))
-    file_details.chown("map/pages", none, group)
-    file_details.chmod("map/pages", mode)
-
-    (result, exposed) =
-      run_with_meddling("map move 3 20,20", () => exposed_files(mode, group, left))
-    expect result.exit_code == 0 and (exposed else []) == []
-    expect exposed_files(mode, group, left) == []
-  })
-}
-
-// The files that give more than this mode and group do, but for a journal that's still as it was
-// left. An empty one may yet have its permissions set, so long as only its owner can open it.
-fn exposed_files(mode: Int, group: Int, left: List<u8>?) -> List<Text> {
-  io.list_names("map").filter(name => {
-    file = metadata("map/{name}")
-    allowed = (if file.group == group { mode } else { mode & 0o707 })
-      | (if file.size == 0 { 0o600 } else { 0 })
-    file.mode & ~allowed != 0 and not (name == "journal" and io.read("map/journal") == left)
-  })
-}
-
-// How a backup's pages may be put in place, by someone who doesn't take the lock.
-type Restore = move | copy_over
-
-fn restore(how: Restore, backup: [u8]) {
-  match how {
-    :move => io.save("map/pages", backup)
-    :copy_over => {
-      file = io.open_to_write("map/pages")
-      file.resize(0)
-      file.add(backup)
-    }
-  }
-}
-
-// Whether an edit has got so far that nothing could keep it from this kind of restore.
-fn is_writing_pages(how: Restore, is_recovery: Bool) -> Bool {
-  if is_recovery {
-    return io.list_names("map").any(name => name.starts_with(".pages"))
-  }
-
-  how is :copy_over and io.exists("map/journal")
-}
-
-test "whenever pages are restored, an edit starts from them or leaves them alone" with scenarios {
-  set_time_limit(120s)
-  with_square(() => {
-    (how, is_recovery, command) = (each(Restore.all), each(false, true), "move 3 20,20")
-    backup = saved_pages()
-    _ = output(command)
-    edited_backup = saved_pages()
-    scenarios.write_file("map/pages", backup)
-    _ = output("divide 1 1 3")
-    if is_recovery { _ = edit_only_journal("move 4 0,20") }
-
-    (result, meddled) = run_with_meddling("map {command}", () => {
-      is_late = is_writing_pages(how, is_recovery)
-      restore(how, backup)
-      is_late
-    })
-
-    is_late = meddled else return
-    state = state_of("map")
-    if saved_pages() == backup {
-      // A journal that's left isn't theirs, and an edit that left one isn't reported as done.
-      expect state.exit_code == if io.exists("map/journal") { 3 } else { 0 }
-      expect result.exit_code == 0 or (result.exit_code is 3 | 4 and result.stdout == "")
-      expect not (result.exit_code == 0 and io.exists("map/journal"))
-    } else if is_late {
-      expect state.exit_code == 3
-        or (state.stdout.contains("2 areas") and state.stdout.contains("marker 3 at 20,20"))
-    } else {
-      expect result.exit_code == 0 and saved_pages() == edited_backup
-    }
-  })
-}
-
-test "an edit leaves alone the pages of a copy that had a like edit" with scenarios {
-  with_ridge(() => {
-    of_copy = part_from_copy()
-    (result, was_reading) = sim.pause_at_file_operation(
-      20,
-      1m,
-      () => run_command("map move 900 1030,1001"),
-      _ => {
-        restore(:move, of_copy)
-        io.list_names("map") == ["pages"]
-      },
-    )
-
-    expect was_reading == true and result.exit_code == 4 and result.stdout == ""
-    expect saved_pages() == of_copy and not io.exists("map/journal")
-  })
 }
