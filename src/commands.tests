@@ -1,12 +1,10 @@
 // Random surveys, on grids so small that most edits touch or cross something.
-import file_details
 import io
 import random { Rng }
 import system { FakeDisk }
 import ./helpers { points }
 import ./model { Line, Model, Spot, all_sides, sides, starting_at }
-import ./pages
-import ./rings
+import ./running { create_in, is_accepted, run_line }
 
 with Fs, Disk, FileInfo, FileControl = FakeDisk.new()
 
@@ -56,21 +54,6 @@ fn any_edit(edit rng: Rng, before: Model) -> (Text, Model?) {
   }
 }
 
-fn run_line(edit store: Store, line: Str) -> Text {
-  run(edit store, cli.parse<Command>("test", line.words().list()))
-}
-
-fn is_accepted(line: Str) -> Bool {
-  var store = Store.open("map", :read_write)
-  _ = run_line(edit store, line) catch e {
-    expect e is outlines.Flaw(_) | edits.Refusal(_) | rings.Unknown(_)
-    return false
-  }
-
-  expect store.commit() is :in_pages
-  true
-}
-
 fn halved(doubled: i128) -> Text { "{doubled / 2}.{doubled % 2 * 5}".trim_suffix(".0") }
 
 // The sides that a report of neighbors lists, each with the area beyond it.
@@ -116,10 +99,9 @@ fn expect_same(expected: Model) {
 
 test "random edits agree with a plain model, and no land ever has two owners" {
   set_time_limit(120s)
-  var rng = random.new(each(0..24)), store = Store.create("map"), accepted = Set<Text>()
+  var rng = random.new(each(0..24)), accepted = Set<Text>()
   corners = points("0,0 9,0 9,9 0,9")
-  _ = create(edit store, outlines.enclose(corners))
-  _ = store.commit()
+  create_in("map", "0,0 9,0 9,9 0,9")
 
   var expected = Model.new(corners.map(corner => Spot { x: corner.x, y: corner.y }))
   for _ in 0..720 {
@@ -442,9 +424,8 @@ test "long lines agree with a plain model, up to the edges of the plane" {
   // The model compares every pair, so each survey stops after a few lines and starts again.
   for _ in 0..4 {
     io.remove_tree("map")
-    var store = Store.create("map"), expected = Model.new(corners)
-    _ = create(edit store, outlines.enclose(points(spots_text(corners))))
-    _ = store.commit()
+    create_in("map", spots_text(corners))
+    var expected = Model.new(corners)
     while expected.spots.size < 300 {
       (line, after) = long_edit(edit rng, expected, unit)
       expect (line, is_accepted(line)) == (line, after is not none)
@@ -468,121 +449,4 @@ fn refusal_of(line: Str) -> outlines.Flaw? {
   }
 
   none
-}
-
-// What each of the commands prints, or none where it reports damage.
-fn answers(lines: [Text]) -> List<Text?> {
-  lines.map(line => {
-    {
-      var store = Store.open("map", :read_only)
-      some(run_line(edit store, line))
-    } catch pages.Damaged(_) {
-      none
-    }
-  })
-}
-
-test "a file that mixes two states is never sound, and prints nothing that's of neither" {
-  var rng = random.new(each(0..4)), store = Store.create("map")
-
-  // With this many corners, the markers and the edges each take several pages.
-  south = List.filled_by(400, i => Point { x: i32(i), y: 0 })
-  _ = create(edit store, outlines.enclose(south + points("400,900 0,900")))
-  _ = store.commit()
-
-  reads: List<Text> = ["check", "areas", "outline 0", "outline 1", "neighbors 1"]
-  var states: List<(List<u8>, List<Text?>)> = [(io.read("map/pages"), answers(reads))]
-  for line in [
-    "move 401 500,900", "divide 1 2 402", "move 390 389,-7", "insert 5 6 4,-1", "join 1 2",
-  ] {
-    expect is_accepted(line)
-    states.push((io.read("map/pages"), answers(reads)))
-  }
-
-  for _ in 0..25 {
-    [first, second] = rng.sample(states, 2) else panic("there are enough states")
-    share = rng.float()
-    var mixed = copy first.0
-    for number, page in second.0.chunks(pages.page_size) {
-      if rng.chance(share) {
-        mixed[number * pages.page_size..][..pages.page_size].copy_from(page)
-      }
-    }
-
-    io.save("map/pages", mixed)
-    found = answers(reads)
-    expect (found[0] is not none) == (mixed == first.0 or mixed == second.0)
-    expect [first.1, second.1].any(real => {
-      every i, answer in found { answer is none or answer == real[i] }
-    })
-  }
-}
-
-fn create_in(folder: Path, corners: Str) {
-  var store = Store.create(folder)
-  _ = create(edit store, outlines.enclose(points(corners)))
-  _ = store.commit()
-}
-
-fn areas_in(folder: Path) -> Text {
-  var store = Store.open(folder, :read_only)
-  run_line(edit store, "areas")
-}
-
-test "an edit stays with its folder, even if another map takes that name" {
-  create_in("map", "0,0 10,0 10,10 0,10")
-  create_in("other", "0,0 4,0 0,4")
-  var store = Store.open("map", :read_write)
-  _ = run_line(edit store, "move 3 20,20")
-  io.rename("map", "archive")
-  io.rename("other", "map")
-  _ = store.commit()
-  expect areas_in("map") == "area 1 size 8\ntotal size 8\n"
-  expect areas_in("archive") == "area 1 size 200\ntotal size 200\n"
-}
-
-test "pages that are restored during an edit aren't written to" {
-  create_in("map", "0,0 10,0 10,10 0,10")
-  backup = io.read("map/pages")
-  expect is_accepted("divide 1 1 3")
-  var store = Store.open("map", :read_write)
-  _ = run_line(edit store, "move 3 20,20")
-  io.save("map/pages", backup)
-  expect store.commit() fails io.Error { reason: :changed, .. }
-  expect areas_in("map") == "area 1 size 100\ntotal size 100\n"
-}
-
-fn is_saved_in_journal(line: Str) -> Bool {
-  var store = Store.open("map", :read_write)
-  _ = run_line(edit store, line)
-  store.commit() is :only_in_journal(_)
-}
-
-test "a journal that's restored during an edit isn't replaced" {
-  create_in("map", "0,0 10,0 10,10 0,10")
-  file_details.chmod("map/pages", 0o444)
-  expect is_saved_in_journal("move 3 5,6")
-  io.rename("map/journal", "backup")
-
-  var store = Store.open("map", :read_write)
-  _ = run_line(edit store, "move 3 20,20")
-  io.rename("backup", "map/journal")
-  expect store.commit() fails io.Error { reason: :changed, .. }
-  expect areas_in("map") == "area 1 size 55\ntotal size 55\n"
-}
-
-test "a restore is noticed even if its header is damaged, like the one that it replaces" {
-  create_in("map", "0,0 10,0 10,10 0,10")
-  create_in("other", "0,0 4,0 0,4")
-  file_details.chmod("map/pages", 0o444)
-  expect is_saved_in_journal("move 3 5,6")
-  file_details.chmod("map/pages", 0o644)
-  for name in ["map/pages", "other/pages"] { Fs.files[name][200] ^= 1 }
-  backup = io.read("other/pages")
-
-  var store = Store.open("map", :read_write)
-  _ = run_line(edit store, "move 3 20,20")
-  io.rename("other/pages", "map/pages")
-  expect store.commit() fails io.Error { reason: :changed, .. }
-  expect io.read("map/pages") == backup
 }
