@@ -1,14 +1,14 @@
 // Random surveys, in which each edit is made both to a real map and to the plain model.
 import io
-import random
+import random { Rng }
 import system { FakeDisk }
-import ./helpers { points }
 import ./model { Line, Model, Spot, all_sides, sides, starting_at }
 import ./random_edits {
   any_edit, any_loop, any_spot, division, enclave_edit, long_edit, long_line, pick, small_town,
   spots_around, spots_near, spots_text,
 }
-import ./running { create_in, is_accepted, run_line }
+import ./rings
+import ./running { create_in, run_line, save_edit }
 
 with Fs, Disk, FileInfo, FileControl = FakeDisk.new()
 
@@ -55,23 +55,39 @@ fn expect_same(expected: Model) {
   expect audit.check(edit store).markers == expected.spots.size
 }
 
-test "random edits agree with a plain model, and no land ever has two owners" {
-  set_time_limit(120s)
-  var rng = random.new(each(0..24)), accepted = Set<Text>()
-  corners = points("0,0 9,0 9,9 0,9")
-  create_in("map", "0,0 9,0 9,9 0,9")
+// Replaces the real map with a new one, and returns the model of it.
+fn start_survey(corners: [Spot]) -> Model {
+  io.remove_tree("map")
+  create_in("map", spots_text(corners))
+  Model.new(corners)
+}
 
-  var expected = Model.new(corners.map(corner => Spot { x: corner.x, y: corner.y }))
-  for _ in 0..720 {
-    (line, after) = any_edit(edit rng, expected)
-    expect (line, is_accepted(line)) == (line, after is not none)
-    expected = after else continue
-    accepted.add(line.cut(' ').0)
-    expect_same(expected)
-    for _ in 0..10 { expect expected.owners(any_spot(edit rng)).size <= 1 }
+fn square(width: Int) -> List<Spot> {
+  [(0, 0), (width, 0), (width, width), (0, width)].map(((x, y)) => Spot { x, y })
+}
+
+// A refusal has a flaw if it was for a bad shape.
+type Outcome = accepted(Model) | refused(outlines.Flaw?)
+
+// Makes an edit to the real map, which has to accept or refuse it as the model did, and then be the
+// same as the model's.
+fn compare(line: Str, take after: Model?) -> Outcome {
+  save_edit(line) catch e {
+    expect e is outlines.Flaw(_) | edits.Refusal(_) | rings.Unknown(_)
+    expect (line, after is none) == (line, true)
+    return :refused(if e is outlines.Flaw(flaw) { some(flaw) } else { none })
   }
 
-  expect accepted == Set.of(["insert", "move", "remove", "divide", "join"])
+  changed = after else panic("the model refuses `{line}`")
+  expect_same(changed)
+  :accepted(changed)
+}
+
+// Tries some spots in and around the square that's 24 wide.
+fn expect_one_owner(edit rng: Rng, map: Model) {
+  for spot in spots_near(edit rng, Spot { x: 12, y: 12 }, 13, 10) {
+    expect map.owners(spot).size == if map.is_in_territory(spot) { 1 } else { 0 }
+  }
 }
 
 // Names the kind of an edit that was accepted, with what it did to the holes.
@@ -85,14 +101,33 @@ fn kind_of(line: Str, before: Model, after: Model) -> Text {
   name + [" ends a hole", "", " makes a hole"][(holes[1] - holes[0]).sign() + 1]
 }
 
+// Names the border that a marker is on, where just two stretches meet.
+fn border_at(map: Model, marker: Int) -> Text {
+  loops = map.areas.values().flat_map(each => each).filter(markers => markers.has(marker))
+  if loops.size == 1 { return "outside" }
+  if loops.any(markers => map.doubled_size(markers) < 0) { "hole" } else { "line" }
+}
+
+test "random edits agree with a plain model, and no land ever has two owners" {
+  set_time_limit(120s)
+  var rng = random.new(each(0..24)), accepted = Set<Text>()
+  var expected = start_survey(square(9))
+  for _ in 0..720 {
+    (line, after) = any_edit(edit rng, expected)
+    :accepted(changed) = compare(line, after) else continue
+    accepted.add(line.cut(' ').0)
+    expected = changed
+    for _ in 0..10 { expect expected.owners(any_spot(edit rng)).size <= 1 }
+  }
+
+  expect accepted == Set.of(["insert", "move", "remove", "divide", "join"])
+}
+
 test "random edits of enclaves agree with a plain model, and all land has just one owner" {
   set_time_limit(120s)
   var rng = random.new(each(0..4)), kinds = Set<Text>()
-  corners = points("0,0 24,0 24,24 0,24")
   for _ in 0..30 {
-    io.remove_tree("map")
-    create_in("map", "0,0 24,0 24,24 0,24")
-    var expected = Model.new(corners.map(corner => Spot { x: corner.x, y: corner.y }))
+    var expected = start_survey(square(24))
     for turn in 0..300 {
       (line, after) = if turn < 5 {
         small_town(edit rng, expected)
@@ -100,20 +135,14 @@ test "random edits of enclaves agree with a plain model, and all land has just o
         enclave_edit(edit rng, expected)
       }
 
-      expect (line, is_accepted(line)) == (line, after is not none)
-      some(changed) = after else {
-        if refusal_of(line) is some(:strands_hole(_)) {
-          kinds.add("{line.cut(' ').0} strands a hole")
+      match compare(line, after) {
+        :accepted(changed) => {
+          kinds.add(kind_of(line, expected, changed))
+          expected = changed
+          expect_one_owner(edit rng, expected)
         }
-
-        continue
-      }
-
-      kinds.add(kind_of(line, expected, changed))
-      expected = changed
-      expect_same(expected)
-      for spot in spots_near(edit rng, Spot { x: 12, y: 12 }, 13, 10) {
-        expect expected.owners(spot).size == if expected.is_in_territory(spot) { 1 } else { 0 }
+        :refused(some(:strands_hole(_))) => kinds.add("{line.cut(' ').0} strands a hole")
+        :refused(_) => {}
       }
     }
   }
@@ -135,21 +164,11 @@ test "random edits of enclaves agree with a plain model, and all land has just o
   ]
 }
 
-// Names the border that a marker is on, where just two stretches meet.
-fn border_at(map: Model, marker: Int) -> Text {
-  loops = map.areas.values().flat_map(each => each).filter(markers => markers.has(marker))
-  if loops.size == 1 { return "outside" }
-  if loops.any(markers => map.doubled_size(markers) < 0) { "hole" } else { "line" }
-}
-
 test "random removals among enclaves agree with a plain model, and all land has just one owner" {
   set_time_limit(120s)
   var rng = random.new(each(0..4)), kinds = Set<Text>()
-  corners = points("0,0 24,0 24,24 0,24")
   for _ in 0..30 {
-    io.remove_tree("map")
-    create_in("map", "0,0 24,0 24,24 0,24")
-    var expected = Model.new(corners.map(corner => Spot { x: corner.x, y: corner.y }))
+    var expected = start_survey(square(24))
     for turn in 0..150 {
       marker = pick(edit rng, expected.spots.keys())
       is_removal = turn >= 50 and rng.chance(0.3)
@@ -162,17 +181,14 @@ test "random removals among enclaves agree with a plain model, and all land has 
         enclave_edit(edit rng, expected)
       }
 
-      expect (line, is_accepted(line)) == (line, after is not none)
-      some(changed) = after else {
-        if is_removal and refusal_of(line) is some(:strands_hole(_)) { kinds.add("stranded") }
-        continue
-      }
-
-      if is_removal { kinds.add(border_at(expected, marker)) }
-      expected = changed
-      expect_same(expected)
-      for spot in spots_near(edit rng, Spot { x: 12, y: 12 }, 13, 10) {
-        expect expected.owners(spot).size == if expected.is_in_territory(spot) { 1 } else { 0 }
+      match compare(line, after) {
+        :accepted(changed) => {
+          if is_removal { kinds.add(border_at(expected, marker)) }
+          expected = changed
+          expect_one_owner(edit rng, expected)
+        }
+        :refused(some(:strands_hole(_))) if is_removal => kinds.add("stranded")
+        :refused(_) => {}
       }
     }
   }
@@ -186,8 +202,7 @@ test "long lines among many holes agree with a plain model" {
   unit = each(1020, 429_496_500)
   var rng = random.new(each(0..2)), kinds = Set<Text>()
   corners = [(-5, -5), (5, -5), (5, 5), (-5, 5)].map(((x, y)) => Spot { x: x * unit, y: y * unit })
-  create_in("map", spots_text(corners))
-  var start = Model.new(corners), store = Store.open("map", :read_write)
+  var start = start_survey(corners), store = Store.open("map", :read_write)
   while start.next_area < 104 {
     center = Spot { x: rng.between(-4 * unit, 4 * unit), y: rng.between(-4 * unit, 4 * unit) }
     town = spots_around(edit rng, center, unit / 100, 3)
@@ -211,15 +226,14 @@ test "long lines among many holes agree with a plain model" {
       ])
     }
 
-    expect (line, is_accepted(line)) == (line, after is not none)
-    some(changed) = after else {
-      if refusal_of(line) is some(:strands_hole(_)) { kinds.add("stranded") }
-      continue
+    match compare(line, after) {
+      :accepted(changed) => {
+        kinds.add(kind_of(line, start, changed))
+        io.save("map/pages", saved)
+      }
+      :refused(some(:strands_hole(_))) => kinds.add("stranded")
+      :refused(_) => {}
     }
-
-    kinds.add(kind_of(line, start, changed))
-    expect_same(changed)
-    io.save("map/pages", saved)
   }
 
   expect kinds.has_all(Set.of([
@@ -241,30 +255,19 @@ test "long lines agree with a plain model, up to the edges of the plane" {
 
   // The model compares every pair, so each survey stops after a few lines and starts again.
   for _ in 0..4 {
-    io.remove_tree("map")
-    create_in("map", spots_text(corners))
-    var expected = Model.new(corners)
+    var expected = start_survey(corners)
     while expected.spots.size < 300 {
       (line, after) = long_edit(edit rng, expected, unit)
-      expect (line, is_accepted(line)) == (line, after is not none)
-      expected = after else {
-        if refusal_of(line) is some(:crossing(_)) { crossings += 1 }
-        continue
+      match compare(line, after) {
+        :accepted(changed) => {
+          accepted.add(line.cut(' ').0)
+          expected = changed
+        }
+        :refused(some(:crossing(_))) => crossings += 1
+        :refused(_) => {}
       }
-
-      accepted.add(line.cut(' ').0)
-      expect_same(expected)
     }
   }
 
   expect accepted == Set.of(["insert", "divide"]) and crossings >= 10
-}
-
-fn refusal_of(line: Str) -> outlines.Flaw? {
-  var store = Store.open("map", :read_only)
-  _ = run_line(edit store, line) catch e {
-    return if e is outlines.Flaw(flaw) { some(flaw) } else { none }
-  }
-
-  none
 }

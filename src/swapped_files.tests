@@ -4,7 +4,7 @@ import io
 import random
 import system { FakeDisk }
 import ./pages
-import ./running { create_in, is_accepted, run_line }
+import ./running { create_in, run_line, save_edit }
 import ./store { Store }
 
 with Fs, Disk, FileInfo, FileControl = FakeDisk.new()
@@ -33,7 +33,7 @@ test "a file that mixes two states is never sound, and prints nothing that's of 
   for line in [
     "move 401 500,900", "divide 1 2 402", "move 390 389,-7", "insert 5 6 4,-1", "join 1 2",
   ] {
-    expect is_accepted(line)
+    save_edit(line)
     states.push((io.read("map/pages"), answers(reads)))
   }
 
@@ -76,7 +76,7 @@ test "an edit stays with its folder, even if another map takes that name" {
 test "pages that are restored during an edit aren't written to" {
   create_in("map", "0,0 10,0 10,10 0,10")
   backup = io.read("map/pages")
-  expect is_accepted("divide 1 1 3")
+  save_edit("divide 1 1 3")
   var store = Store.open("map", :read_write)
   _ = run_line(edit store, "move 3 20,20")
   io.save("map/pages", backup)

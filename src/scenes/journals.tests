@@ -96,23 +96,29 @@ fn draw_history(edit rng: Rng) {
   for _ in 0..rng.below(4) { _ = output(draw_edit(edit rng)) }
 }
 
+// Leaves up to three edits in a journal. Returns it, the pages as they'd be before and after each
+// of its edits, and what's printed about the map after the last.
+fn draw_journal(edit rng: Rng) -> (List<u8>, List<List<u8>>, CommandResult) {
+  pending = List.filled_by(rng.between(1, 3), _ => draw_edit(edit rng))
+  var own: List<List<u8>> = [saved_pages()], journal = List<u8>()
+  for command in pending {
+    _ = output(command)
+    own.push(saved_pages())
+  }
+
+  latest = state_of("map")
+  scenarios.write_file("map/pages", own[0])
+  for command in pending { journal = edit_only_journal(command) }
+  (journal, own, latest)
+}
+
 test "a journal is read over the pages that its own edits started from or made, and no others"
     with scenarios {
   set_time_limit(120s)
   with_tool(() => {
     var rng = random.new(each(0..12))
     draw_history(edit rng)
-    pending = List.filled_by(rng.between(1, 3), _ => draw_edit(edit rng))
-    var own: List<List<u8>> = [saved_pages()], journal = List<u8>()
-    for command in pending {
-      _ = output(command)
-      own.push(saved_pages())
-    }
-
-    latest = state_of("map")
-    scenarios.write_file("map/pages", own[0])
-    for command in pending { journal = edit_only_journal(command) }
-
+    (journal, own, latest) = draw_journal(edit rng)
     others = List.filled_by(6, _ => {
       draw_history(edit rng)
       saved_pages()
@@ -136,17 +142,7 @@ test "a journal makes up for any tearing of the pages that it has" with scenario
   with_tool(() => {
     var rng = random.new(each(0..12))
     draw_history(edit rng)
-    pending = List.filled_by(rng.between(1, 3), _ => draw_edit(edit rng))
-    var own: List<List<u8>> = [saved_pages()], journal = List<u8>()
-    for command in pending {
-      _ = output(command)
-      own.push(saved_pages())
-    }
-
-    latest = state_of("map")
-    scenarios.write_file("map/pages", own[0])
-    for command in pending { journal = edit_only_journal(command) }
-
+    (journal, own, latest) = draw_journal(edit rng)
     for _ in 0..10 {
       var torn = copy own[0]
       for page in 0..torn.size / 4096 {
