@@ -1,15 +1,8 @@
 #!/bin/sh
 # Runs every command on an area with thousands of holes. Each gets a second of processor time.
 set -eu
-
-# Usage: expect_last PATTERN MAP COMMAND...
-expect_last() {
-  expected=$1
-  shift
-  (ulimit -t 1; exec "$PROGRAM" "$@") > out
-  tail -n 1 out | grep -qx "$expected" ||
-    { echo "$*: expected '$expected', but got '$(tail -n 1 out)'"; exit 1; }
-}
+. "$(dirname "$0")/helpers.sh"
+cpu_seconds=1
 
 # A column of 3,000 towns of size 100. Town i has the number i + 2, and markers from 4 * i + 5.
 "$PROGRAM" valley create 0,0 100000,0 100000,100000 0,100000 > out
@@ -30,18 +23,18 @@ expect_last 'moved marker 3 from 100000,100000 to 100000,100000' valley move 3 1
 expect_last 'moved marker 5 from 50,10 to 50,10' valley move 5 50,10
 expect_last 'inserted marker 112006' valley insert 5 6 55,10
 
-expect_last '.* and area 3002 (size 2945000), adding markers 112007 to 112010' \
+expect_last '* and area 3002 (size 2945000), adding markers 112007 to 112010' \
   valley enclose 1 10,5 110,5 110,31005 10,31005
 expect_last 'area 1551 along markers 6201 6204 6203 6202 6201' valley neighbors 3002
-expect_last 'joined .*' valley join 1 3002
+expect_last 'joined *' valley join 1 3002
 
-expect_last 'divided .*' valley divide 1 2 4 70,30005 10,30005
+expect_last 'divided *' valley divide 1 2 4 70,30005 10,30005
 expect_last 'area 3003 along markers 6005 6006 6007 6008 6005' valley neighbors 1502
 expect_last 'area 1 along markers 6001 6002 6003 6004 6001' valley neighbors 1501
-expect_last 'joined .*' valley join 1 3003
+expect_last 'joined *' valley join 1 3003
 
-expect_last 'divided .*' valley divide 1 1 5 and 8 4 10,20
-expect_last 'joined .*' valley join 1 3004
+expect_last 'divided *' valley divide 1 1 5 and 8 4 10,20
+expect_last 'joined *' valley join 1 3004
 "$PROGRAM" valley areas | diff before -
 expect_last 'marker 12002 at 60,59990' valley outline 1
 [ "$(grep -c '^hole$' out)" = 3000 ]

@@ -1,15 +1,7 @@
 #!/bin/sh
 # Runs every command on an area with a million corners, and on a map of 90,000 areas.
 set -eu
-
-# Usage: expect_last LINE MAP COMMAND...
-expect_last() {
-  expected=$1
-  shift
-  "$PROGRAM" "$@" > out
-  actual=$(tail -n 1 out)
-  [ "$actual" = "$expected" ] || { echo "$*: expected '$expected', but got '$actual'"; exit 1; }
-}
+. "$(dirname "$0")/helpers.sh"
 
 # One area shaped like a comb, whose teeth all lie across the sweep at once.
 awk 'BEGIN {
@@ -60,5 +52,5 @@ cp comb/pages earlier
 "$PROGRAM" comb move 1000004 -8,500000 > out
 page=$(cmp -i 8192000 earlier comb/pages | awk '{ print 2000 + int(($5 - 1) / 4096) }')
 dd if=earlier of=comb/pages bs=4096 skip="$page" seek="$page" count=1 conv=notrunc 2> out
-if "$PROGRAM" comb areas > out 2> err; then echo "an old page was printed"; exit 1; fi
-grep -qF "page $page and the header weren't saved together" err
+expect_exit 3 comb areas
+expect_text err "page $page and the header weren't saved together"

@@ -1,29 +1,14 @@
 #!/bin/sh
-# Tests the output and exit codes of the built program, $PROGRAM. It runs in an empty folder.
+# Tests the output and exit codes of the built program.
 set -eu
+. "$(dirname "$0")/helpers.sh"
 
-# Runs a command, saves what it prints in the files out and err, and checks its exit code.
-expect_exit() {
-  expected_code=$1
-  shift
-  code=0
-  "$@" > out 2> err || code=$?
-  if [ "$code" != "$expected_code" ]; then
-    echo "$*: expected exit code $expected_code, but got $code: $(cat err)"
-    exit 1
-  fi
-}
-
-expect_text() {
-  grep -qF -- "$2" "$1" || { echo "expected '$2' in $1, but got: $(cat "$1")"; exit 1; }
-}
-
-expect_exit 0 "$PROGRAM" map create 0,0 10,0 10,10 0,10
-expect_exit 0 "$PROGRAM" map areas
+expect_exit 0 map create 0,0 10,0 10,10 0,10
+expect_exit 0 map areas
 expect_text out 'area 1 size 100'
 
-expect_exit 2 "$PROGRAM" missing areas
+expect_exit 2 missing areas
 expect_text err "there's no map in missing"
 
-expect_exit 0 "$PROGRAM" --help
+expect_exit 0 --help
 expect_text out usage
