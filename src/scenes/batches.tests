@@ -1,6 +1,8 @@
 // `batch`.
 import server/scenarios { check_all_or_nothing }
-import ./helpers { expect_failure, output, with_ridge, with_square }
+import ./helpers {
+  expect_failure, expect_refusal, output, with_half_plane, with_ridge, with_square,
+}
 
 const survey = "insert 1 2 5,0\ninsert 3 4 5,10\ndivide 1 5 6\n"
 
@@ -49,4 +51,25 @@ test "whatever fails, a batch is whole or absent" with scenarios {
   with_square(() => check_all_or_nothing("map batch", input: survey, reads: [
     "map areas", "map check",
   ]))
+}
+
+test "a batch reads a clockwise map of half the plane, with any line ends" with scenarios {
+  with_half_plane(() => {
+    input =
+      "# given clockwise\routline 1\r\n\r\noutline 0  # the outside\nneighbors 0\rareas\ncheck\n"
+    expect output("batch", input) == """
+      marker 1 at -2147483648,-2147483648
+      marker 3 at 2147483647,-2147483648
+      marker 2 at -2147483648,2147483647
+      marker 1 at -2147483648,-2147483648
+      marker 2 at -2147483648,2147483647
+      marker 3 at 2147483647,-2147483648
+      area 1 along markers 1 2 3 1
+      area 1 size 9223372032559808512.5
+      total size 9223372032559808512.5
+      sound: 3 markers, 3 stretches, 1 area
+
+      """
+    expect_refusal("create 0,0 4,0 0,4", "map already has a map")
+  })
 }

@@ -1,5 +1,6 @@
 // A page that has changed, or that an edit failed to reach, is reported.
 import server/scenarios
+import ../main { with_tool }
 import ./helpers { expect_failure, output, put_back, saved_pages, with_square }
 
 test "a damaged page is reported" with scenarios {
@@ -21,5 +22,12 @@ test "a page that was left as it was before an edit is reported" with scenarios 
       3,
       "the map is damaged: page 1 and the header weren't saved together",
     )
+  })
+}
+
+test "a file that isn't a map at all is damage" with scenarios {
+  with_tool(() => {
+    scenarios.write_file("map/pages", "not a map\n")
+    expect_failure("areas", 3, "the map is damaged: page 0 is missing")
   })
 }

@@ -1,6 +1,8 @@
 // `divide`, with one line or two, and `enclose`.
 import server/scenarios { check_all_or_nothing, run_command }
-import ./helpers { expect_failure, expect_refusal, output, with_square, with_valley }
+import ./helpers {
+  expect_failure, expect_refusal, output, with_half_plane, with_square, with_valley,
+}
 
 test "a divided area's parts add up to it" with scenarios {
   with_square(() => {
@@ -251,6 +253,40 @@ test "a ring has to lie on the area's own land, and touch nothing" with scenario
       "enclose 1 1,1 5,5 5,1 1,5",
       "the border from 5,1 to 1,5 would meet the one from 1,1 to 5,5",
     )
+  })
+}
+
+// Bends that run east from x,y.
+fn ripple(count: Int, x: Int, y: Int) -> Text {
+  List.filled_by(count, i => "{x + 1000 * i},{y + 7 * (i % 2)}").join(" ")
+}
+
+test "a line is judged alike on both sides of where the sweep takes over" with scenarios {
+  with_half_plane(() => {
+    lines = [99, 100, 101].map(count => "divide 1 1 3 {ripple(count, -2000000000, -2000000000)}")
+    input = "{lines[0]}\njoin 1 2\n{lines[1]}\njoin 1 3\n{lines[2]}\nareas\ncheck\n"
+    expect output("batch", input) == """
+      divided area 1 (size 9223372032559808512.5) into area 1 (size 8906646083507067432.5) and area 2 (size 316725949052741080), adding markers 4 to 102
+      joined area 1 (size 8906646083507067432.5) and area 2 (size 316725949052741080) into area 1 (size 9223372032559808512.5)
+      divided area 1 (size 9223372032559808512.5) into area 1 (size 8906645995249393668) and area 3 (size 316726037310414844.5), adding markers 103 to 202
+      joined area 1 (size 8906645995249393668) and area 3 (size 316726037310414844.5) into area 1 (size 9223372032559808512.5)
+      divided area 1 (size 9223372032559808512.5) into area 1 (size 8906645936023412432.5) and area 4 (size 316726096536396080), adding markers 203 to 303
+      area 1 size 8906645936023412432.5
+      area 4 size 316726096536396080
+      total size 9223372032559808512.5
+      sound: 104 markers, 105 stretches, 2 areas
+
+      """
+
+    spiked = ripple(100, -2100000000, -1000000000)
+      .replace("-2099950000,-1000000000", "-2099950000,2147483647")
+    expect_failure(
+      "batch",
+      1,
+      "line 2: refused: the border from -2099951000,-999999993 to -2099950000,2147483647 would meet the one from -2147483648,2147483647 to -2099901000,-999999993",
+      input: "areas\ndivide 1 1 2 {spiked}\n",
+    )
+    expect run_command("map divide 1 1 2 and 3 204 and 205 206").exit_code == 2
   })
 }
 

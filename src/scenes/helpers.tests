@@ -67,6 +67,15 @@ pub fn with_ridge(scene: fn()) {
   })
 }
 
+// A triangle that fills half of the plane, whose markers 1 to 3 run clockwise from the southwest.
+pub fn with_half_plane(scene: fn()) {
+  with_tool(() => {
+    expect output("create -2147483648,-2147483648 -2147483648,2147483647 2147483647,-2147483648")
+      == "created area 1 with markers 1 to 3\n"
+    scene()
+  })
+}
+
 pub fn saved_pages() -> List<u8> {
   scenarios.read_file_bytes("map/pages") else panic("the map was saved")
 }
