@@ -6,7 +6,8 @@
 import io
 import system
 import ./index { Entry }
-import ./pages { Damaged, Journal, PageNumber, Payload, header_page, page_size, payload_size }
+import ./journals { Changes, Journal }
+import ./pages { Damaged, PageNumber, Payload, header_page, page_size, payload_size }
 
 pub type Access = read_only | read_write
 
@@ -19,8 +20,7 @@ pub type Pager {
   index: Entry? = none,
   index_format: index.Format = :digests,
   unchanged: Map<PageNumber, Payload> = Map(),
-  changed: Map<PageNumber, Payload> = Map(),
-  earlier_digests: Set<u64> = Set(),  // Of the changed pages, as they were read.
+  changes: Changes = Changes {},
 }
 
 // The journal couldn't be saved, or the files are no longer the ones that were read. A late failure
@@ -109,7 +109,7 @@ pub fn Pager.use_index(edit self, top: Entry, format: index.Format) {
 
 // Lends a page to `decode`, and returns what that makes of it.
 pub fn Pager.read<T: Owned>(edit self, number: PageNumber, decode: fn([u8]) -> T) -> T {
-  if @changed.get(number) is some(page) { return decode(page) }
+  if @changes.pages.get(number) is some(page) { return decode(page) }
   if @unchanged.get(number) is some(page) { return decode(page) }
   @load(number)
   decode(@unchanged.get(number) else panic("it was just loaded"))
@@ -153,15 +153,11 @@ fn read_page(file: io.File?, number: PageNumber) -> Payload {
 }
 
 // Starts a page of zeros, at a number that isn't in use.
-pub fn Pager.add_page(edit self, number: PageNumber) {
-  @changed[number] = List.filled(payload_size, u8(0))
-}
+pub fn Pager.add_page(edit self, number: PageNumber) { @changes.add_blank(number) }
 
 fn Pager.mark_changed(edit self, number: PageNumber) {
   if not @unchanged.has(number) { @load(number) }
-  page = @unchanged.swap_remove(number) else panic("it was just loaded")
-  @earlier_digests.add(pages.digest(page, number))
-  @changed[number] = page
+  @changes.add_saved(number, @unchanged.swap_remove(number) else panic("it was just loaded"))
 }
 
 // Changes a page in memory. Nothing reaches the disk until `commit`.
@@ -170,7 +166,7 @@ pub fn Pager.write(edit self, number: PageNumber, offset: Size, contents: [u8]) 
 
   // Most writes are to a page that's already changed, and this looks that up just once.
   loop {
-    if edit @changed.get(number) is some(page) {
+    if edit @changes.pages.get(number) is some(page) {
       page[offset..offset + contents.size].copy_from(contents)
       return
     }
@@ -184,7 +180,7 @@ pub fn Pager.write(edit self, number: PageNumber, offset: Size, contents: [u8]) 
 pub fn Pager.update_index(edit self, stamp: u64, edit page_count: u32) -> Entry {
   require @index_format is :digests
 
-  numbers = @changed.keys().filter(number => number != header_page).sorted()
+  numbers = @changes.pages.keys().filter(number => number != header_page).sorted()
   entries = numbers.map(number => @entry_for(number))
   @update_branch(@index, index.spans, entries, stamp, edit page_count)
 }
@@ -232,7 +228,7 @@ fn Pager.update_branch(
 
 // A page that isn't in memory isn't kept there, since a new index needs every page of the map.
 fn Pager.entry_for(edit self, number: PageNumber) -> Entry {
-  if @changed.get(number) is some(page) { return Entry.of(number, page) }
+  if @changes.pages.get(number) is some(page) { return Entry.of(number, page) }
   if @unchanged.get(number) is some(page) { return Entry.of(number, page) }
   Entry.of(number, @read_checked(number))
 }
@@ -262,7 +258,8 @@ pub fn Pager.commit(take self) -> Saved {
 
   @expect_files_unchanged()
   is_recovery = not @journal.pages.is_empty()
-  @move_changes_to_journal()
+  header: Payload? = @journal.pages.get(header_page) else @file_header
+  @journal.add_edit(replace(edit @changes, Changes {}), header)
   @save_journal() catch cause { fail NotSaved { cause } }
   @apply_journal(is_recovery) catch cause {
     // The sync of a file that has been replaced fails with :missing.
@@ -288,19 +285,9 @@ fn Pager.expect_same_pages(self) {
   }
 }
 
-fn Pager.move_changes_to_journal(edit self) {
-  if edit @journal.earlier_digests is some(digests) { digests.add_all(@earlier_digests) }
-  header: Payload? = @journal.pages.get(header_page) else @file_header
-  if header is some(page) and edit @journal.earlier_headers is some(checksums) {
-    checksums.push(pages.checksum(page, header_page))
-  }
-
-  for number, page in replace(edit @changed, Map()) { @journal.pages[number] = page }
-}
-
 // A plain save would give the journal a new file's permissions, or the last journal's. Its draft is
 // staged as if for `pages`, to get that file's mode, group and owner before it holds anything.
-fn Pager.save_journal(self) {
+fn Pager.save_journal(edit self) {
   // A kill may have left a draft, whose name has another middle if an earlier version made it.
   for name in @folder.list_names() {
     if name.starts_with(".journal.") and name.ends_with(".saving~") {

@@ -87,7 +87,9 @@ test "a changed byte, a misplaced page and a short file are all damage" {
 
 test "a damaged journal is reported, and not skipped" {
   _ = stamp([0, 1, 5], 1)
-  var saved = Journal { pages: Map.of_pairs([(u32(1), List.filled(payload_size, u8(2)))]) }.encode()
+  var journal = Journal.new()
+  journal.pages[1] = List.filled(payload_size, u8(2))
+  var saved = journal.encode()
   io.save("map/journal", saved)
   expect stamps() == [1, 2, 1]
 
@@ -111,7 +113,7 @@ fn stamp_indexed(top: Entry?, numbers: [PageNumber], byte: u8, edit page_count: 
   }
 
   updated = pager.update_index(stamp: byte, edit page_count)
-  for number, page in pager.changed { pager.journal.pages[number] = page }
+  for number, page in pager.changes.pages { pager.journal.pages[number] = page }
   io.save("map/journal", pager.journal.encode())
   updated
 }

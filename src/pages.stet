@@ -1,5 +1,4 @@
-// The formats of a page and of the journal, each of which ends in a checksum.
-import bytes { Bytes }
+// The format of a page, which ends in a checksum.
 import crc
 import xxh
 
@@ -37,31 +36,3 @@ pub fn unseal(sealed: [u8], seed: u32) -> [u8]? {
   contents = sealed[..sealed.size - 4]
   if checksum(contents, seed) == expected { contents } else { none }
 }
-
-// The new contents of every page that an edit changes.
-pub data Journal {
-  pages: Map<PageNumber, Payload>,
-
-  // The digest of each page as it was before each of the journal's edits that changed it, since the
-  // file may have any of those.
-  earlier_digests: Set<u64>? = none,
-
-  // A journal that an earlier version started has just the headers' checksums, or doesn't say.
-  earlier_headers: List<u32>? = none,
-}
-
-Journal is Bytes { is_saved = true }
-
-pub fn Journal.new() -> Journal { Journal { pages: Map(), earlier_digests: Set<u64>() } }
-
-// Whether the journal may be laid over a file that has this in place of one of its pages.
-pub fn Journal.fits(self, number: PageNumber, page: Payload) -> Bool {
-  if @pages.get(number) == page { return true }
-  if @earlier_digests is some(digests) { return digests.has(digest(page, number)) }
-  checksums = @earlier_headers else return true
-  number != header_page or checksums.has(checksum(page, header_page))
-}
-
-pub fn Journal.encode(self) -> List<u8> { seal(bytes.encode(self), 0) }
-
-pub fn Journal.decode(saved: [u8]) -> Journal? { bytes.try_decode<Journal>(try unseal(saved, 0)) }

@@ -2,16 +2,16 @@
 import io
 import random { Rng }
 import server/scenarios { CommandResult, run_command }
+import ../journals { Journal }
 import ../main { with_tool }
-import ../pages
 import ./helpers {
   change_byte, edit_only_journal, output, part_from_copy, saved_pages, state_of, with_ridge,
   with_square,
 }
 
-// The journal that would turn any earlier state of the map into this one.
+// An untied journal, which would turn any earlier state of the map into this one.
 fn journal_of(saved: [u8]) -> List<u8> {
-  var journal = pages.Journal { pages: Map() }
+  var journal = Journal { pages: Map(), tie: :older(:untied) }
   for number, page in saved.chunks(4096) { journal.pages[u32(number)] = copy page[..4092] }
   journal.encode()
 }
