@@ -3,8 +3,9 @@ import cli
 import ./audit
 import ./edits
 import ./geometry { Point }
+import ./map_files { Access }
 import ./outlines
-import ./pager { Access }
+import ./pager
 import ./records { AreaId, MarkerId }
 import ./reports
 import ./store { Store, keeps_links }

@@ -9,6 +9,7 @@ import ./commands { Command }
 import ./edits
 import ./geometry { Point }
 import ./layout
+import ./map_files { Access }
 import ./outlines
 import ./pager
 import ./pages
@@ -22,7 +23,7 @@ claim never uses files except [
   io.make_folders,
   io.Folder.open_to_edit,
   io.Folder.lock,
-  pager.Pager.commit,
+  map_files.MapFiles.commit,
 ]
 
 // Only the commands change records, so their claims cover every edit too.
@@ -83,7 +84,7 @@ fn run_batch(folder: Path, edit line_number: Int?) -> Text {
 }
 
 // If `work` fails, nothing that it changed is saved.
-fn transact<E>(folder: Path, access: pager.Access, work: fn(edit Store) -> Text fails E) -> Text {
+fn transact<E>(folder: Path, access: Access, work: fn(edit Store) -> Text fails E) -> Text {
   var store = Store.open(folder, access)
   output = work(edit store)
   if access is :read_write { commit(take store) }
@@ -130,7 +131,8 @@ fn main() -> u8 {
       BadPoint(bad) => (:bad_usage, "\"{bad.word}\" isn't a point")
       batch.BadLine(bad) => (:bad_usage, "line {bad.line_number}: {bad.reason}")
       pages.Damaged(damage) => (:damaged, "{damage}")
-      pager.NotSaved(failure) => (:file_error, "the edit may not have been saved: {failure.cause}")
+      map_files.NotSaved(failure) =>
+        (:file_error, "the edit may not have been saved: {failure.cause}")
       io.Error(cause) => (:file_error, "{cause}")
     }
 

@@ -7,6 +7,9 @@
 //
 // An edit that finds either one adds to it in the same format, since the digests of the pages that
 // it first replaced aren't known.
+//
+// Before commit 85eda80, the draft of a journal had a random name, such as
+// `.journal.380681e886cb2118.saving~`. An edit still removes one that a kill has left.
 import ./pages { PageNumber, Payload, header_page }
 
 // What an older journal knows of the pages that it was saved for.

@@ -1,12 +1,18 @@
+import io
 import system { FakeDisk }
+import ./journals { Journal }
+import ./map_files { Access, NotSaved }
+import ./pages { page_size }
 
 with Fs, Disk, FileInfo, FileControl = FakeDisk.new()
+
+fn open_pager(access: Access) -> Pager { Pager.new(MapFiles.open("map", access)) }
 
 // Writes the same byte into each of the pages, in one commit.
 fn stamp(numbers: [PageNumber], byte: u8) -> Saved {
   io.make_folders("map")
-  var pager = Pager.open("map", :read_write)
-  is_new = pager.is_empty()
+  var pager = open_pager(:read_write)
+  is_new = pager.files.is_empty()
   for number in numbers {
     if is_new { pager.add_page(number) }
     pager.write(number, 7, [byte])
@@ -16,13 +22,13 @@ fn stamp(numbers: [PageNumber], byte: u8) -> Saved {
 }
 
 fn stamps() -> List<u8> {
-  var pager = Pager.open("map", :read_only)
+  var pager = open_pager(:read_only)
   [0, 1, 5].map(number => pager.read(u32(number), page => page[7]))
 }
 
 test "only committed changes are kept" {
   expect stamp([0, 1, 5], 1) is :in_pages
-  var pager = Pager.open("map", :read_write)
+  var pager = open_pager(:read_write)
   pager.write(1, 7, [9])
   expect pager.read(1, page => page[7]) == 9
   _ = take pager
@@ -49,7 +55,7 @@ test "a power cut leaves all of a commit or none, and the next commit builds on 
 
 test "a journal that can't be synced leaves no draft behind" {
   _ = stamp([0, 1, 5], 1)
-  var pager = Pager.open("map", :read_write)
+  var pager = open_pager(:read_write)
   pager.write(1, 7, [2])
   Disk.failing_syncs = 1
   expect pager.commit() fails NotSaved { .. }
@@ -58,7 +64,7 @@ test "a journal that can't be synced leaves no draft behind" {
 
 test "pages that a failed sync lost are saved by the next commit" {
   _ = stamp([0, 1, 5], 1)
-  var pager = Pager.open("map", :read_write)
+  var pager = open_pager(:read_write)
   added: PageNumber = each(3, 6)  // One is in a gap in the file, and the other is past its end.
   pager.add_page(added)
   pager.write(added, 7, [2])
@@ -68,7 +74,7 @@ test "pages that a failed sync lost are saved by the next commit" {
   Disk.syncs_before_failure = none
   expect stamp([1], 3) is :in_pages
   Disk.restart(each(0..4))
-  var reader = Pager.open("map", :read_only)
+  var reader = open_pager(:read_only)
   expect reader.read(added, page => page[7]) == 2 and stamps() == [1, 3, 1]
 }
 
@@ -103,9 +109,13 @@ const scattered: List<PageNumber> = [
   1, 339, 340, 115_599, 115_600, 39_303_999, 39_304_000, 100_000_000,
 ]
 
+fn saved_journal() -> Journal {
+  Journal.decode(io.read("map/journal")) else panic("it's whole")
+}
+
 // The file would be too large for the fake disk, so this leaves its pages in the journal.
 fn stamp_indexed(top: Entry?, numbers: [PageNumber], byte: u8, edit page_count: u32) -> Entry {
-  var pager = Pager.open("map", :read_write)
+  var pager = open_pager(:read_write)
   if top is some(entry) { pager.use_index(entry, :digests) }
   for number in numbers {
     if top is none { pager.add_page(number) }
@@ -113,13 +123,14 @@ fn stamp_indexed(top: Entry?, numbers: [PageNumber], byte: u8, edit page_count: 
   }
 
   updated = pager.update_index(stamp: byte, edit page_count)
-  for number, page in pager.changes.pages { pager.journal.pages[number] = page }
-  io.save("map/journal", pager.journal.encode())
+  var journal = if top is none { Journal.new() } else { saved_journal() }
+  journal.add_edit(pager.changes, header: none)
+  io.save("map/journal", journal.encode())
   updated
 }
 
 fn indexed_stamps(top: Entry) -> List<u8> {
-  var pager = Pager.open("map", :read_only)
+  var pager = open_pager(:read_only)
   pager.use_index(top, :digests)
   scattered.map(number => pager.read(number, page => page[7]))
 }
@@ -128,14 +139,14 @@ test "the index finds an old page in any of its branches, and an old page of its
   io.make_folders("map")
   var page_count: u32 = 1000
   first = stamp_indexed(none, scattered, 1, edit page_count)
-  earlier = read_journal(io.Folder.open_to_read("map"))
+  earlier = saved_journal()
   target = each(scattered)
   second = stamp_indexed(first, [target], 2, edit page_count)
   expect indexed_stamps(second) == scattered.map(number => u8(if number == target { 2 } else { 1 }))
   expect indexed_stamps(first) fails Damaged { .. }
   expect page_count == 1000 + 1 + 3 + 5 + 7  // The index's pages, at each level.
 
-  var journal = read_journal(io.Folder.open_to_read("map"))
+  var journal = saved_journal()
   rewritten =
     journal.pages.keys().filter(page => journal.pages.get(page) != earlier.pages.get(page))
   expect rewritten.size == 5
@@ -163,7 +174,7 @@ test "an index of CRCs has 511 entries to a page, in three levels" {
   journal.pages[page] = contents
   io.make_folders("map")
   io.save("map/journal", journal.encode())
-  var pager = Pager.open("map", :read_only)
+  var pager = open_pager(:read_only)
   pager.use_index(Entry { page, checksum: pages.checksum(contents, page) }, :crcs)
   expect pager.read(number, found => found[7]) == 9
 }

@@ -4,7 +4,8 @@ import io
 import ./chart { Chart, is_linked }
 import ./geometry { Point }
 import ./layout { Header, Table }
-import ./pager { Access, Pager, Saved }
+import ./map_files { Access, MapFiles, Saved }
+import ./pager { Pager }
 import ./pages { Damaged, header_page }
 import ./records { Area, AreaId, Edge, EdgeId, Hole, HoleId, Marker, MarkerId, no_edge, no_hole }
 
@@ -33,26 +34,27 @@ pub type OpenError = no_map | map_exists
 
 pub fn Store.open(folder: Path, access: Access) -> Store {
   if not io.exists(folder) { fail OpenError.no_map }
-  var pager = Pager.open(folder, access)
-  if pager.is_empty() { fail OpenError.no_map }
+  files = MapFiles.open(folder, access)
+  if files.is_empty() { fail OpenError.no_map }
 
+  var pager = Pager.new(files)
   header = pager.read(header_page, page => Header.decode(page))
     else fail Damaged { detail: "the header can't be read" }
 
   // A journal from another state of the map would replace the edits that the pages have.
-  if pager.header_under_journal() is some(page)
+  if pager.files.header_under_journal() is some(page)
       and Header.decode(page) is some(covered)
       and covered.commit_count > header.commit_count {
     fail Damaged { detail: "the journal is older than the pages" }
   }
 
-  if not pager.journal_fits() {
+  if not pager.files.journal_fits() {
     fail Damaged { detail: "the journal wasn't saved for these pages" }
   }
 
   // The extra pages are an index of digests, so this header is from before the edit that added
   // that.
-  if not header.has_digests() and pager.pages_in_file() > header.page_count {
+  if not header.has_digests() and pager.files.pages_in_file() > header.page_count {
     fail Damaged { detail: "the header is older than the other pages" }
   }
 
@@ -63,9 +65,10 @@ pub fn Store.open(folder: Path, access: Access) -> Store {
 // Starts a store in which the first new marker and the first new area will be number 1.
 pub fn Store.create(folder: Path) -> Store {
   io.make_folders(folder)
-  var pager = Pager.open(folder, :read_write)
-  if not pager.is_empty() { fail OpenError.map_exists }
+  files = MapFiles.open(folder, :read_write)
+  if not files.is_empty() { fail OpenError.map_exists }
 
+  var pager = Pager.new(files)
   pager.add_page(header_page)
   var store = Store { pager, header: Header.new() }
   _ = store.new_marker()   // no_marker
