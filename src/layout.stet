@@ -3,6 +3,7 @@
 // record.
 import bytes { Bytes }
 import ./index
+import ./older_formats { CrcEntry }
 import ./pages { Damaged, PageNumber, payload_size }
 import ./records { EdgeId, HoleId }
 
@@ -16,18 +17,27 @@ pub table Table | record_size: Int {
 
 data Extents { slot_count: u32 = 0, first_pages: List<PageNumber> = [] }
 
+// The header's two fields about the index are only used through `index_top` and `set_index_top`.
+data SavedTop { page: PageNumber, hash: u64 }
+type IndexFormat = unstated | digests
+
+SavedTop is Bytes { hash as "checksum" }
+
+// A new map's first stamp is a digest of a header that has this case, so its spelling has to stay.
+IndexFormat is Bytes { unstated as "crcs" }
+
 pub type Header {
   pub page_count: u32 = 1,
   markers: Extents = Extents {},
   edges: Extents = Extents {},
   areas: Extents = Extents {},
   pub first_free_edge: EdgeId = records.no_edge,
-  pub index: index.Entry? = none,  // A map that an earlier version saved has none.
+  index: SavedTop? = none,
   pub commit_count: Int = 0,
   holes: Extents = Extents {},
   first_holes: Extents = Extents {},
   pub first_free_hole: HoleId = records.no_hole,
-  pub index_format: index.Format = :crcs,
+  index_format: IndexFormat = :unstated,
 }
 
 Header is Bytes { is_saved = true }
@@ -48,8 +58,21 @@ pub fn Header.decode(page: [u8]) -> Header? {
   bytes.try_decode_at<Header>(try page.strip_prefix(signature), edit at)
 }
 
-// It's false until this version has saved the map.
-pub fn Header.has_digests(self) -> Bool { @index_format is :digests }
+pub fn Header.index_top(self) -> index.Top {
+  top = @index else return :absent
+  match @index_format {
+    :digests => :digests(index.Entry { page: top.page, digest: top.hash })
+    :unstated => :crcs(CrcEntry { page: top.page, crc: top.hash })
+  }
+}
+
+pub fn Header.set_index_top(edit self, top: index.Entry) {
+  @index = SavedTop { page: top.page, hash: top.digest }
+  @index_format = :digests
+}
+
+// It's false for a map that hasn't been saved yet, and for one in an older format.
+pub fn Header.has_digests(self) -> Bool { @index_top() is :digests(_) }
 
 fn Header.extents(self, table: Table) -> edit Extents {
   match table {

@@ -17,7 +17,7 @@ test "a full table is refused, and its header still fits in a page" {
   full = Extents { slot_count: u32.max_value(), first_pages: List.filled(25, u32.max_value()) }
   var header = Header { markers: full, edges: full, areas: full, holes: full, first_holes: full }
   header.commit_count = Int.max_value()
-  header.index = index.Entry { page: u32.max_value(), checksum: u64.max_value() }
+  header.set_index_top(index.Entry { page: u32.max_value(), digest: u64.max_value() })
   table = each(Table.all)
   expect position(table, u32.max_value()).extent < 25
   expect header.add_slot(table) fails Full { table }

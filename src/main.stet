@@ -28,6 +28,7 @@ claim never uses files except [
 
 // Only the commands change records, so their claims cover every edit too.
 claim never uses pager.Pager.write except [commands.create, commands.run, Store.commit]
+claim never uses pager.Pager.update_index except [Store.commit]
 
 // Keeps a map of areas that share their borders, in the folder MAP. A point is written X,Y.
 data Options { map: cli.File, command: Command }

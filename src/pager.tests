@@ -2,7 +2,8 @@ import io
 import system { FakeDisk }
 import ./journals { Journal }
 import ./map_files { Access, NotSaved }
-import ./pages { page_size }
+import ./older_formats { CrcEntry }
+import ./pages { Damaged, page_size }
 
 with Fs, Disk, FileInfo, FileControl = FakeDisk.new()
 
@@ -116,13 +117,13 @@ fn saved_journal() -> Journal {
 // The file would be too large for the fake disk, so this leaves its pages in the journal.
 fn stamp_indexed(top: Entry?, numbers: [PageNumber], byte: u8, edit page_count: u32) -> Entry {
   var pager = open_pager(:read_write)
-  if top is some(entry) { pager.use_index(entry, :digests) }
+  if top is some(entry) { pager.use_index(:digests(entry)) }
   for number in numbers {
     if top is none { pager.add_page(number) }
     pager.write(number, 7, [byte])
   }
 
-  updated = pager.update_index(stamp: byte, edit page_count)
+  updated = pager.update_index(pager.changed_pages(), stamp: byte, edit page_count)
   var journal = if top is none { Journal.new() } else { saved_journal() }
   journal.add_edit(pager.changes, header: none)
   io.save("map/journal", journal.encode())
@@ -131,7 +132,7 @@ fn stamp_indexed(top: Entry?, numbers: [PageNumber], byte: u8, edit page_count: 
 
 fn indexed_stamps(top: Entry) -> List<u8> {
   var pager = open_pager(:read_only)
-  pager.use_index(top, :digests)
+  pager.use_index(:digests(top))
   scattered.map(number => pager.read(number, page => page[7]))
 }
 
@@ -175,6 +176,7 @@ test "an index of CRCs has 511 entries to a page, in three levels" {
   io.make_folders("map")
   io.save("map/journal", journal.encode())
   var pager = open_pager(:read_only)
-  pager.use_index(Entry { page, checksum: pages.checksum(contents, page) }, :crcs)
+  pager.use_index(:crcs(CrcEntry { page, crc: pages.checksum(contents, page) }))
   expect pager.read(number, found => found[7]) == 9
+  expect pager.read(7, _ => ()) fails Damaged { detail: "page 7 isn't in the index" }
 }

@@ -58,7 +58,7 @@ pub fn Store.open(folder: Path, access: Access) -> Store {
     fail Damaged { detail: "the header is older than the other pages" }
   }
 
-  if header.index is some(top) { pager.use_index(top, header.index_format) }
+  pager.use_index(header.index_top())
   Store { pager, header }
 }
 
@@ -80,13 +80,11 @@ pub fn Store.create(folder: Path) -> Store {
 pub fn Store.commit(take self) -> Saved {
   // The header still has the last edit's index, so this stands for the map's whole history.
   stamp = pages.digest(@header.encode(), header_page)
-  @header.index = if @header.has_digests() {
-    @pager.update_index(stamp, edit @header.page_count)
-  } else {
-    @pager.build_index(@header.record_pages(), stamp, edit @header.page_count)
-  }
 
-  @header.index_format = :digests
+  // An index of digests already lists the pages that haven't changed, and a new one needs them all.
+  numbers = if @header.has_digests() { @pager.changed_pages() } else { @header.record_pages() }
+  top = @pager.update_index(numbers, stamp, edit @header.page_count)
+  @header.set_index_top(top)
   @header.commit_count += 1
   @pager.write(header_page, 0, @header.encode())
   (take @pager).commit()
