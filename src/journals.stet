@@ -6,7 +6,7 @@ import ./pages { PageNumber, Payload }
 // It has more than one edit if a commit found it left behind.
 pub data Journal { pages: Map<PageNumber, Payload>, tie: Tie }
 
-// What a journal knows of the pages that it was saved for.
+// What a journal knows of the pages that it was saved for. `belonging` compares the two.
 pub type Tie =
   // The digest of each page as it was before each of the journal's edits that changed it, since the
   // file may have any of those.
@@ -40,14 +40,6 @@ pub fn Journal.add_edit(edit self, take changes: Changes, header: Payload?) {
   }
 
   for number, page in take changes.pages { @pages[number] = page }
-}
-
-// Whether the journal may be laid over a file that has this in place of one of its pages.
-pub fn Journal.fits(self, number: PageNumber, page: Payload) -> Bool {
-  @pages.get(number) == page or match @tie {
-    :digests(digests) => digests.has(pages.digest(page, number))
-    :older(tie) => tie.fits(number, page)
-  }
 }
 
 // The file holds this record, and then its checksum. Only an older format lacks `earlier_digests`,

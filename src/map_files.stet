@@ -5,6 +5,7 @@
 // the journal over the pages, and its commit takes them along. So a reader never has to write.
 import io
 import system
+import ./belonging
 import ./journals { Changes, Journal }
 import ./pages { Damaged, PageNumber, Payload, header_page, page_size }
 
@@ -13,9 +14,9 @@ pub type Access = read_only | read_write
 pub type MapFiles {
   folder: io.Folder,  // It's held open, since its name may be given to another map at any time.
   lock: io.Lock,
-  file: io.File?,
-  file_header: Payload?,  // It's none if the header is missing or damaged.
-  journal: Journal,       // Until the commit, it's whatever an earlier run left behind.
+  pub readonly file: io.File?,
+  pub readonly file_header: Payload?,  // It's none if the header is missing or damaged.
+  pub readonly journal: Journal,  // Until the commit, it's whatever an earlier run left behind.
 }
 
 // Waits for its turn. Readers share the folder, and a writer has it alone until it's dropped.
@@ -66,7 +67,7 @@ fn read_page(file: io.File?, number: PageNumber) -> Payload {
 }
 
 // It's none if there's no such page, or if a crash has torn it, which a journal makes up for.
-fn read_if_whole(file: io.File?, number: PageNumber) -> Payload? {
+pub fn read_if_whole(file: io.File?, number: PageNumber) -> Payload? {
   read_page(file, number) catch Damaged(_) { none }
 }
 
@@ -80,25 +81,6 @@ pub fn MapFiles.pages_in_file(self) -> Int {
 // The page as it was last saved, which is the journal's if that has it.
 pub fn MapFiles.read(self, number: PageNumber) -> Payload {
   @journal.pages.get(number) else read_page(@file, number)
-}
-
-// The file's copy of the header, if the journal has one too.
-pub fn MapFiles.header_under_journal(self) -> Payload? {
-  if @journal.pages.has(header_page) { @file_header } else { none }
-}
-
-// Whether the journal, if there is one, was saved for this file. A whole header settles that.
-pub fn MapFiles.journal_fits(self) -> Bool {
-  header = @header_under_journal() else return @journal_fits_other_pages(@file)
-  @journal.fits(header_page, header)
-}
-
-// Without a header, every page that the journal would replace has a say, unless it's torn too.
-fn MapFiles.journal_fits_other_pages(self, file: io.File?) -> Bool {
-  @journal.pages.all((number, _) => {
-    page = read_if_whole(file, number) else return true
-    @journal.fits(number, page)
-  })
 }
 
 // The journal couldn't be saved, or the files are no longer the ones that were read. A late failure
@@ -165,7 +147,7 @@ fn MapFiles.expect_files_unchanged(self) {
 fn MapFiles.expect_same_pages(self) {
   file = open_pages(@folder)
   header = read_if_whole(file, header_page)
-  if header != @file_header or (header is none and not @journal_fits_other_pages(file)) {
+  if header != @file_header or (header is none and not belonging.whole_pages_fit(@journal, file)) {
     fail @folder.error("pages", :changed)
   }
 }

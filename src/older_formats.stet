@@ -1,4 +1,4 @@
-// The formats from before today's, which began with commit 2fbc674. They all still open.
+// Today's formats began with commit 2fbc674. These are the older ones, which all still open.
 //
 // **Maps.** Today's has an index of digests. There were two before it, with the same records:
 // - An *unindexed* map, from before commit 9b6ef7f, has no index. Only its own checksum guards a
@@ -10,7 +10,8 @@
 // in an index of digests, after the map's last page. Any old index stays in the file, unused.
 //
 // **Journals.** Today's lists the digests of the pages that it replaces. There were two before it:
-// - An *untied* journal, from before commit 667b92b, has only its pages. It fits any file.
+// - An *untied* journal, from before commit 667b92b, has only its pages. It fits any file that
+//   doesn't have a higher `commit_count`, and that's 0 in the earliest headers.
 // - A journal of *header CRCs* also lists the CRC of each header that one of its edits started
 //   from. That says nothing about the other pages, so it fits any file whose header is damaged.
 //

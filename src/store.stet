@@ -1,6 +1,7 @@
 // Reads and writes records by their numbers. Changes stay in memory until `commit`, so dropping a
 // Store undoes them.
 import io
+import ./belonging
 import ./chart { Chart, is_linked }
 import ./geometry { Point }
 import ./layout { Header, Table }
@@ -40,24 +41,7 @@ pub fn Store.open(folder: Path, access: Access) -> Store {
   var pager = Pager.new(files)
   header = pager.read(header_page, page => Header.decode(page))
     else fail Damaged { detail: "the header can't be read" }
-
-  // A journal from another state of the map would replace the edits that the pages have.
-  if pager.files.header_under_journal() is some(page)
-      and Header.decode(page) is some(covered)
-      and covered.commit_count > header.commit_count {
-    fail Damaged { detail: "the journal is older than the pages" }
-  }
-
-  if not pager.files.journal_fits() {
-    fail Damaged { detail: "the journal wasn't saved for these pages" }
-  }
-
-  // The extra pages are an index of digests, so this header is from before the edit that added
-  // that.
-  if not header.has_digests() and pager.files.pages_in_file() > header.page_count {
-    fail Damaged { detail: "the header is older than the other pages" }
-  }
-
+  belonging.check(pager.files, header)
   pager.use_index(header.index_top())
   Store { pager, header }
 }
