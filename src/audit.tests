@@ -2,6 +2,7 @@
 import system { FakeDisk }
 import ./edits
 import ./helpers { at, points }
+import ./joining
 import ./records { Area, Edge, Marker }
 import ./wiring
 
@@ -13,7 +14,7 @@ fn sample() -> Store {
   _ = edits.create(edit store, outlines.enclose(points("0,0 10,0 10,10 0,10")))
   _ = edits.divide(edit store, AreaId(1), MarkerId(1), MarkerId(3), points("6,4"))
   added = edits.divide(edit store, AreaId(1), MarkerId(5), MarkerId(4), []).right.area
-  _ = edits.join(edit store, AreaId(1), added)
+  _ = joining.join(edit store, AreaId(1), added)
   store
 }
 
@@ -125,7 +126,7 @@ test "a join reports two areas that disagree about their line" {
   _ = edits.divide(edit store, AreaId(1), MarkerId(5), MarkerId(4), [])
   south = edits.divide(edit store, AreaId(2), MarkerId(5), MarkerId(2), []).right.area
   wiring.hand_over(edit store, rings.of_area(edit store, south)[0].steps[0].edge, south, AreaId(2))
-  expect edits.join(edit store, AreaId(1), AreaId(2)) fails Damaged {
+  expect joining.join(edit store, AreaId(1), AreaId(2)) fails Damaged {
     detail: "areas 1 and 2 disagree about the line between them",
   }
 }

@@ -3,6 +3,7 @@ import cli
 import ./audit
 import ./edits
 import ./geometry { Point }
+import ./joining
 import ./map_files { Access }
 import ./outlines
 import ./pager
@@ -106,7 +107,7 @@ pub fn run(edit store: Store, command: Command) -> Text {
       })
     }
     :enclose(area, corners) => reports.division(edits.enclose(edit store, area, corners))
-    :join(kept, absorbed) => reports.union(edits.join(edit store, kept, absorbed))
+    :join(kept, absorbed) => reports.union(joining.join(edit store, kept, absorbed))
     :neighbors(area) => reports.neighbors(edit store, area)
     :outline(area) => reports.outline(edit store, area)
     :areas => reports.areas(edit store)

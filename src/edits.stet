@@ -8,8 +8,7 @@ import ./chart {
   loses_marker, next_of, start_of,
 }
 import ./geometry { Point }
-import ./outlines { shoelace, swept }
-import ./pages { Damaged }
+import ./outlines { shoelace }
 import ./records { AreaId, Edge, EdgeId, Marker, MarkerId, outside }
 import ./rings { Ring, is_border, is_ring }
 import ./shapes { Loop }
@@ -78,14 +77,14 @@ spec fn is_planned(chart: Chart, area: AreaId, bends: [Point]) -> Bool {
 }
 
 // Walking the loops that the area's records list gives this size.
-spec fn has_size(chart: Chart, measured: Measured) -> Bool {
+pub spec fn has_size(chart: Chart, measured: Measured) -> Bool {
   any border: List<Ring> {
     is_border(chart, measured.area, border) and rings.net_size(border) == measured.doubled_size
   }
 }
 
 // Only a bug can make this panic, and it does so before anything is saved.
-fn confirm(edit store: Store, area: AreaId, planned: [Loop]) -> Measured {
+pub fn confirm(edit store: Store, area: AreaId, planned: [Loop]) -> Measured {
   claim only_read(old store, store)
   claim if succeeds { result.doubled_size == shapes.net_size(planned) }
   claim if succeeds and store.is_charted {
@@ -315,7 +314,7 @@ pub fn remove(edit store: Store, id: MarkerId) -> Point {
 }
 
 // Reads the rings of an area that may be divided or joined.
-fn land(edit store: Store, area: AreaId) -> List<Ring> {
+pub fn land(edit store: Store, area: AreaId) -> List<Ring> {
   claim only_read(old store, store)
   claim if succeeds and store.is_charted { is_border(store.chart, area, result) }
   claim if succeeds {
@@ -333,7 +332,7 @@ fn ring_index(border: [Ring], marker: MarkerId) -> Int {
 }
 
 // `ring` is one that `before` has and `now` lacks, though it may start elsewhere.
-spec fn is_taken(before: [Ring], now: [Ring], ring: Ring) -> Bool {
+pub spec fn is_taken(before: [Ring], now: [Ring], ring: Ring) -> Bool {
   rings.net_size(before) == rings.net_size(now) + shoelace(ring.outline) and every chart: Chart {
     every area: AreaId {
       if rings.are_rings(chart, area, before) {
@@ -344,7 +343,7 @@ spec fn is_taken(before: [Ring], now: [Ring], ring: Ring) -> Bool {
 }
 
 // Removes the ring that has the marker, and starts it there.
-fn take_ring(edit border: List<Ring>, marker: MarkerId) -> Ring {
+pub fn take_ring(edit border: List<Ring>, marker: MarkerId) -> Ring {
   claim if succeeds { is_taken(old border, border, result) }
 
   var ring = border.remove(ring_index(border, marker))
@@ -359,7 +358,7 @@ fn corner_index(ring: Ring, marker: MarkerId) -> Int {
 
 pub data Measured { area: AreaId, doubled_size: i128 }
 
-fn measure(border: [Ring]) -> Measured {
+pub fn measure(border: [Ring]) -> Measured {
   Measured { area: border[0].area, doubled_size: rings.doubled_size(border) }
 }
 
@@ -556,100 +555,4 @@ pub fn divide_twice(edit store: Store, area: AreaId, first: Route, second: Route
     shapes.share(left, right, others),
     first_line.markers + second_line.markers,
   )
-}
-
-pub data Joined { kept: Measured, absorbed: Measured, whole: Measured }
-
-// Removes the ring that runs along `neighbor`, and starts it where a line along it begins. As the
-// neighbor is in one piece, no other ring touches it.
-fn take_ring_along(edit border: List<Ring>, neighbor: AreaId) -> Ring? {
-  claim if result is some(ring) { is_taken(old border, border, ring) }
-
-  index = try border.find_where(ring => ring.steps.any(step => step.neighbor == neighbor))
-  var ring = border.remove(index)
-  ring.start_along(neighbor)
-  ring
-}
-
-fn disagreement(first: AreaId, second: AreaId) -> Damaged {
-  Damaged { detail: "areas {first} and {second} disagree about the line between them" }
-}
-
-// Plans the loops that are left of two rings without the lines that they share. Both start at the
-// same marker, and it follows the first forward and the second backward, to meet the same lines in
-// turn.
-fn merge(first: Ring, second: Ring) -> List<Loop> {
-  require first.steps.size == first.outline.size, second.steps.size == second.outline.size
-  claim if succeeds {
-    shapes.net_size(result) == shoelace(first.outline) + shoelace(second.outline)
-  }
-
-  ahead = first.outline + first.outline[..1]
-  behind = second.outline + second.outline[..1]
-  var loops = List<Loop>(), i = 0, j = second.steps.size
-  while i < first.steps.size and j > 0 and ahead[i] == behind[j] {
-    // The loops so far are as large as the paths so far, since the two sides of a line cancel.
-    invariant ahead[i] != behind[j]
-      or shapes.net_size(loops) == swept(ahead[..i + 1]) + swept(behind[j..])
-
-    if first.steps[i].neighbor == second.area {
-      if second.steps[j - 1].edge != first.steps[i].edge.twin() { break }
-      proof outlines.swept_splits(behind[j - 1..], 1)
-      (i, j) = (i + 1, j - 1)
-      continue
-    }
-
-    end = i
-      + (first.steps[i..].find_where(step => step.neighbor == second.area)
-        else first.steps.size - i)
-    start = 1 + (second.steps[..j].find_last_where(step => step.neighbor == first.area) else -1)
-    if start == j or ahead[end] != behind[start] { break }
-    outline = outlines.join(ahead[i..end + 1], behind[start..j + 1])
-    loops.push(Loop { start: first.steps[i].edge, outline })
-    proof outlines.swept_splits(ahead[..end + 1], i)
-    (i, j) = (end, start)
-  }
-
-  if i < first.steps.size or j > 0 or ahead[i] != behind[j] {
-    fail disagreement(first.area, second.area)
-  }
-
-  loops
-}
-
-// Removes every line between two areas. The joined area has the number `kept`.
-pub fn join(edit store: Store, kept: AreaId, absorbed: AreaId) -> Joined {
-  claim if succeeds { keeps_links(old store, store) }
-  claim if succeeds {
-    result.whole.doubled_size == result.kept.doubled_size + result.absorbed.doubled_size
-  }
-
-  // Those are the sizes on the map, before and after.
-  claim if succeeds and store.is_charted {
-    has_size(old store.chart, result.kept)
-      and has_size(old store.chart, result.absorbed)
-      and has_size(store.chart, result.whole)
-  }
-
-  var staying = land(edit store, kept), moving = land(edit store, absorbed)
-  if kept == absorbed { fail Refusal.not_neighbors(kept, absorbed) }
-  (kept_size, absorbed_size) = (measure(staying), measure(moving))
-  first = take_ring_along(edit staying, absorbed) else fail Refusal.not_neighbors(kept, absorbed)
-  second = take_ring(edit moving, first.steps[0].marker) catch Refusal(_) {
-    fail disagreement(kept, absorbed)
-  }
-
-  moved = rings.loops(moving)
-  plan = shapes.outer_first(merge(first, second) + rings.loops(staying) + moved)
-
-  wiring.hand_over(edit store, second.steps[0].edge, absorbed, kept)
-  wiring.hand_over_all(edit store, moved, absorbed, kept)
-  for line in first.steps.chunks_by(step => step.neighbor) {
-    if line[0].neighbor == absorbed { wiring.remove_line(edit store, line[0].edge) }
-  }
-
-  store.remove_area(absorbed)
-  store.put_holes(absorbed, [])
-  wiring.record(edit store, kept, plan)
-  Joined { kept: kept_size, absorbed: absorbed_size, whole: confirm(edit store, kept, plan) }
 }

@@ -1,6 +1,7 @@
 // What the commands print about a map.
 import ./audit
-import ./edits { Divided, Joined, Measured }
+import ./edits { Divided, Measured }
+import ./joining { Joined }
 import ./records { AreaId, MarkerId }
 import ./rings
 import ./store { Store }
