@@ -1,5 +1,6 @@
 // These make the damage that a checksum can't see, by writing wrong records through the store.
 import system { FakeDisk }
+import ./dividing
 import ./edits
 import ./helpers { at, points }
 import ./joining
@@ -12,8 +13,8 @@ with Fs, Disk, FileInfo, FileControl = FakeDisk.new()
 fn sample() -> Store {
   var store = Store.create("map")
   _ = edits.create(edit store, outlines.enclose(points("0,0 10,0 10,10 0,10")))
-  _ = edits.divide(edit store, AreaId(1), MarkerId(1), MarkerId(3), points("6,4"))
-  added = edits.divide(edit store, AreaId(1), MarkerId(5), MarkerId(4), []).right.area
+  _ = dividing.divide(edit store, AreaId(1), MarkerId(1), MarkerId(3), points("6,4"))
+  added = dividing.divide(edit store, AreaId(1), MarkerId(5), MarkerId(4), []).right.area
   _ = joining.join(edit store, AreaId(1), added)
   store
 }
@@ -69,9 +70,9 @@ test "a stray or missing record is found" {
 fn with_towns() -> Store {
   var store = Store.create("map")
   _ = edits.create(edit store, outlines.enclose(points("0,0 100,0 100,100 0,100")))
-  _ = edits.enclose(edit store, AreaId(1), points("10,10 50,10 10,50"))
-  _ = edits.enclose(edit store, AreaId(1), points("70,70 72,70 70,72"))
-  _ = edits.enclose(edit store, AreaId(2), points("12,12 20,12 12,20"))
+  _ = dividing.enclose(edit store, AreaId(1), points("10,10 50,10 10,50"))
+  _ = dividing.enclose(edit store, AreaId(1), points("70,70 72,70 70,72"))
+  _ = dividing.enclose(edit store, AreaId(2), points("12,12 20,12 12,20"))
   expect check(edit store) == Counts { markers: 13, stretches: 13, areas: 4 }
   store
 }
@@ -122,9 +123,9 @@ test "a join reports two areas that disagree about their line" {
   // Four triangles meet at marker 5. The one to the south then poses as area 2, which is the east.
   var store = Store.create("map")
   _ = edits.create(edit store, outlines.enclose(points("0,0 10,0 10,10 0,10")))
-  _ = edits.divide(edit store, AreaId(1), MarkerId(1), MarkerId(3), points("5,5"))
-  _ = edits.divide(edit store, AreaId(1), MarkerId(5), MarkerId(4), [])
-  south = edits.divide(edit store, AreaId(2), MarkerId(5), MarkerId(2), []).right.area
+  _ = dividing.divide(edit store, AreaId(1), MarkerId(1), MarkerId(3), points("5,5"))
+  _ = dividing.divide(edit store, AreaId(1), MarkerId(5), MarkerId(4), [])
+  south = dividing.divide(edit store, AreaId(2), MarkerId(5), MarkerId(2), []).right.area
   wiring.hand_over(edit store, rings.of_area(edit store, south)[0].steps[0].edge, south, AreaId(2))
   expect joining.join(edit store, AreaId(1), AreaId(2)) fails Damaged {
     detail: "areas 1 and 2 disagree about the line between them",

@@ -1,6 +1,7 @@
 // The commands, and what each does to an open map.
 import cli
 import ./audit
+import ./dividing
 import ./edits
 import ./geometry { Point }
 import ./joining
@@ -56,10 +57,10 @@ Word is FromText {
 }
 
 // Returns the first line's bends and any second line, or none if the words aren't in that form.
-fn split_lines(words: [Word]) -> (List<Point>, edits.Route?)? {
+fn split_lines(words: [Word]) -> (List<Point>, dividing.Route?)? {
   at = words.find(:separator) else return (try bends_of(words), none)
   [:end(from), :end(to), ..] = words[at + 1..] else return none
-  (try bends_of(words[..at]), edits.Route { from, to, bends: try bends_of(words[at + 3..]) })
+  (try bends_of(words[..at]), dividing.Route { from, to, bends: try bends_of(words[at + 3..]) })
 }
 
 fn bends_of(words: [Word]) -> List<Point>? {
@@ -102,11 +103,12 @@ pub fn run(edit store: Store, command: Command) -> Text {
     :divide(area, from, to, words) => {
       (bends, second) = split_lines(words) else panic("Words are in that form")
       reports.division(match second {
-        none => edits.divide(edit store, area, from, to, bends)
-        some(route) => edits.divide_twice(edit store, area, edits.Route { from, to, bends }, route)
+        none => dividing.divide(edit store, area, from, to, bends)
+        some(route) =>
+          dividing.divide_twice(edit store, area, dividing.Route { from, to, bends }, route)
       })
     }
-    :enclose(area, corners) => reports.division(edits.enclose(edit store, area, corners))
+    :enclose(area, corners) => reports.division(dividing.enclose(edit store, area, corners))
     :join(kept, absorbed) => reports.union(joining.join(edit store, kept, absorbed))
     :neighbors(area) => reports.neighbors(edit store, area)
     :outline(area) => reports.outline(edit store, area)

@@ -1,6 +1,7 @@
 // What the commands print about a map.
 import ./audit
-import ./edits { Divided, Measured }
+import ./dividing { Divided }
+import ./edits { Measured }
 import ./joining { Joined }
 import ./records { AreaId, MarkerId }
 import ./rings

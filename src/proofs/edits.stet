@@ -44,11 +44,6 @@ proof fn a_saved_plan_is_checked(chart: Chart, area: AreaId, loops: [Loop], bend
   claim is_planned(chart, area, bends)
 }
 
-proof fn a_step_is_its_areas(chart: Chart, ring: Ring, index: Int) {
-  require is_ring(chart, ring), 0 <= index < ring.steps.size
-  claim chart.edges.get(ring.steps[index].edge)?.area == ring.area
-}
-
 // The two loops start with the only edges that leave the marker, and `now` bypasses the left one's.
 spec fn is_removal(before: Chart, now: Chart, left: Ring, right: Ring, id: MarkerId) -> Bool {
   is_ring(before, left)
