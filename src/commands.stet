@@ -1,14 +1,15 @@
 // The commands, and what each does to an open map.
 import cli
 import ./audit
+import ./creating
 import ./dividing
-import ./edits
 import ./geometry { Point }
 import ./joining
 import ./map_files { Access }
 import ./outlines
 import ./pager
 import ./records { AreaId, MarkerId }
+import ./redrawing
 import ./reports
 import ./store { Store, keeps_links }
 
@@ -80,7 +81,7 @@ pub table access(command: Command) -> Access {
 pub fn create(edit store: Store, border: outlines.Border) -> Text {
   claim if succeeds { keeps_links(old store, store) }
 
-  created = edits.create(edit store, border)
+  created = creating.create(edit store, border)
   "created area {created.area} with {reports.markers_text(created.markers)}\n"
 }
 
@@ -94,12 +95,12 @@ pub fn run(edit store: Store, command: Command) -> Text {
   match command {
     :create(_) | :batch => panic("main runs this command itself")
     :insert(from, to, points) => {
-      "inserted {reports.markers_text(edits.insert(edit store, from, to, points))}\n"
+      "inserted {reports.markers_text(redrawing.insert(edit store, from, to, points))}\n"
     }
     :move(marker, point) => {
-      "moved marker {marker} from {edits.move(edit store, marker, point)} to {point}\n"
+      "moved marker {marker} from {redrawing.move(edit store, marker, point)} to {point}\n"
     }
-    :remove(marker) => "removed marker {marker} at {edits.remove(edit store, marker)}\n"
+    :remove(marker) => "removed marker {marker} at {redrawing.remove(edit store, marker)}\n"
     :divide(area, from, to, words) => {
       (bends, second) = split_lines(words) else panic("Words are in that form")
       reports.division(match second {

@@ -2,6 +2,7 @@
 import io
 import random { Rng }
 import system { FakeDisk }
+import ./edits
 import ./model { Line, Model, Spot, all_sides, sides, starting_at }
 import ./random_edits {
   any_edit, any_loop, any_spot, division, enclave_edit, long_edit, long_line, pick, small_town,
