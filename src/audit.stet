@@ -43,6 +43,7 @@ fn check_area(edit store: Store, area: AreaId, edit stretches: List<Segment>) ->
     fail Damaged { detail: "area {area} is missing" }
   }
 
+  // The size isn't needed, but measuring fails if a loop is inside out or the area has no land.
   _ = rings.doubled_size(border)
   if outlines.repeated_corner(border.flat_map(ring => ring.outline), 0) is some(point) {
     fail Damaged { detail: "the border of area {area} passes {point} twice" }

@@ -12,7 +12,7 @@ with Fs, Disk, FileInfo, FileControl = FakeDisk.new()
 // A square with a line through marker 5, and a free stretch. Its edges are in slots 2 to 15.
 fn sample() -> Store {
   var store = Store.create("map")
-  _ = creating.create(edit store, outlines.enclose(points("0,0 10,0 10,10 0,10")))
+  _ = creating.create(edit store, outlines.Border.new(points("0,0 10,0 10,10 0,10")))
   _ = dividing.divide(edit store, AreaId(1), MarkerId(1), MarkerId(3), points("6,4"))
   added = dividing.divide(edit store, AreaId(1), MarkerId(5), MarkerId(4), []).right.area
   _ = joining.join(edit store, AreaId(1), added)
@@ -69,7 +69,7 @@ test "a stray or missing record is found" {
 // Area 1 has the towns 2 and 3, whose markers are 5 to 7 and 8 to 10, and town 2 has the park 4.
 fn with_towns() -> Store {
   var store = Store.create("map")
-  _ = creating.create(edit store, outlines.enclose(points("0,0 100,0 100,100 0,100")))
+  _ = creating.create(edit store, outlines.Border.new(points("0,0 100,0 100,100 0,100")))
   _ = dividing.enclose(edit store, AreaId(1), points("10,10 50,10 10,50"))
   _ = dividing.enclose(edit store, AreaId(1), points("70,70 72,70 70,72"))
   _ = dividing.enclose(edit store, AreaId(2), points("12,12 20,12 12,20"))
@@ -122,7 +122,7 @@ test "a hole that's lost, repeated or taken for an outer loop is found" {
 test "a join reports two areas that disagree about their line" {
   // Four triangles meet at marker 5. The one to the south then poses as area 2, which is the east.
   var store = Store.create("map")
-  _ = creating.create(edit store, outlines.enclose(points("0,0 10,0 10,10 0,10")))
+  _ = creating.create(edit store, outlines.Border.new(points("0,0 10,0 10,10 0,10")))
   _ = dividing.divide(edit store, AreaId(1), MarkerId(1), MarkerId(3), points("5,5"))
   _ = dividing.divide(edit store, AreaId(1), MarkerId(5), MarkerId(4), [])
   south = dividing.divide(edit store, AreaId(2), MarkerId(5), MarkerId(2), []).right.area

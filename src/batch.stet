@@ -9,7 +9,9 @@ pub data BadLine { line_number: Int, reason: Text }
 // Skips blank lines, and anything from a # to the end of its line, which is LF, CR LF or CR.
 pub fn parse(text: Str) -> List<Entry> {
   var entries = List<Entry>()
-  for index, line in text.replace("\r\n", "\n").replace("\r", "\n").lines() {
+
+  // `lines` would drop a second byte-order mark, after the one that main has skipped.
+  for index, line in text.replace("\r\n", "\n").replace("\r", "\n").split('\n') {
     line_number = index + 1
     words = line.cut('#').0.words().list()
     if words.is_empty() { continue }

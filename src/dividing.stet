@@ -67,7 +67,7 @@ fn separate(
   Divided { whole, left, right, markers }
 }
 
-// Makes a new area of the land inside a ring of new markers.
+// Makes a new area of the land inside a loop of new markers.
 pub fn enclose(edit store: Store, area: AreaId, corners: [Point]) -> Divided {
   claim if succeeds { keeps_links(old store, store) and adds_up(result) }
   claim if succeeds and store.is_charted { is_on_map(old store.chart, store.chart, area, result) }
@@ -75,7 +75,7 @@ pub fn enclose(edit store: Store, area: AreaId, corners: [Point]) -> Divided {
   border = land(edit store, area)
   whole = measure(border)
   others = rings.loops(border)
-  shapes.place_ring(others, corners)
+  shapes.check_enclave(others, corners)
 
   line = wiring.add_loop(edit store, corners, area, area)
   (forward, backward) = sides_of_loop(line, corners)

@@ -44,13 +44,12 @@ fn report(status: Status, message: Str) -> u8 {
   io.report(u8(Int(status)), "boundary: {system.unquoted_line(message)}")
 }
 
-const byte_order_mark = "\u{feff}"
+// Some editors start a file with one. `create` and `batch` skip it there, and nowhere else.
+fn skip_byte_order_mark(input: Str) -> Str { input.trim_prefix("\u{feff}") }
 
 fn read_corners() -> List<Point> {
   input = io.read_stdin().utf8_lossy()
-  input.trim_prefix(byte_order_mark)
-    .words()
-    .map(word => { Point.read(word) else fail BadPoint { word } })
+  skip_byte_order_mark(input).words().map(word => { Point.read(word) else fail BadPoint { word } })
 }
 
 fn commit(take store: Store) {
@@ -61,7 +60,7 @@ fn commit(take store: Store) {
 
 // The border is checked first, so that a bad one doesn't leave a folder behind.
 fn create(folder: Path, corners: [Point]) -> Text {
-  border = outlines.enclose(if corners.is_empty() { read_corners() } else { copy corners })
+  border = outlines.Border.new(if corners.is_empty() { read_corners() } else { copy corners })
   var store = Store.create(folder)
   output = commands.create(edit store, border)
   commit(take store)
@@ -70,7 +69,7 @@ fn create(folder: Path, corners: [Point]) -> Text {
 
 // Reads all of its input before it opens the map, so that a slow writer holds nobody up.
 fn run_batch(folder: Path, edit line_number: Int?) -> Text {
-  entries = batch.parse(io.read_stdin().utf8_lossy())
+  entries = batch.parse(skip_byte_order_mark(io.read_stdin().utf8_lossy()))
   is_edit = entries.any(entry => commands.access(entry.command) is :read_write)
   transact(folder, if is_edit { :read_write } else { :read_only }, (edit store) => {
     var output = ""

@@ -173,8 +173,28 @@ fn compare_sides(outline: [Point], first: Size) -> Crossing? {
   none
 }
 
+// Fails if the new line that ends the outline would touch the rest of it, or itself. That line runs
+// from the corner at `start` back to the first.
+fn check_line(outline: [Point], start: Size) {
+  require start < outline.size, outline.size >= 2
+  claim if succeeds { corners_differ(outline, start + 1) }
+  claim if succeeds and outline.size - start <= 100 { sides_are_clear(outline, start) }
+  claim if fails and outline.size - start <= 100 {
+    not corners_differ(outline, start + 1) or not sides_are_clear(outline, start)
+  }
+
+  if repeated_corner(outline, start + 1) is some(point) { fail Flaw.point_taken(point) }
+  found = if outline.size - start <= max_compared_sides {
+    compare_sides(outline, start)
+  } else {
+    sweep.find_crossing(sides(outline))
+  }
+
+  if found is some(crossing) { fail Flaw.crossing(crossing) }
+}
+
 // Closes a path that's already on the map, with a new line from its end through `bends` to its
-// start. Fails if that line would touch the path or itself.
+// start. Fails as `check_line` does.
 fn close(kept: [Point], bends: [Point]) -> List<Point> {
   require kept.size > 0, kept.size + bends.size >= 2
   claim if succeeds { result == kept + bends and corners_differ(result, kept.size) }
@@ -185,27 +205,28 @@ fn close(kept: [Point], bends: [Point]) -> List<Point> {
 
   var outline = copy kept
   outline.extend(bends)
-  if repeated_corner(outline, kept.size) is some(point) { fail Flaw.point_taken(point) }
-
-  found = if bends.size < max_compared_sides {
-    compare_sides(outline, kept.size - 1)
-  } else {
-    sweep.find_crossing(sides(outline))
-  }
-
-  if found is some(crossing) { fail Flaw.crossing(crossing) }
+  check_line(outline, kept.size - 1)
   outline
 }
 
-// A new map's border, which has been checked. It may run either way.
-pub type Border { pub readonly corners: List<Point> }
-
-pub fn enclose(corners: [Point]) -> Border {
-  claim if succeeds { result.corners == corners and corners_differ(corners, 0) }
+// Fails unless the corners make a loop that doesn't touch itself. It may run either way.
+pub fn check_new_loop(corners: [Point]) {
+  claim if succeeds { corners_differ(corners, 0) }
   claim if succeeds and corners.size <= 100 { sides_are_clear(corners, 0) }
 
   if corners.size < 3 { fail Flaw.too_few_corners }
-  Border { corners: close(corners[..1], corners[1..]) }
+  check_line(corners, 0)
+}
+
+// A new map's border, which has been checked.
+pub type Border { pub readonly corners: List<Point> }
+
+pub fn Border.new(take corners: List<Point>) -> Border {
+  claim if succeeds { result.corners == corners and corners_differ(corners, 0) }
+  claim if succeeds and corners.size <= 100 { sides_are_clear(corners, 0) }
+
+  check_new_loop(corners)
+  Border { corners }
 }
 
 // The outline ends with `bends`, and keeps rule 1 as far as they and their sides go. The sides of a
@@ -235,20 +256,20 @@ pub fn redraw(kept: [Point], bends: [Point], is_clockwise: Bool) -> List<Point> 
   outline
 }
 
-// The parts on each side of a dividing line. `left` starts at the line's end, and `right` at its
+// The outlines on each side of a dividing line. `left` starts at the line's end, and `right` at its
 // start.
-pub data Parts { left: List<Point>, right: List<Point> }
+pub data Split { left: List<Point>, right: List<Point> }
 
 // Dividing an outer loop leaves two, neither of which is empty. Dividing from a hole cuts off one
 // part with an outer loop of its own, and leaves the other with a larger hole.
-spec fn is_on_land(parts: Parts, is_outer: Bool) -> Bool {
-  (left, right) = (shoelace(parts.left), shoelace(parts.right))
+spec fn is_on_land(split: Split, is_outer: Bool) -> Bool {
+  (left, right) = (shoelace(split.left), shoelace(split.right))
   if is_outer { left > 0 and right > 0 } else { left < 0 < right or right < 0 < left }
 }
 
 // A line that touches nothing is either all on the area's land or all off it. If it's off, it
 // encloses land that isn't the area's, and that loop runs clockwise.
-fn Parts.keep_on_land(self, is_outer: Bool) {
+fn Split.keep_on_land(self, is_outer: Bool) {
   claim succeeds == is_on_land(self, is_outer)
 
   (left, right) = (doubled_size(@left).sign(), doubled_size(@right).sign())
@@ -258,7 +279,7 @@ fn Parts.keep_on_land(self, is_outer: Bool) {
 }
 
 // Divides an outline along a line from its first corner, through `bends`, to the corner at `end`.
-pub fn divide(outline: [Point], bends: [Point], end: Int, is_outer: Bool) -> Parts {
+pub fn divide(outline: [Point], bends: [Point], end: Int, is_outer: Bool) -> Split {
   require 0 < end < outline.size
   claim if succeeds {
     shoelace(result.left) + shoelace(result.right) == shoelace(outline)
@@ -280,10 +301,10 @@ pub fn divide(outline: [Point], bends: [Point], end: Int, is_outer: Bool) -> Par
 
   left_path = outline[end..] + outline[..1]
   right_path = outline[..end + 1]
-  parts = Parts { left: close(left_path, bends), right: close(right_path, bends.reversed()) }
-  parts.keep_on_land(is_outer)
+  split = Split { left: close(left_path, bends), right: close(right_path, bends.reversed()) }
+  split.keep_on_land(is_outer)
   proof parts_add_up(outline, bends, end)
-  parts
+  split
 }
 
 // One of two loops that are divided together. It starts where the first line meets it, and the
@@ -292,7 +313,7 @@ pub data Cut { outline: List<Point>, end: Int } where 0 < end < outline.size
 
 // Divides along a line from `near` to `far` through the bends `out`, and another through `back`.
 // `is_outer` says whether one of those two is the outer loop.
-pub fn divide_between(near: Cut, far: Cut, out: [Point], back: [Point], is_outer: Bool) -> Parts {
+pub fn divide_between(near: Cut, far: Cut, out: [Point], back: [Point], is_outer: Bool) -> Split {
   claim if succeeds {
     shoelace(result.left) + shoelace(result.right) == shoelace(near.outline) + shoelace(far.outline)
   }
@@ -309,14 +330,14 @@ pub fn divide_between(near: Cut, far: Cut, out: [Point], back: [Point], is_outer
     sides_are_clear(result.right, near.end)
   }
 
-  parts = Parts {
+  split = Split {
     left: close(far.first_path(), back + near.second_path() + out),
     right: close(near.first_path(), back.reversed() + far.second_path() + out.reversed()),
   }
 
-  parts.keep_on_land(is_outer)
+  split.keep_on_land(is_outer)
   proof both_parts_add_up(near, far, out, back)
-  parts
+  split
 }
 
 fn Cut.first_path(self) -> List<Point> { @outline[..@end + 1] }

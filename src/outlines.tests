@@ -9,10 +9,10 @@ test "sizes are exact, to the half and across the whole plane" {
 }
 
 test "a border has to be a simple loop" {
-  expect enclose(points("0,0 2,0 4,0 0,4")).corners.size == 4
-  expect enclose(points(each("", "0,0", "0,0 1,1"))) fails :too_few_corners
-  expect enclose(points("0,0 4,0 0,4 0,0")) fails :point_taken(at("0,0"))
-  expect enclose(
+  expect Border.new(points("0,0 2,0 4,0 0,4")).corners.size == 4
+  expect Border.new(points(each("", "0,0", "0,0 1,1"))) fails :too_few_corners
+  expect Border.new(points("0,0 4,0 0,4 0,0")) fails :point_taken(at("0,0"))
+  expect Border.new(
     points(each("0,0 4,4 4,0 0,4", "0,0 1,1 2,2", "0,0 4,0 4,4 2,0 0,4"))
   ) fails :crossing(_)
 }

@@ -61,17 +61,17 @@ spec fn trades_corner(before: Chart, now: Chart, left: Ring, right: Ring, id: Ma
 
 // Plans all the loops of a ring's area, if the ring is kept from the step `first` on, and then
 // closed through `bends`.
-fn redraw(edit store: Store, ring: Ring, first: Size, bends: [Point]) -> List<Loop> {
+fn plan_area(edit store: Store, ring: Ring, first: Size, bends: [Point]) -> List<Loop> {
   claim only_read(old store, store)
   claim if succeeds and store.is_charted {
     is_checked(store.chart, ring.area, ring.outline[first..] + bends, bends)
       and has_checked_loop(ring.area, result, bends)
   }
 
-  var (index, loops) = rings.place(edit store, ring)
+  var (index, loops) = rings.find_among_loops(edit store, ring)
   kept = ring.outline[first..]
   outline = outlines.redraw(kept, bends, is_clockwise: ring.area == outside or index > 0)
-  shapes.place_loop(outline, kept[kept.size - 1..] + bends + kept[..1], index == 0, loops)
+  shapes.check_redrawn(outline, kept[kept.size - 1..] + bends + kept[..1], index == 0, loops)
   loops.insert(index, Loop { start: ring.steps[first].edge, outline })
   loops
 }
@@ -100,8 +100,8 @@ pub fn insert(edit store: Store, from: MarkerId, to: MarkerId, bends: [Point]) -
       and store.chart.edges.get(right.after)?.area == right.area
   }
 
-  left_plan = redraw(edit store, rings.walk(edit store, left.after), 0, bends)
-  right_plan = redraw(edit store, rings.walk(edit store, right.after), 0, bends.reversed())
+  left_plan = plan_area(edit store, rings.walk(edit store, left.after), 0, bends)
+  right_plan = plan_area(edit store, rings.walk(edit store, right.after), 0, bends.reversed())
 
   proof if store.is_charted and is_linked(store.chart.edges) {
     removing_a_stretch_opens_gaps(store.chart.edges, stretch, left, right)
@@ -156,7 +156,7 @@ pub fn move(edit store: Store, id: MarkerId, point: Point) -> Point {
     }
 
     ring = rings.walk(edit store, edge)
-    _ = redraw(edit store, ring, 1, [point])
+    _ = plan_area(edit store, ring, 1, [point])  // It's only a check, as the links stay the same.
     proof if store.is_charted and is_junction(store.chart.edges, id) {
       a_move_gives_its_plan(store.chart, ring, id, point)
     }
@@ -188,8 +188,8 @@ pub fn remove(edit store: Store, id: MarkerId) -> Point {
   [ahead, back] = fan else fail Refusal.junction(id, fan.size)
   (left, right) = (rings.walk(edit store, ahead), rings.walk(edit store, back))
   if min(left.outline.size, right.outline.size) <= 3 { fail outlines.Flaw.too_few_corners }
-  left_plan = redraw(edit store, left, 1, [])
-  right_plan = redraw(edit store, right, 1, [])
+  left_plan = plan_area(edit store, left, 1, [])
+  right_plan = plan_area(edit store, right, 1, [])
 
   wiring.bypass(edit store, ahead)
   wiring.record(edit store, left.area, left_plan)

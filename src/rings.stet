@@ -141,8 +141,8 @@ pub fn loops(take rings: List<Ring>) -> List<Loop> {
   found
 }
 
-// Where a ring is among its area's loops, of which the outer one is 0, and the others in order.
-pub fn place(edit store: Store, ring: Ring) -> (Int, List<Loop>) {
+// Returns where a ring is among its area's loops, of which the outer one is 0, and the other loops.
+pub fn find_among_loops(edit store: Store, ring: Ring) -> (Int, List<Loop>) {
   claim only_read(old store, store)
   claim if succeeds { 0 <= result.0 <= result.1.size }
   claim if succeeds and store.is_charted { result.1.size == store.chart.holes_of(ring.area).size }
@@ -170,7 +170,8 @@ pub fn area_ids(edit store: Store) -> List<AreaId> {
 
 pub spec fn net_size(rings: [Ring]) -> Int { rings.sum(ring => outlines.shoelace(ring.outline)) }
 
-// Twice the size of the area that has these rings. It's negative for the outside.
+// Twice the size of the area that has these rings. It's negative for the outside. It also
+// checks them, and reports damage if one runs the wrong way or the holes leave no land.
 pub fn doubled_size(rings: [Ring]) -> i128 {
   require rings.size > 0
   claim if succeeds { result == net_size(rings) }

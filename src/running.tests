@@ -7,7 +7,7 @@ import ./store { Store }
 
 pub fn create_in(folder: Path, corners: Str) {
   var store = Store.create(folder)
-  _ = commands.create(edit store, outlines.enclose(points(corners)))
+  _ = commands.create(edit store, outlines.Border.new(points(corners)))
   _ = store.commit()
 }
 

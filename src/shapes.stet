@@ -71,14 +71,15 @@ pub fn keep_clear(stops: [Point], loops: [Loop]) {
   }
 }
 
-// Checks a ring that's to be drawn in an area. As it touches nothing, one corner says where it is.
-pub fn place_ring(loops: [Loop], corners: [Point]) {
+// Fails unless a new loop through the corners would lie on the land of the area that has `loops`.
+// Once it's known to touch nothing, one corner says where it is.
+pub fn check_enclave(loops: [Loop], corners: [Point]) {
   claim if succeeds { is_clear_of(corners + corners[..1], loops) }
   claim if succeeds {
     every i in 0..loops.size { is_inside(loops[i].outline, corners[0]) == (i == 0) }
   }
 
-  _ = outlines.enclose(corners)
+  outlines.check_new_loop(corners)
   keep_clear(corners + corners[..1], loops)
   for index, other in loops {
     if outlines.surrounds(other.outline, corners[0]) != (index == 0) { fail Flaw.leaves_area }
@@ -87,7 +88,7 @@ pub fn place_ring(loops: [Loop], corners: [Point]) {
 
 // Checks the loop that an insert, a move or a removal would leave, whose new line is `stops`,
 // against the area's others. An outer loop has to surround them all, and a hole none of them.
-pub fn place_loop(outline: [Point], stops: [Point], is_outer: Bool, others: [Loop]) {
+pub fn check_redrawn(outline: [Point], stops: [Point], is_outer: Bool, others: [Loop]) {
   require stops.size >= 2
   claim if succeeds { is_clear_of(stops, others) }
   claim if succeeds and min(outline.size, others.size) <= 100 {
