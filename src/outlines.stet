@@ -33,8 +33,14 @@ pub Flaw is Shown {
   }
 }
 
-// With more new sides than this, a sweep is quicker than comparing each with every other side.
+// With more new sides than this, a sweep is quicker than comparing each with every other side. The
+// same goes for finding which of many points are inside a loop of many sides.
 pub const max_compared_sides = 100
+
+// The one bound in the claims, which count a line's sides or an area's holes. Beyond it is the
+// sweep, which isn't proved. README.md promises this number, so it's written out here: if the
+// constant above is lowered, a proof fails, where the claims would otherwise just say less.
+pub spec fn is_few(count: Int) -> Bool { count <= 100 }
 
 // Twice the signed size of the triangle that a and b make with the origin.
 spec fn wedge(a: Point, b: Point) -> Int { a.x * b.y - a.y * b.x }
@@ -109,7 +115,7 @@ pub fn surrounds(outline: [Point], point: Point) -> Bool {
 // Whether a loop surrounds each of the points.
 pub fn surrounds_each(outline: [Point], points: [Point]) -> List<Bool> {
   claim if succeeds { result.size == points.size }
-  claim if succeeds and min(outline.size, points.size) <= 100 {
+  claim if succeeds and is_few(min(outline.size, points.size)) {
     every i in 0..points.size { result[i] == is_inside(outline, points[i]) }
   }
 
@@ -136,6 +142,13 @@ spec fn sides_are_clear(outline: [Point], first: Int) -> Bool {
   }
 }
 
+// Rule 1, for a new line that ends the outline, from the corner at `start` back to the first. None
+// of its bends is on another corner, and if its sides are few, none of them crosses another side.
+spec fn line_is_clear(outline: [Point], start: Int) -> Bool {
+  corners_differ(outline, start + 1)
+    and (not is_few(outline.size - start) or sides_are_clear(outline, start))
+}
+
 pub fn repeated_corner(outline: [Point], first: Size) -> Point? {
   require first <= outline.size
   claim (result is none) == corners_differ(outline, first)
@@ -158,15 +171,14 @@ pub fn repeated_corner(outline: [Point], first: Size) -> Point? {
   none
 }
 
-fn compare_sides(outline: [Point], first: Size) -> Crossing? {
-  claim (result is none) == sides_are_clear(outline, first)
+// Compares a new side with the first `count` sides of an outline.
+pub fn first_crossing(added: Segment, outline: [Point], count: Size) -> Crossing? {
+  require count <= outline.size
+  claim (result is none) == every i in 0..count { not side(outline, i).crosses(added) }
 
-  for j in first..outline.size {
-    added = side(outline, j)
-    for i in 0..j {
-      if side(outline, i).crosses(added) {
-        return Crossing { first: added, second: side(outline, i) }
-      }
+  for i in 0..count {
+    if side(outline, i).crosses(added) {
+      return Crossing { first: added, second: side(outline, i) }
     }
   }
 
@@ -177,31 +189,31 @@ fn compare_sides(outline: [Point], first: Size) -> Crossing? {
 // from the corner at `start` back to the first.
 fn check_line(outline: [Point], start: Size) {
   require start < outline.size, outline.size >= 2
-  claim if succeeds { corners_differ(outline, start + 1) }
-  claim if succeeds and outline.size - start <= 100 { sides_are_clear(outline, start) }
-  claim if fails and outline.size - start <= 100 {
-    not corners_differ(outline, start + 1) or not sides_are_clear(outline, start)
-  }
+  claim if succeeds { line_is_clear(outline, start) }
+  claim if fails and is_few(outline.size - start) { not line_is_clear(outline, start) }
 
   if repeated_corner(outline, start + 1) is some(point) { fail Flaw.point_taken(point) }
-  found = if outline.size - start <= max_compared_sides {
-    compare_sides(outline, start)
-  } else {
-    sweep.find_crossing(sides(outline))
+  if outline.size - start > max_compared_sides {
+    if sweep.find_crossing(sides(outline)) is some(crossing) { fail Flaw.crossing(crossing) }
+    return
   }
 
-  if found is some(crossing) { fail Flaw.crossing(crossing) }
+  for j in start..outline.size {
+    if first_crossing(side(outline, j), outline, j) is some(crossing) {
+      fail Flaw.crossing(crossing)
+    }
+  }
 }
 
 // Closes a path that's already on the map, with a new line from its end through `bends` to its
 // start. Fails as `check_line` does.
 fn close(kept: [Point], bends: [Point]) -> List<Point> {
   require kept.size > 0, kept.size + bends.size >= 2
-  claim if succeeds { result == kept + bends and corners_differ(result, kept.size) }
-  claim if succeeds and bends.size < 100 { sides_are_clear(result, kept.size - 1) }
-  claim if fails and bends.size < 100 {
-    not corners_differ(kept + bends, kept.size) or not sides_are_clear(kept + bends, kept.size - 1)
+  claim if succeeds {
+    result == kept + bends and line_is_clear(result, kept.size - 1)
   }
+
+  claim if fails and is_few(bends.size + 1) { not line_is_clear(kept + bends, kept.size - 1) }
 
   var outline = copy kept
   outline.extend(bends)
@@ -211,8 +223,7 @@ fn close(kept: [Point], bends: [Point]) -> List<Point> {
 
 // Fails unless the corners make a loop that doesn't touch itself. It may run either way.
 pub fn check_new_loop(corners: [Point]) {
-  claim if succeeds { corners_differ(corners, 0) }
-  claim if succeeds and corners.size <= 100 { sides_are_clear(corners, 0) }
+  claim if succeeds { line_is_clear(corners, 0) }
 
   if corners.size < 3 { fail Flaw.too_few_corners }
   check_line(corners, 0)
@@ -222,34 +233,27 @@ pub fn check_new_loop(corners: [Point]) {
 pub type Border { pub readonly corners: List<Point> }
 
 pub fn Border.new(take corners: List<Point>) -> Border {
-  claim if succeeds { result.corners == corners and corners_differ(corners, 0) }
-  claim if succeeds and corners.size <= 100 { sides_are_clear(corners, 0) }
+  claim if succeeds { result.corners == corners and line_is_clear(corners, 0) }
 
   check_new_loop(corners)
   Border { corners }
 }
 
-// The outline ends with `bends`, and keeps rule 1 as far as they and their sides go. The sides of a
-// longer line are left to the sweep, which isn't proved.
+// The outline ends with a clear line through `bends`, and runs in the given direction.
 pub spec fn is_redrawn(outline: [Point], bends: [Point], is_clockwise: Bool) -> Bool {
   kept = outline.size - bends.size
   kept >= 2
     and outline[kept..] == bends
-    and corners_differ(outline, kept)
-    and (bends.size >= 100 or sides_are_clear(outline, kept - 1))
+    and line_is_clear(outline, kept - 1)
     and if is_clockwise { shoelace(outline) < 0 } else { shoelace(outline) > 0 }
 }
 
 // Plans a loop's outline after an insert, a move or a removal. `kept` is the part that stays.
 pub fn redraw(kept: [Point], bends: [Point], is_clockwise: Bool) -> List<Point> {
   require kept.size >= 2
-  claim if succeeds { result == kept + bends and corners_differ(result, kept.size) }
-  claim if succeeds and bends.size < 100 { sides_are_clear(result, kept.size - 1) }
   claim if succeeds {
-    if is_clockwise { shoelace(result) < 0 } else { shoelace(result) > 0 }
+    result == kept + bends and is_redrawn(result, bends, is_clockwise)
   }
-
-  claim if succeeds { is_redrawn(result, bends, is_clockwise) }
 
   outline = close(kept, bends)
   if doubled_size(outline).sign() != if is_clockwise { -1 } else { 1 } { fail Flaw.inside_out }
@@ -292,11 +296,7 @@ pub fn divide(outline: [Point], bends: [Point], end: Int, is_outer: Bool) -> Spl
   }
 
   claim if succeeds {
-    corners_differ(result.left, outline.size - end + 1) and corners_differ(result.right, end + 1)
-  }
-
-  claim if succeeds and bends.size < 100 {
-    sides_are_clear(result.left, outline.size - end) and sides_are_clear(result.right, end)
+    line_is_clear(result.left, outline.size - end) and line_is_clear(result.right, end)
   }
 
   left_path = outline[end..] + outline[..1]
@@ -322,12 +322,7 @@ pub fn divide_between(near: Cut, far: Cut, out: [Point], back: [Point], is_outer
 
   // Each part's new sides are both lines and the piece of the other loop that lies between them.
   claim if succeeds {
-    corners_differ(result.left, far.end + 1) and corners_differ(result.right, near.end + 1)
-  }
-
-  claim if succeeds and result.left.size - far.end <= 100 { sides_are_clear(result.left, far.end) }
-  claim if succeeds and result.right.size - near.end <= 100 {
-    sides_are_clear(result.right, near.end)
+    line_is_clear(result.left, far.end) and line_is_clear(result.right, near.end)
   }
 
   split = Split {

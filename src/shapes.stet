@@ -2,10 +2,10 @@
 // of them has the outer loop first, and then the holes, which run clockwise so that the area's land
 // is on the left of every side.
 import ./geometry { Point, Segment }
-import ./outlines { Flaw, is_inside, shoelace, side }
+import ./outlines { Flaw, is_few, is_inside, shoelace, side }
 import ./pages { Damaged }
 import ./records { EdgeId }
-import ./sweep { Crossing }
+import ./sweep
 
 // `start` is the edge that leaves the outline's first corner.
 pub data Loop { start: EdgeId, outline: List<Point> }
@@ -22,34 +22,30 @@ spec fn passes_by(stops: [Point], outline: [Point]) -> Bool {
   }
 }
 
-// The line touches none of the loops. The sides of a longer one are left to the sweep.
+// No stop is on a corner of the loops, and if the line's sides are few, it passes them all by.
 pub spec fn is_clear_of(stops: [Point], loops: [Loop]) -> Bool {
   every other in loops {
     (every corner in other.outline { not stops.has(corner) })
-      and (stops.size > 101 or passes_by(stops, other.outline))
+      and (not is_few(stops.size - 1) or passes_by(stops, other.outline))
   }
 }
 
-fn compare_line(stops: [Point], outline: [Point]) -> Crossing? {
-  claim (result is none) == passes_by(stops, outline)
+fn check_passing(stops: [Point], outline: [Point]) {
+  claim succeeds == passes_by(stops, outline)
 
   for j in 1..stops.size {
     added = Segment { from: stops[j - 1], to: stops[j] }
-    for i in 0..outline.size {
-      if side(outline, i).crosses(added) {
-        return Crossing { first: added, second: side(outline, i) }
-      }
+    if outlines.first_crossing(added, outline, outline.size) is some(crossing) {
+      fail Flaw.crossing(crossing)
     }
   }
-
-  none
 }
 
 // Fails if a new line through `stops` would touch any of the loops.
 pub fn keep_clear(stops: [Point], loops: [Loop]) {
   require stops.size >= 2
   claim if succeeds { is_clear_of(stops, loops) }
-  claim if stops.size <= 101 and is_clear_of(stops, loops) { succeeds }
+  claim if is_few(stops.size - 1) and is_clear_of(stops, loops) { succeeds }
 
   if loops.is_empty() { return }
   taken = Set.of(stops)
@@ -66,9 +62,7 @@ pub fn keep_clear(stops: [Point], loops: [Loop]) {
     return
   }
 
-  for other in loops {
-    if compare_line(stops, other.outline) is some(crossing) { fail Flaw.crossing(crossing) }
-  }
+  for other in loops { check_passing(stops, other.outline) }
 }
 
 // Fails unless a new loop through the corners would lie on the land of the area that has `loops`.
@@ -91,7 +85,7 @@ pub fn check_enclave(loops: [Loop], corners: [Point]) {
 pub fn check_redrawn(outline: [Point], stops: [Point], is_outer: Bool, others: [Loop]) {
   require stops.size >= 2
   claim if succeeds { is_clear_of(stops, others) }
-  claim if succeeds and min(outline.size, others.size) <= 100 {
+  claim if succeeds and is_few(min(outline.size, others.size)) {
     every other in others { is_inside(outline, other.outline[0]) == is_outer }
   }
 
@@ -144,7 +138,7 @@ pub fn share(take left: Loop, take right: Loop, take others: List<Loop>) -> Part
       and every other in others { result.left.has(other) or result.right.has(other) }
   }
 
-  claim if succeeds and others.size <= 100 {
+  claim if succeeds and is_few(others.size) {
     every other in others {
       if lies_on_right(other, left, right) {
         result.right.has(other)
