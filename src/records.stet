@@ -32,8 +32,8 @@ pub data Hole { edge: EdgeId, next: HoleId }
 // could go wrong, and neither stores where it ends.
 pub fn EdgeId.twin(self) -> EdgeId { EdgeId(u32(self) ^ 1) }
 
-pub proof fn sides_come_in_pairs(edge: EdgeId) {
-  claim edge.twin() != edge and edge.twin().twin() == edge
+pub proof fn sides_come_in_pairs() {
+  claim every edge: EdgeId { edge.twin() != edge and edge.twin().twin() == edge }
 }
 
 pub const marker_size = 12

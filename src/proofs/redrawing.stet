@@ -7,7 +7,7 @@ proof fn removing_a_stretch_opens_gaps(edges: Edges, stretch: EdgeId, left: Gap,
   spec rest = edges.without(stretch).without(stretch.twin())
   claim if rest.has(left.after) and rest.has(right.after) { is_open_at(rest, left, right) }
 
-  prove every id: EdgeId { id.twin().twin() == id and id.twin() != id }
+  records.sides_come_in_pairs()
 }
 
 proof fn a_move_gives_its_plan(chart: Chart, ring: Ring, id: MarkerId, point: Point) {
@@ -58,7 +58,7 @@ proof fn the_left_loop_is_cut(before: Chart, now: Chart, left: Ring, right: Ring
     is_ring(now, cut) and cut.area == left.area and cut.outline == left.outline[1..]
   }
 
-  prove every edge: EdgeId { edge.twin().twin() == edge and edge.twin() != edge }
+  records.sides_come_in_pairs()
 
   spec cut = Ring { area: left.area, steps: left.steps[1..], outline: left.outline[1..] }
   prove is_ring(now, cut)
@@ -71,7 +71,7 @@ proof fn the_right_loop_is_cut(before: Chart, now: Chart, left: Ring, right: Rin
     is_ring(now, cut) and cut.area == right.area and cut.outline == right.outline[1..]
   }
 
-  prove every edge: EdgeId { edge.twin().twin() == edge and edge.twin() != edge }
+  records.sides_come_in_pairs()
 
   spec last = right.steps.size - 1
   spec cut = Ring {
@@ -129,7 +129,7 @@ proof fn a_removal_gives_its_plan(
 
   claim trades_corner(before, now, left, right, id)
 
-  prove every edge: EdgeId { edge.twin().twin() == edge and edge.twin() != edge }
+  records.sides_come_in_pairs()
   prove is_removal(before, now, left, right, id)
   the_left_loop_is_cut(before, now, left, right, id)
   the_right_loop_is_cut(before, now, left, right, id)

@@ -111,7 +111,7 @@ proof fn line_grows(
     and longer.get(first)?.area == now.get(first)?.area
   claim longer.get(first.twin())?.area == now.get(first.twin())?.area
 
-  prove every id: EdgeId { id.twin().twin() == id and id.twin() != id }
+  records.sides_come_in_pairs()
   prove not now.has(added.twin())
 }
 
@@ -137,7 +137,7 @@ proof fn line_fills_gaps(
     changes_only(before, done, left.area, right.area)
   }
 
-  prove every id: EdgeId { id.twin().twin() == id and id.twin() != id }
+  records.sides_come_in_pairs()
   prove is_link(done, left.before, line.first) and is_link(done, line.last, left.after)
   prove is_link(done, right.before, line.last.twin())
     and is_link(done, line.first.twin(), right.after)
@@ -213,7 +213,7 @@ proof fn a_loose_end_comes_away(edges: Edges, id: EdgeId, edge: Edge, twin: Edge
     is_loose_end(rest, edge.next)
   }
 
-  prove every other: EdgeId { other.twin().twin() == other and other.twin() != other }
+  records.sides_come_in_pairs()
   if edge.next != id.twin() {
     prove is_linked_but(rest, [twin.previous], [edge.next])
     spec tied = linked(rest, twin.previous, edge.next)
@@ -226,5 +226,5 @@ pub proof fn a_bypass_keeps_links(before: Edges, now: Edges, id: EdgeId) {
   require is_linked(before), leaves_bend(before, id), is_bypassed(before, now, id)
   claim is_linked(now)
 
-  prove every other: EdgeId { other.twin().twin() == other and other.twin() != other }
+  records.sides_come_in_pairs()
 }
