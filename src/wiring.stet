@@ -261,6 +261,8 @@ pub fn draw(edit store: Store, area: AreaId, from: EdgeId, bends: [Point], to: E
 
   left = Gap { area, before: store.edge(from).previous, after: to }
   right = Gap { area, before: store.edge(to).previous, after: from }
+
+  // Cutting the loops at both ends leaves just the two gaps that `add_line` fills.
   prove if store.is_charted
       and is_linked(store.chart.edges)
       and store.chart.edges.get(from)?.area == area
