@@ -52,8 +52,9 @@ Comments in the code cite these by number.
   elsewhere. MAP may be a link, but the files in it may not.
 - If the journal is saved but the pages can't be written, the edit counts as done: it exits with 0
   and prints a warning, every command sees it, and the next edit writes it to the pages.
-- If something else replaces `pages` or `journal` before an edit is being saved, the edit stops with
-  exit code 4 and leaves the pages alone. It may leave its journal, which is damage until it's removed.
+- If something else replaces `pages` or `journal` during an edit, the edit stops with exit code 4 and
+  leaves the pages alone, unless it's already being saved. It may leave its journal, which is then
+  damage until it's removed.
 - The journal, and a recovery's new copy of `pages`, take the mode, group and access list that `pages`
   has at the time, and its owner too if the user may give it away.
 - Damage is reported when a command reads the damaged page, and nothing repairs it. `check` reads every

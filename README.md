@@ -1,13 +1,26 @@
 # Shared Boundary Records
 
-A store for a map of areas that share their borders. Markers, directed edges and areas are linked
-records in pages. Each stretch of border is stored once, as a pair of edges with an area on each
-side, and every edit rewires the records in one journaled step. An area has one outer loop, and an
-inner loop for each hole. Other areas fill its holes, and its size leaves them out.
+`boundary` is a command for surveyors, such as a joint boundary commission, who keep a map of
+neighboring areas. It stores each stretch of border once, so the areas on its two sides can never
+disagree about it. You can move a border, divide an area or join two, and print outlines, neighbors
+and exact sizes. It refuses an edit that would make borders cross, and saves every other edit whole
+or not at all.
+
+A *marker* is a numbered corner, and a *stretch* is the straight piece of border between two
+markers. An area's border is a closed *loop* of stretches. If an area surrounds others, it has a
+*hole* there, with a loop of its own, and its size leaves the hole out.
 
 ## Using it
 
-Build it with `stet build -o tmp/boundary`, and put that program on your PATH. A map is a folder.
+Build the program in this folder, and put it on your PATH:
+
+```sh
+stet build -o tmp/boundary
+export PATH="$PWD/tmp:$PATH"
+```
+
+A map is a folder. Run these commands in an empty folder to make a square map called `valley`,
+divide it, and go on to edit it. The first `move` is refused, since it would make two borders cross.
 
 ```console
 $ boundary valley create 0,0 10,0 10,10 0,10
@@ -68,134 +81,123 @@ a kill, an edit was saved whole or not at all, so look before you repeat it.
 
 ## The files
 
-`pages` holds a header, five tables of records and an index, in 4 KB pages with checksums. The index
-has a digest of what each page should hold now, so a page from before an edit is reported as damage.
-An edit first saves the pages that it changes in `journal`, then overwrites them in `pages`, and then
-removes the journal. One that's left by a crash is part of the map. The next edit then writes a new
-copy of `pages`, and needs room for that. Both files are written with the permissions of `pages`.
+The file `pages` holds the map in pages of 4 KB. The first is a header, and an index says what each
+of the others should hold now, so a page from before an edit is reported as damage. An edit first
+saves the pages that it changes in the file `journal`, then overwrites them in `pages`, and then
+removes the journal. A journal that's left by a crash is part of the map. The next edit then writes
+a new copy of `pages`, and needs room for that. Both files are written with the permissions of
+`pages`.
 
-To back a map up, copy the whole folder while no edit is running. Don't use hard links, since `pages`
-is changed in place. To restore it, replace the whole folder. If you put back only `pages`, remove any
-`journal` that's there. Otherwise the map is reported as damaged or, if the backup is from just before
-the journal's edit, that edit comes back with no warning.
+To back a map up, copy the whole folder while no edit is running. Don't use hard links, since
+`pages` is changed in place. To restore it, replace the whole folder. If you put back only `pages`,
+remove any `journal` that's there. Otherwise the map is reported as damaged or, if the backup is
+from just before the journal's edit, that edit comes back with no warning.
 
-An edit reads only the areas that it changes, and takes time in proportion to their outlines, holes
-included. That's a few milliseconds for small areas in a map of 90,000, about 10 for one with 5,000
-square holes, and up to a second or so for one with a million corners. A command keeps the pages that
-it has read in memory, and used 100 to 220 MB at that size.
+### Maps from an earlier version
+
+An *earlier version* is a program that was built from this repository before commit 2fbc674, "List
+64-bit digests in the index and the journal", of 7 January 2027. Its maps and journals still open,
+but they're less well guarded. No command says which version saved a map, so if you aren't sure,
+upgrade it:
+
+1. Back it up, and stop using the earlier program. That reports an upgraded map or journal as
+   damaged, so there's no going back.
+2. Make any edit with today's program. Moving a marker to where it already is will do. This reads
+   the whole map once, and from then on takes as good any out-of-date page that had gone unnoticed.
+3. See that the folder has no `journal`. Delete any stray copies of journals from before the
+   upgrade.
+
+Until then, a page or a journal from another state of the map can pass as sound, a restore during an
+edit can go unnoticed, and a damaged header can let a wrong journal in. Even afterward, a journal
+that an earlier version started can pass if it's put beside a damaged header. One from before commit
+667b92b can pass in another map with no damage at all.
 
 ## Limits
 
-- **A long batch on a long border is slow.** Each line walks the whole areas that it changes. Moving
-  2,000 markers of a border that has 100,000 took 26 seconds, and enclosing 5,000 square towns in
-  one area took 6.
+- **An edit takes time in proportion to the areas that it changes,** holes included. That's a few
+  milliseconds for small areas in a map of 90,000, about 10 for one with 5,000 square holes, and
+  usually a second or less for one with a million corners, where the worst found took 5. A command
+  keeps the pages that it has read in memory, and used 100 to 220 MB at that size.
+- **A long batch on a long border is slow,** since each line takes that time again. Moving 2,000
+  markers of a border that has 100,000 took 26 seconds, and enclosing 5,000 square towns in one area
+  took 6.
 - **Readers can keep an edit waiting.** Readers that keep overlapping hold it off until they stop.
 - **A batch's last line needs no line end,** so input that's cut short is saved as far as it goes.
 - **A journal is trusted if too little is left to tell.** If the header is damaged, the journal is
   compared with the other pages that it would replace. If those are all damaged or missing too, it's
   taken as the map's own.
-- **A map that an earlier version saved is only fully guarded after its next edit.** Until then, a page
-  or a journal from another state can pass as sound, a restore during an edit can go unnoticed, and a
-  damaged header can let a wrong journal in. Those are ruled out from when this version has made one
-  edit and left no journal. Any edit will do, even a move of a marker to where it is. It reads the
-  whole map once, and indexes as good any old page that passes until then.
-- **A journal that an earlier version started can still pass under a damaged header,** even on a map
-  that's guarded. One from the earliest versions can pass in another map with no damage at all.
-- **There's no going back.** Earlier versions report a map or a journal that this one has saved as
-  damaged.
 - **A whole folder that's put back isn't noticed.** It's taken as that earlier map, so numbers that
   were given out since will be given out again.
+- **A restore that comes once an edit is being saved can be spoiled or overwritten.**
+- **Damage can pass by chance.** About one damaged header in four billion would, and any other bad
+  page or a file from another state far less often. Nothing stops someone who forges a file on
+  purpose.
 - **The territory is one piece.** Its border can be moved and bent, but nothing adds land beside it.
 
 ## How sure it is
 
-An edit first *plans* each outline that it would leave, which means working it out and checking it.
-The proofs are about edits that are accepted. None says that a good edit will be.
+The proofs are about edits that are accepted, and none says that a good edit will be. Those about
+the saved map suppose that each record reads back as it was written and that a new one starts empty,
+which is only tested. Those about the areas that `move` and `remove` change also suppose that the
+program finds each area at a marker exactly once, which is only tested too.
 
-**Proved of the sizes**
-- The two sizes that `enclose` or `divide` works out add up exactly to the whole, with one line or
-  two. The size that `join` works out is the sum of its two parts, however many lines they share.
-- Sizes follow the surveyor's formula, whichever corner it starts from, and leave out the holes.
+**These are proved.**
+- The two sizes that `enclose` or `divide` works out add up exactly to the whole, and the size that
+  `join` works out is the sum of its two parts. Sizes follow the surveyor's formula, less the holes.
+- After every command, the two sides of each stretch run between the same two markers, and a walk
+  along any loop stays with one area and returns to its start.
+- `move` puts the marker where you asked, and changes nothing else. `remove` takes out just its
+  marker, and what the loop on one side loses, the other gains. `remove`, `enclose` and `divide`
+  change only the two areas concerned.
+- `insert`, `move` and `remove` check a changed loop against itself, in every area that they change.
+- The check for crossings catches a new marker that's on another of the same area. For a new line of
+  at most 100 stretches, it also catches any place where the line touches that area's border, other
+  than at its ends. When `divide` draws two lines, the 100 counts both, and a piece of the loop
+  between them.
+- A division loses no hole, and gives none to both parts. In an area with fewer than 100 holes, each
+  goes to the part that it lies in, and the check for holes catches a border that's carried past
+  one.
+- A run saves at most once, after all of its commands have succeeded. An edit only succeeds once its
+  journal is synced to the disk. No page is overwritten before then, and the journal isn't removed
+  until the pages are synced.
 
-**Proved of the checks on a new line**
+**These are checked each time the program runs.** The proofs above rely on the first two.
+- Before any edit but `move` or `remove` is saved, the areas that it changed are read back and
+  compared with what it worked out. That's why the outlines and sizes on the map are the ones that
+  were checked, and why each part of a division has some land.
+- `join` checks that both areas agree about the lines between them.
+- Each page is compared with its checksum and the index as it's read, and each link as it's
+  followed.
 
-These say what each check catches when it's run. `insert`, `move` and `remove` are proved to check a
-changed loop against itself. That the edits run the other checks, on the right line and loops, is
-only tested. So is the step from there to a whole map with no crossing and one owner for all land.
-- Two stretches count as crossing if they share any point, unless it ends both.
-- No new marker is put on another marker of the same area.
-- A new line of at most 100 stretches crosses neither its own loop nor the area's other loops. When
-  `divide` draws two lines, the 100 counts both, and a piece of the loop between them.
-- A line of that length that's clear of the other loops is never refused for touching them.
-- Dividing an outer loop leaves two loops whose sizes are both positive.
-- A ring starts inside the area's outer loop, and in none of its holes.
-- When an area is divided, no hole is lost or goes to both parts. If it has fewer than 100 holes, each
-  goes to the part that it lies in.
-- After an insert, a move or a removal in an area with fewer than 100 holes, a changed outer loop
-  still surrounds every hole, and a changed hole surrounds no other loop.
+**These are only tested.**
+- That a whole map has no crossing, and one owner for all of its land, is tested by comparing random
+  surveys with a simple model. This covers which edits are accepted, what's printed, and that each
+  edit runs the other checks above on the right lines.
+- Longer lines and more holes go through a faster search, which is compared with a slow one. Telling
+  whether a point is inside a loop is tested too, since the proofs about holes take it as given.
+- No number is given out twice, no loop is lost, `insert` keeps the other corners, `join` leaves
+  other areas alone, and a changed loop in an area with holes keeps its direction.
+- An edit is whole or absent after a kill, a power cut or a disk failure, and prints nothing until
+  it's saved. Each is simulated at every file operation, and the built program is also killed for
+  real.
+- Changed bytes, wrong links, misplaced holes, and pages or journals from another state are reported
+  as damage. A journal makes up for torn pages, and maps from earlier versions open.
+- Commands that run at once take turns. An edit doesn't write into another map if its folder is
+  renamed or its pages are restored, and writes no file that's open to anyone whom `pages` keeps
+  out.
+- Each command on an area with 3,000 holes takes under a second of processor time.
 
-Longer lines and more holes go through a faster search, which is only tested. A loop counts as inside
-another if a ray from its first corner meets an odd number of the other's sides. The counting is
-proved, but telling whether a ray meets a side is only tested.
+## Finding your way in the code
 
-**Proved of the records**
+| In `src/` | What's there |
+|-|-|
+| `main`, `commands`, `batch`, `reports`, `audit` | Reading the commands, printing the answers, and `check` |
+| `creating`, `redrawing`, `dividing`, `joining`, `edits` | The edits, and what they share |
+| `geometry`, `sweep`, `outlines`, `shapes`, `merging` | Working out new borders, or why they're refused |
+| `records`, `rings`, `wiring`, `store`, `chart` | The linked records, and how the claims see them |
+| `layout`, `pages`, `pager`, `index`, `journals`, `map_files`, `belonging` | Today's files |
+| `older_formats` | The files of earlier versions |
 
-These suppose that a record reads back as it was last written, and that a new slot is empty. One
-record's bytes are proved to read back, but finding them again in the pages is only tested.
-- Every command keeps the edges linked, from `create` on: each has another side, an edge that follows
-  it and one that it follows. So the two sides of a stretch run between the same two markers, and a
-  walk from any edge stays with one area and returns to its start. That holds for a hole's loop too.
-- `insert`, `move` and `remove` plan an outline for every area that they change, and that outline is
-  the one that results.
-- `move` puts the marker where it was asked to and changes nothing else.
-- `remove` takes out its marker, and every other keeps its number and its place. Only the two areas
-  beside it change. Each has a loop that loses just that corner, and what one of those loops loses in
-  size the other gains.
-- `enclose` and `divide` change only their two parts.
-
-What's proved of the areas that `move` and `remove` change also supposes that turning around a marker
-passes each of its areas exactly once. That's only tested, and so are these:
-- An area's records list every loop that it has, and a marker's record leads to the right edge.
-- No number of a marker or an area is given out twice.
-- `insert` keeps the other corners, and `join` leaves other areas alone.
-- In an area with holes, a changed loop keeps its direction.
-
-**Proved of saving**
-- A run saves at most once, and only after all of its commands have succeeded. An edit only
-  succeeds once its journal is saved and synced, and a command that isn't saved writes no record.
-  That the journal has the right pages, and that nothing is printed before then, is only tested.
-- Only a commit writes a map's files. It overwrites no page until the journal is saved, and doesn't
-  remove the journal until the pages are synced.
-
-**Checked as it runs**
-- Before any edit but `move` or `remove` is saved, every loop of each area that it rewired is walked
-  back to its start and compared with the plan. The claims that `insert` saves its planned outlines,
-  and that the new sizes which `enclose`, `divide` and `join` work out are those on the map, rest on
-  this check. So does the claim that each part has some land left beside its holes.
-- `join` checks that both areas have the same lines, and the proof of its size rests on that. The
-  proof of its links rests on a check that each line has one area on both sides before it's removed.
-- Every page is compared with its own checksum and with the index as it's read, and every link is
-  checked as it's walked. A checksum has 32 bits, so about one damaged header in four billion would
-  pass. The index and the journal know a page by a 64-bit xxHash, so any other bad page, or a file from
-  another state, passes far less often. Neither stops someone who forges a file on purpose.
-
-**Only tested**
-- How commands are read, which edits are accepted, and what's printed. Random surveys are compared
-  with a plain model that looks for crossings in the whole map. Some make, divide and join enclaves or
-  remove markers among them, and look for land with no owner or two. Some draw lines of over 100
-  stretches, among over 100 holes and out to the largest coordinates.
-- That each command on an area with 3,000 holes takes under a second of processor time.
-- The faster search, against comparing every pair, with exact touches and near misses across the
-  whole plane.
-- That damage is reported: changed bytes, wrong links, a hole that's lost or out of place, an old
-  page, a journal from another state or another map, with or without a damaged header, and files that
-  mix the pages of two states. No two of 6,000 nearly equal states have the same header.
-- That maps and journals from earlier versions open, and that a journal makes up for torn pages.
-- That no file which an edit writes is open to anyone whom `pages` keeps out, at any file operation.
-- That an edit is whole or absent after a kill, a power cut or a disk failure. Each is simulated at
-  every file operation. The built program is also killed for real, at each stage of a commit and of
-  a recovery, and that test fails unless the kills land there.
-- That commands which run at once act as if they took turns, and that one which waits says so once.
-- That an edit doesn't write into another map, if its folder is renamed or its pages are restored
-  while it runs. Each is simulated at every file operation. A restore that comes once the edit is
-  writing pages can still be spoiled or overwritten.
+The tests in `src/scenes/` run the whole program on a simulated machine, and the scripts in `test/`
+run the built one. To check everything, run `stet prove --thorough` and `stet test --thorough
+--scripts`. NOTES.md has the rules that this page leaves out.
